@@ -1,0 +1,15 @@
+// What the readers of the three files have in common.
+import unicode
+
+pub type Source = recipes | book | stock
+
+pub data Mistake { source: Source, line: Int, message: Text }
+
+pub fn Source.mistake(self, line: Int, take message: Text) -> Mistake {
+  Mistake { source: self, line, message }
+}
+
+// Names are compared by their keys, so "Caffè" and "CAFFÈ " are the same thing.
+pub type NameKey = distinct Text
+
+pub fn key_of(name: Str) -> NameKey { NameKey(unicode.name_key(name)) }
