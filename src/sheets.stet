@@ -1,0 +1,78 @@
+// Reads the batch book and the stock count, which are CSV files with a header.
+import csv
+import unicode
+import ./amounts { Batches, Weight, parse_batches, parse_weight }
+import ./input { NameKey, Source, key_of }
+
+pub data Entry { date: Text, recipe: Text, batches: Batches, line: Int }
+pub data Count { name: Text, opening: Weight, delivered: Weight, closing: Weight }
+
+// This is below zero if more is there at the close than the opening count and deliveries explain.
+pub fn Count.used(self) -> Int { @opening + @delivered - @closing }
+
+data Row { line: Int, cells: List<Text> }
+
+// Returns each row's cells in the order of `columns`. Other columns and empty rows are left out.
+fn read_rows(text: Str, source: Source, columns: [Str]) -> List<Row> {
+  var rows = List<Row>()
+  {
+    var reader = csv.named_reader(text, csv.guess_separator(text))
+    reader.rename_columns(name => unicode.name_key(name))
+    positions = columns.map(column => {
+      reader.names.find_where(name => name == column)
+        else fail source.mistake(1, "the header has no column named {column}")
+    })
+
+    while reader.next() {
+      if reader.row.all(cell => cell.is_blank()) { continue }
+      cells = positions.map(position => Text(unicode.trim(reader.row[position])))
+      rows.push(Row { line: reader.line, cells })
+    }
+  } catch csv.ParseError(e) {
+    fail source.mistake(e.line, "{e.kind.message()}")
+  }
+
+  rows
+}
+
+pub fn parse_book(text: Str) -> List<Entry> {
+  read_rows(text, :book, ["date", "recipe", "batches"]).map(row => {
+    [date, recipe, amount] = row.cells else panic("a row has a cell for each column")
+    if recipe.is_empty() { fail Source.book.mistake(row.line, "the recipe is blank") }
+    batches = parse_batches(amount) else fail Source.book.mistake(
+      row.line,
+      "\"{amount}\" isn't a number of batches, such as 2 or 0.5",
+    )
+
+    Entry { date, recipe, batches, line: row.line }
+  })
+}
+
+fn weight_in(cell: Str, column: Str, line: Int) -> Weight {
+  parse_weight(cell) else fail Source.stock.mistake(
+    line,
+    "{column}: \"{cell}\" isn't a weight, such as 500 or 4.4 kg",
+  )
+}
+
+pub fn parse_stock(text: Str) -> Map<NameKey, Count> {
+  var stock = Map<NameKey, Count>()
+  for row in read_rows(text, :stock, ["item", "opening", "delivered", "closing"]) {
+    [name, opening, delivered, closing] = row.cells else panic("a row has a cell for each column")
+    if name.is_empty() { fail Source.stock.mistake(row.line, "the item is blank") }
+    key = key_of(name)
+    if stock.has(key) {
+      fail Source.stock.mistake(row.line, "{name} is counted twice")
+    }
+
+    // A blank count is refused, since taking it for zero would make a whole tub look used.
+    stock[key] = Count {
+      name,
+      opening: weight_in(opening, "opening", row.line),
+      delivered: if delivered.is_empty() { 0 } else { weight_in(delivered, "delivered", row.line) },
+      closing: weight_in(closing, "closing", row.line),
+    }
+  }
+
+  stock
+}

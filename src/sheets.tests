@@ -1,0 +1,43 @@
+fn book_complaint(rows: Str) -> Text {
+  _ = parse_book("date,recipe,batches\n{rows}") catch e { return "{e.line}: {e.message}" }
+  "accepted"
+}
+
+fn stock_complaint(rows: Str) -> Text {
+  _ = parse_stock("item,opening,delivered,closing\n{rows}") catch e {
+    return "{e.line}: {e.message}"
+  }
+
+  "accepted"
+}
+
+test "the book's columns may be in any order, among others" {
+  expect parse_book("Who, Batches ,Recipe,Date\nNino,2, Pistachio ,Mon\n,,,\n\nRosa,0.5,Lemon,\n")
+    == [
+      Entry { date: "Mon", recipe: "Pistachio", batches: 200, line: 2 },
+      Entry { date: "", recipe: "Lemon", batches: 50, line: 5 },
+    ]
+  expect parse_book("date,recipe,batches\n").is_empty()
+}
+
+test "reads what an Italian spreadsheet saves" {
+  stock = parse_stock("\u{feff}item;opening;delivered;closing\r\nCaffè;1,5 kg;;900\r\n")
+  expect stock.values() == [Count { name: "Caffè", opening: 1500, delivered: 0, closing: 900 }]
+  expect stock.values()[0].used() == 600
+}
+
+test "a bad book is refused" {
+  expect parse_book(each("", "date,flavour,batches\n")) fails input.Mistake { line: 1, .. }
+  expect book_complaint("Mon,,1") == "2: the recipe is blank"
+  expect book_complaint("Mon,Lemon,1\nTue,Lemon,-1")
+    == `3: "-1" isn't a number of batches, such as 2 or 0.5`
+  expect book_complaint(each("Mon,Lemon,0,5", "Mon,Lemon", "Mon,\"Lemon,1")).starts_with("2: ")
+}
+
+test "a bad stock count is refused" {
+  expect stock_complaint(",1,1,1") == "2: the item is blank"
+  expect stock_complaint("Milk,1,1,1\nMILK,2,2,2") == "3: MILK is counted twice"
+  expect stock_complaint("Milk,1,1,") == `2: closing: "" isn't a weight, such as 500 or 4.4 kg`
+  expect stock_complaint("Milk,1,2 l,1")
+    == `2: delivered: "2 l" isn't a weight, such as 500 or 4.4 kg`
+}
