@@ -1,0 +1,92 @@
+// Joins the three files by name, and checks that they fit together.
+import graph
+import ./amounts { Weight }
+import ./input { NameKey, Source, key_of }
+import ./recipes { Yield }
+import ./sheets { Count, Entry }
+
+// A row of the stock count: an ingredient or a base.
+pub data Item { key: NameKey, count: Count }
+
+// `parts` is what goes into one batch, and `entries` are the book's lines for this recipe.
+pub data Recipe { name: Text, parts: Map<NameKey, Weight>, entries: List<Entry> }
+
+pub data Base { recipe: Recipe, batch_yield: Yield, item: Item }
+
+// A base comes after all the bases that it goes into, so one pass can expand them.
+pub data Workshop { flavors: List<Recipe>, bases: List<Base>, ingredients: List<Item> }
+  where every used in 0..bases.size {
+    every user in used..bases.size { not bases[user].recipe.parts.has(bases[used].item.key) }
+  }
+
+// Returns the hundredths of a batch that the book has.
+pub fn Recipe.written(self) -> Size { @entries.sum(entry => Int(entry.batches)) }
+
+type Cookbook = Map<NameKey, recipes.Recipe>
+
+// A part never refers to a flavor, so the flavor Ricotta may use the ingredient Ricotta.
+fn is_base(cookbook: Cookbook, key: NameKey) -> Bool {
+  cookbook.get(key) is some(recipe) and recipe.kind is :base(_)
+}
+
+fn order_bases(cookbook: Cookbook) -> List<NameKey> {
+  keys = cookbook.keys().filter(key => is_base(cookbook, key))
+  var goes_into = List<(NameKey, NameKey)>()
+  for user in keys {
+    for used, _ in cookbook[user].parts {
+      if is_base(cookbook, used) { goes_into.push((used, user)) }
+    }
+  }
+
+  match graph.dependency_order(keys, goes_into) {
+    :sorted(order) => order
+    :cycle(cycle) => {
+      first = cookbook[cycle[0]]
+      names = cycle.map(key => cookbook[key].name).join(" goes into ")
+      fail Source.recipes.mistake(first.line, "{names} goes into {first.name}")
+    }
+  }
+}
+
+fn check_counted(recipe: recipes.Recipe, stock: Map<NameKey, Count>) {
+  for key, part in recipe.parts {
+    if not stock.has(key) {
+      fail Source.recipes.mistake(part.line, "{part.name} has no row in the stock count")
+    }
+  }
+}
+
+fn link(recipe: recipes.Recipe, entries: [Entry]) -> Recipe {
+  parts = Map.of_pairs(recipe.parts.map((key, part) => (key, part.grams)))
+  Recipe { name: recipe.name, parts, entries }
+}
+
+pub fn read(recipes_text: Str, book_text: Str, stock_text: Str) -> Workshop {
+  cookbook = recipes.parse(recipes_text)
+  book = sheets.parse_book(book_text)
+  stock = sheets.parse_stock(stock_text)
+
+  var entries = Map.of(cookbook.keys(), key => (key, List<Entry>()))
+  for entry in book {
+    edit of_recipe = entries.get(key_of(entry.recipe))
+      else fail Source.book.mistake(entry.line, "there's no recipe for {entry.recipe}")
+    of_recipe.push(entry)
+  }
+
+  var flavors = List<Recipe>()
+  for key, recipe in cookbook {
+    check_counted(recipe, stock)
+    if recipe.kind is :flavor { flavors.push(link(recipe, entries[key])) }
+  }
+
+  bases = order_bases(cookbook).map(key => {
+    recipe = cookbook[key]
+    :base(batch_yield) = recipe.kind else panic("only bases were ordered")
+    count = stock.get(key)
+      else fail Source.recipes.mistake(recipe.line, "{recipe.name} has no row in the stock count")
+    Base { recipe: link(recipe, entries[key]), batch_yield, item: Item { key, count } }
+  })
+
+  items = stock.map((key, count) => Item { key, count })
+  Workshop { flavors, bases, ingredients: items.filter(item => not is_base(cookbook, item.key)) }
+}

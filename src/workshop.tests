@@ -1,0 +1,45 @@
+const book_header = "date,recipe,batches\n"
+const stock_header = "item,opening,delivered,closing\n"
+
+fn complaint(recipes_text: Str, book: Str, stock: Str) -> Text {
+  _ = read(recipes_text, book_header + book, stock_header + stock) catch e {
+    return "{e.source} {e.line}: {e.message}"
+  }
+
+  "accepted"
+}
+
+test "a base comes after the bases that it goes into" {
+  shop = read(
+    "syrup Syrup yields 1 kg\n600 g Sugar\nbase Fruit base yields 1 kg\n500 g syrup",
+    book_header,
+    stock_header + "Syrup,0,,0\nSugar,0,,0\nCones,0,,0\nFruit base,0,,0",
+  )
+  expect shop.bases.map(base => base.recipe.name) == ["Fruit base", "Syrup"]
+  expect shop.ingredients.map(item => item.count.name) == ["Sugar", "Cones"]
+}
+
+test "a flavor may have the name of its ingredient" {
+  shop = read(
+    "flavor Ricotta\n900 g Ricotta",
+    book_header + "Mon,ricotta,1\nTue,RICOTTA,0.5",
+    stock_header + "Ricotta,0,,0",
+  )
+  expect shop.flavors.map(flavor => flavor.written()) == [150]
+  expect shop.ingredients.size == 1
+}
+
+test "a name that's missing from another file is refused" {
+  expect complaint("flavor A\n1 g Milk", "Mon,B,1", "Milk,0,,0")
+    == "book 2: there's no recipe for B"
+  expect complaint("flavor A\n1 g Mlik", "", "Milk,0,,0")
+    == "recipes 2: Mlik has no row in the stock count"
+  expect complaint("base B yields 1 g\n1 g Milk", "", "Milk,0,,0")
+    == "recipes 1: B has no row in the stock count"
+}
+
+test "a base that goes into itself is refused" {
+  expect complaint("base A yields 1 g\n1 g A", "", "A,0,,0") == "recipes 1: A goes into A"
+  expect complaint("base A yields 1 g\n1 g B\nbase B yields 1 g\n1 g A", "", "A,0,,0\nB,0,,0")
+    == "recipes 1: A goes into B goes into A"
+}
