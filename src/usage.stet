@@ -1,0 +1,137 @@
+// Expands flavors through their bases, and sets the recorded use beside the counted use.
+//
+// Batches are counted in billionths, so that batches times grams is a whole number of nanograms.
+// An ingredient's use is rounded to grams only once, at the end.
+import ./amounts { Weight, one_batch }
+import ./input { NameKey }
+import ./workshop { Base, Recipe, Workshop }
+
+const billion = 1_000_000_000
+
+pub type Grams = Int where -1_000_000_000_000 <= it <= 1_000_000_000_000
+
+// The recipes come to more than a billion batches of something, or a million tonnes.
+pub data TooLarge {}
+
+type Billionths = Int where -billion * billion <= it <= billion * billion
+
+// So many batches of a recipe, whose parts are charged.
+data Charge { parts: Map<NameKey, Weight>, billionths: Billionths }
+
+fn charge_for(recipe: Recipe, billionths: i128) -> Charge {
+  in_range = Billionths.of(billionths) else fail TooLarge {}
+  Charge { parts: recipe.parts, billionths: in_range }
+}
+
+spec fn exact_draw(charges: [Charge], key: NameKey) -> Int {
+  charges.sum(charge => charge.billionths * (charge.parts.get(key) else 0))
+}
+
+// Returns the nanograms of an item that these charges take directly.
+fn draw(charges: [Charge], key: NameKey) -> i128 {
+  claim result == exact_draw(charges, key)
+
+  charges.sum(charge => i128(charge.billionths) * (charge.parts.get(key) else 0))
+}
+
+// Charges for as much of a base as was drawn, less the grams of it that came out of stock.
+fn charge_base(base: Base, charges: [Charge], from_stock: Int) -> Charge {
+  nanograms = draw(charges, base.item.key) - i128(from_stock) * billion
+  charge_for(base.recipe, nanograms.div_round(base.batch_yield, :half_even) else never)
+}
+
+// Whether the base that's charged for, and the base that was already there or was delivered, come
+// to what was drawn and what's left. The only slack is half a billionth of a batch.
+spec fn is_balanced(base: Base, charged: Int, drawn: Int) -> Bool {
+  count = base.item.count
+  came_in = charged * base.batch_yield + (count.opening + count.delivered) * billion
+  went_out = drawn + count.closing * billion
+  -base.batch_yield <= 2 * (came_in - went_out) <= base.batch_yield
+}
+
+// Returns a charge for each flavor, and then one for each base. The book's lines for bases play no
+// part: a base is already charged through the flavors that drew it and what's left of it.
+fn charge_period(shop: Workshop) -> List<Charge> {
+  claim if succeeds {
+    result.size == shop.flavors.size + shop.bases.size and every at, flavor in shop.flavors {
+      result[at].parts == flavor.parts
+        and result[at].billionths * one_batch == flavor.written() * billion
+    }
+  }
+
+  // Base made earlier is never charged twice.
+  claim if succeeds {
+    every at, base in shop.bases {
+      charge = result[shop.flavors.size + at]
+      charge.parts == base.recipe.parts
+        and is_balanced(base, charge.billionths, exact_draw(result, base.item.key))
+    }
+  }
+
+  var charges = List<Charge>()
+  for flavor in shop.flavors {
+    charges.push(charge_for(flavor, i128(flavor.written()) * (billion / one_batch)))
+  }
+
+  for done, base in shop.bases {
+    invariant charges.size == shop.flavors.size + done
+    invariant every at in 0..done {
+      charge = charges[shop.flavors.size + at]
+      earlier = shop.bases[at]
+      charge.parts == earlier.recipe.parts
+        and is_balanced(earlier, charge.billionths, exact_draw(charges, earlier.item.key))
+    }
+
+    next = charge_base(base, charges, base.item.count.used())
+    prove is_balanced(base, next.billionths, exact_draw(charges, base.item.key))
+
+    // This base draws nothing of itself or of the bases before it, so they stay balanced.
+    prove every at in 0..=done {
+      key = shop.bases[at].item.key
+      exact_draw(charges + [next], key) == exact_draw(charges, key)
+    }
+
+    charges.push(next)
+  }
+
+  charges
+}
+
+fn to_grams(nanograms: i128) -> Grams {
+  Grams.of(nanograms.div_round(billion, :half_even) else never) else fail TooLarge {}
+}
+
+// One ingredient's use over the period.
+pub data Use { counted: Grams, recorded: Grams }
+
+// This is above zero if the ingredient is short: more of it is gone than the book explains.
+pub fn Use.gap(self) -> Int { @counted - @recorded }
+
+// `made` is below zero if more left the refrigerator than the recorded batches drew.
+pub data BaseFlow { drawn: Grams, made: Grams }
+
+// These lists are in the order of the workshop's.
+pub data Usage { bases: List<BaseFlow>, ingredients: List<Use> }
+
+pub fn compare(shop: Workshop) -> Usage {
+  claim if succeeds {
+    result.ingredients.size == shop.ingredients.size and every at, item in shop.ingredients {
+      use = result.ingredients[at]
+      charged = exact_draw(charge_period(shop), item.key)
+      use.counted == item.count.opening + item.count.delivered - item.count.closing
+        and -billion <= 2 * (use.recorded * billion - charged) <= billion
+    }
+  }
+
+  charges = charge_period(shop)
+  bases = shop.bases.map(base => {
+    drawn = to_grams(draw(charges, base.item.key))
+    BaseFlow { drawn, made: Grams.of(drawn - base.item.count.used()) else fail TooLarge {} }
+  })
+
+  ingredients = shop.ingredients.map(item => {
+    Use { counted: item.count.used(), recorded: to_grams(draw(charges, item.key)) }
+  })
+
+  Usage { bases, ingredients }
+}

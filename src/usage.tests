@@ -1,0 +1,72 @@
+// The syrup boils down, and goes both into the base and straight into the sorbet.
+const recipes = """
+  syrup Syrup yields 800 g
+    600 g Sugar
+  base White base yields 9 kg
+    8 kg Milk
+    2 kg Syrup
+  flavor Pistachio
+    4500 g White base
+    500 g Paste
+  flavor Sorbet
+    1 kg Syrup
+  """
+
+// Returns the recorded use of milk, sugar and paste. `white_base` is its opening, delivered and
+// closing cells.
+fn recorded(book: Str, white_base: Str) -> List<Int> {
+  shop = workshop.read(
+    recipes,
+    "date,recipe,batches\n{book}",
+    "item,opening,delivered,closing\nMilk,0,,0\nSugar,0,,0\nPaste,0,,0\nSyrup,0,,0\n"
+      + "White base,{white_base}",
+  )
+  compare(shop).ingredients.map(use => Int(use.recorded))
+}
+
+test "flavors are expanded through their bases and syrups, allowing for yield" {
+  expect recorded("Mon,Pistachio,2", "0,,0") == [8000, 1500, 1000]
+  expect recorded("Mon,Pistachio,0.5\nMon,Sorbet,1", "0,,0") == [2000, 1125, 250]
+}
+
+test "base that's still in the refrigerator is charged now" {
+  expect recorded("Mon,Pistachio,1", "0,,4500") == [8000, 1500, 500]
+}
+
+test "base that was made earlier, or bought, isn't charged" {
+  expect recorded("Mon,Pistachio,1", each("4500,,0", "0,4500,0", "9000,,4500")) == [0, 0, 500]
+}
+
+test "a base that's in the book isn't charged again through its flavors" {
+  expect recorded("Mon,Syrup,2.5\nMon,White base,1\nTue,Pistachio,2", "0,,0") == [8000, 1500, 1000]
+}
+
+test "base that vanished from the refrigerator leaves its ingredients short" {
+  expect recorded("", "4500,,0") == [-4000, -750, 0]
+}
+
+type Few = Int where 1 <= it <= 9
+
+test "two weeks are charged what the fortnight is, whatever was left between them" (
+  first: Few,
+  second: Few,
+  opening: u16,
+  between: u16,
+  closing: u16,
+) {
+  one = recorded("Mon,Pistachio,{first}", "{opening},,{between}")
+  two = recorded("Mon,Pistachio,{second}", "{between},,{closing}")
+  both = recorded("Mon,Pistachio,{first + second}", "{opening},,{closing}")
+
+  // Each of the three is rounded to the gram.
+  for at, grams in both { expect (one[at] + two[at] - grams).abs() <= 1 }
+}
+
+test "an amount that's too large to work out is refused" {
+  shop = workshop.read(
+    "base B yields 1 g\n1000000 kg Milk\nflavor F\n1000000 kg B",
+    "date,recipe,batches\nMon,F,{each("0.01", "1000000")}",
+    "item,opening,delivered,closing\nMilk,0,,0\nB,0,,0",
+  )
+  expect compare(shop) fails TooLarge {}
+}
