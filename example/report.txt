@@ -1,0 +1,17 @@
+Base (grams)  Opening  Delivered    Made   Drawn  Closing
+White base      6,000          0  53,700  45,300   14,400  3 batches in the book
+Sugar syrup     1,500          0  16,611  14,861    3,250  3 batches in the book
+
+Ingredient (grams)  Counted  Recorded     Gap
+Milk                 40,300    37,092  +3,208  short
+Cream                 7,220     6,643    +577  short
+Sugar                 9,320     8,892    +428  short
+Dextrose              1,800     1,718     +82  short
+Milk powder           2,165     1,993    +172  short
+Carob flour             282       261     +21  short
+Pistachio paste       2,515     1,500  +1,015  short
+Hazelnut paste          452       900    -448  over
+Almond paste            905       900      +5
+Cocoa                 1,095     1,050     +45  short
+Ricotta               1,500     1,500       0
+Lemon juice           2,610     2,600     +10

@@ -1,0 +1,20 @@
+// How far a count may be from the book before that needs explaining.
+import ./usage { Use }
+
+pub type Percent = Int where 0 <= it <= 100
+pub type Allowance = Int where 1 <= it <= 1_000_000_000_000  // in grams
+pub type Precision = Int where 1 <= it <= 1_000_000_000      // in grams
+
+// `percent` covers what sticks to the tubs, and `grams` covers the scales.
+pub data Tolerance { percent: Percent, grams: Precision }
+
+pub fn Tolerance.allowance(self, use: Use) -> Allowance {
+  max(@grams, max(use.counted.abs(), use.recorded.abs()) * @percent / 100)
+}
+
+test "the allowance is a share of the larger use, but never less than the scales can show" {
+  tolerance = Tolerance { percent: 2, grams: 10 }
+  expect tolerance.allowance(Use { counted: 5000, recorded: 4000 }) == 100
+  expect tolerance.allowance(Use { counted: 0, recorded: -4000 }) == 80
+  expect tolerance.allowance(Use { counted: 40, recorded: 40 }) == 10
+}
