@@ -9,6 +9,7 @@ import ./workshop { Base, Recipe, Workshop }
 const billion = 1_000_000_000
 
 pub type Grams = Int where -1_000_000_000_000 <= it <= 1_000_000_000_000
+pub type Milligrams = Int where 0 <= it <= 1_000_000_000_000_000
 
 // The recipes come to more than a billion batches of something, or a million tonnes.
 pub data TooLarge {}
@@ -99,6 +100,20 @@ fn charge_period(shop: Workshop) -> List<Charge> {
 
 fn to_grams(nanograms: i128) -> Grams {
   Grams.of(nanograms.div_round(billion, :half_even) else never) else fail TooLarge {}
+}
+
+// Returns how much of each ingredient goes into one batch of a recipe, with its bases expanded.
+pub fn expand_batch(shop: Workshop, recipe: Recipe) -> List<Milligrams> {
+  var charges: List<Charge> = [charge_for(recipe, billion)]
+  for base in shop.bases {
+    charge = charge_base(base, charges, from_stock: 0)
+    if charge.billionths != 0 { charges.push(charge) }
+  }
+
+  shop.ingredients.map(item => {
+    milligrams = draw(charges, item.key).div_round(1_000_000, :half_even) else never
+    Milligrams.of(milligrams) else fail TooLarge {}
+  })
 }
 
 // One ingredient's use over the period.

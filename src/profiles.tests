@@ -1,0 +1,21 @@
+test "a batch is expanded through its bases, whatever is in the refrigerator" {
+  shop = workshop.read(
+    "base Base yields 3 kg\n3 kg Milk\n1 g Salt\nflavor Coffee\n2 kg Base\n40 g Beans",
+    "date,recipe,batches\n",
+    "item,opening,delivered,closing\nMilk,0,,0\nSalt,0,,0\nBeans,0,,0\nBase,9 kg,,0",
+  )
+  expect profiles_of(shop).map(profile => (profile.milligrams, profile.main))
+    == [([2_000_000, 667, 40_000], [0, 2]), ([3_000_000, 1000, 0], [0])]
+}
+
+test "an ingredient is main from 5% of the batch" {
+  expect main_ingredients([901, 50, 49, 0], []) == [0, 1]
+}
+
+test "the heaviest ingredient that a recipe names is main, but a pinch beside it isn't" {
+  expect main_ingredients([970, 20, 10], [1, 2]) == [0, 1]
+}
+
+test "the heaviest ingredient is main even among many" {
+  expect main_ingredients(List.filled(30, Milligrams(10)) + [11], []) == [30]
+}
