@@ -1,0 +1,95 @@
+// The things that may have happened, and the rules for when one of them may be proposed.
+import ./amounts { Batches, one_batch }
+import ./profiles { Profile, profiles_of }
+import ./tolerance { Allowance, Tolerance }
+import ./usage { Grams, Usage, Use }
+import ./workshop { Workshop }
+
+// A recipe is a position in `profiles`, and an ingredient is a position in the other two lists.
+pub data Evidence { profiles: List<Profile>, uses: List<Use>, allowances: List<Allowance> }
+
+pub fn gather(shop: Workshop, usage: Usage, tolerance: Tolerance) -> Evidence {
+  Evidence {
+    profiles: profiles_of(shop),
+    uses: usage.ingredients,
+    allowances: usage.ingredients.map(use => tolerance.allowance(use)),
+  }
+}
+
+pub type Cause = unwritten(recipe: Size)
+
+// `grams` is how much of each ingredient's use this would explain.
+pub data Finding { cause: Cause, batches: Batches, grams: List<Grams> }
+
+pub fn Evidence.causes(self) -> List<Cause> {
+  List.filled_by(@profiles.size, recipe => Cause.unwritten(recipe))
+}
+
+// Returns the milligrams by which one batch of this cause changes an ingredient's use.
+fn Evidence.change(self, cause: Cause, ingredient: Size) -> Int {
+  match cause {
+    :unwritten(recipe) => @profiles[recipe].milligrams[ingredient]
+  }
+}
+
+// Returns the ingredients whose gaps would give this cause away.
+fn Evidence.telltales(self, cause: Cause) -> List<Size> {
+  match cause {
+    :unwritten(recipe) => @profiles[recipe].main
+  }
+}
+
+// Returns none if it's more than any gap can be.
+fn Evidence.grams_for(self, cause: Cause, batches: Batches, ingredient: Size) -> Grams? {
+  Grams.of(try @change(cause, ingredient).mul_div(batches, one_batch * 1000, :half_even))
+}
+
+// Whether a gap goes the way of a change, and is at least half of it.
+fn shows(gap: Int, grams: Int) -> Bool {
+  (grams > 0 and 2 * gap >= grams) or (grams < 0 and 2 * gap <= grams)
+}
+
+// Whether every telltale shows this much of the cause, and some telltale needs explaining. That has
+// to hold of the count itself, and also of what the explanation's other findings have left.
+fn Evidence.supports(self, cause: Cause, batches: Batches, remainder: [Int]) -> Bool {
+  var is_needed = false
+  for at in @telltales(cause) {
+    grams = @grams_for(cause, batches, at) else return false
+    gap = @uses[at].gap()
+    if not shows(gap, grams) or not shows(remainder[at], grams) { return false }
+    if min(gap.abs(), remainder[at].abs()) > @allowances[at] { is_needed = true }
+  }
+
+  is_needed
+}
+
+// Returns the numbers of batches that are worth trying: the sizes that the workshop makes, and the
+// whole numbers on either side of each telltale's gap.
+fn Evidence.sizes(self, cause: Cause, remainder: [Int]) -> List<Batches> {
+  :unwritten(recipe) = cause
+  var sizes = @profiles[recipe].recipe.entries.map(entry => Int(entry.batches))
+  sizes.push(one_batch)
+  for at in @telltales(cause) {
+    milligrams = @change(cause, at)
+    if milligrams == 0 { continue }
+    whole = remainder[at] * 1000 / milligrams
+    sizes.extend([whole * one_batch, (whole + 1) * one_batch])
+  }
+
+  sizes.sort()
+  sizes.dedup()
+  sizes.filter_map(size => Batches.of(size))
+}
+
+fn Evidence.finding(self, cause: Cause, batches: Batches) -> Finding? {
+  var grams = List<Grams>()
+  for at in 0..@uses.size { grams.push(try @grams_for(cause, batches, at)) }
+  Finding { cause, batches, grams }
+}
+
+// Returns the amounts of this cause that may be proposed, with `remainder` still to explain.
+pub fn Evidence.propose(self, cause: Cause, remainder: [Int]) -> List<Finding> {
+  @sizes(cause, remainder)
+    .filter(batches => @supports(cause, batches, remainder))
+    .filter_map(batches => @finding(cause, batches))
+}

@@ -1,0 +1,41 @@
+import ./small_shop { Gaps, base, evidence_with, lemon, pistachio }
+
+// Returns the hundredths of a batch that may be proposed.
+fn proposed(cause: Cause, gaps: Gaps) -> List<Int> {
+  evidence = evidence_with(gaps)
+  evidence.propose(cause, evidence.uses.map(use => use.gap())).map(found => Int(found.batches))
+}
+
+test "an unwritten batch explains all of its ingredients, and not just the main ones" {
+  expect evidence_with(Gaps {}).finding(:unwritten(pistachio), 200) is some(found)
+    and found.grams == [8000, 2000, 1000, 0, 0, 20]
+}
+
+test "an unwritten batch is proposed in the sizes that the gap and the book suggest" {
+  expect proposed(:unwritten(pistachio), Gaps { milk: 4000, sugar: 1000, pistachio_paste: 500 })
+    == [50, 100, 200]
+  expect proposed(:unwritten(lemon), Gaps { sugar: 40_000, lemon_juice: 60_000 })
+    == [100, 4000, 4100]
+}
+
+test "an unwritten batch isn't proposed if one main ingredient isn't short" {
+  gaps = each(
+    Gaps { milk: each(0, -4000), sugar: 1000, pistachio_paste: 500 },
+    Gaps { milk: 4000, pistachio_paste: 500 },
+    Gaps { milk: 4000, sugar: 1000 },
+  )
+  expect proposed(:unwritten(pistachio), gaps).is_empty()
+}
+
+test "a main ingredient has to be short by half of what the batch takes" {
+  expect proposed(:unwritten(base), Gaps { milk: 4000, sugar: 2000 }) == [100]
+  expect proposed(:unwritten(base), Gaps { milk: 3999, sugar: 2000 }).is_empty()
+}
+
+test "a shortage has to be in the count, and can't have been explained already" {
+  short = evidence_with(Gaps { sugar: 1000, lemon_juice: 1500 })
+  expect short.propose(:unwritten(lemon), [0, 0, 0, 0, 1500, 0]).is_empty()
+
+  not_short = evidence_with(Gaps { lemon_juice: 1500 })
+  expect not_short.propose(:unwritten(lemon), [0, 1000, 0, 0, 1500, 0]).is_empty()
+}
