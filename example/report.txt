@@ -15,3 +15,17 @@ Almond paste            905       900      +5
 Cocoa                 1,095     1,050     +45  short
 Ricotta               1,500     1,500       0
 Lemon juice           2,610     2,600     +10
+
+Best explanation
+A. 1 batch of Pistachio made but not written down
+Ingredient (grams)  Recorded       A  Remainder  Counted
+Milk                  37,092  +3,108       +100   40,300
+Cream                  6,643    +557        +20    7,220
+Sugar                  8,892    +408        +20    9,320
+Dextrose               1,718     +82          0    1,800
+Milk powder            1,993    +167         +5    2,165
+Carob flour              261     +19         +2      282
+Pistachio paste        1,500    +500       +515    2,515  short
+Hazelnut paste           900       0       -448      452  over
+Cocoa                  1,050       0        +45    1,095  short
+Still unexplained: Pistachio paste 515 g short, Hazelnut paste 448 g over, Cocoa 45 g short.

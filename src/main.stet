@@ -2,8 +2,10 @@
 import cli
 import io
 import system
+import ./findings
 import ./input { Mistake, Source }
 import ./report
+import ./search
 import ./tolerance { Percent, Precision, Tolerance }
 import ./usage { TooLarge }
 import ./workshop
@@ -15,7 +17,10 @@ data Options {
   stock: cli.File,            // CSV with the columns item, opening, delivered and closing
   tolerance: Percent = 2,     // a gap within this share of an ingredient's use is ordinary
   precision: Precision = 10,  // and so is a gap within this many grams
+  top: Top = 3,               // print up to this many explanations
 }
+
+type Top = Int where it >= 1
 
 Options is cli.Cli {
   recipes as "RECIPES"
@@ -23,6 +28,7 @@ Options is cli.Cli {
   stock as "STOCK"
   tolerance as "--tolerance PERCENT"
   precision as "--precision GRAMS"
+  top as "--top N"
 }
 
 fn Options.file_name(self, source: Source) -> Str {
@@ -40,7 +46,9 @@ fn investigate(options: Options) -> Text {
     io.read_text(options.stock.path()),
   )
   tolerance = Tolerance { percent: options.tolerance, grams: options.precision }
-  report.write(shop, usage.compare(shop), tolerance)
+  compared = usage.compare(shop)
+  evidence = findings.gather(shop, compared, tolerance)
+  report.write(shop, compared, evidence, search.explain(evidence, options.top))
 }
 
 fn report_error(exit_code: u8, message: Str) -> u8 {

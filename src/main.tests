@@ -38,6 +38,25 @@ test "the options set which gaps are ordinary" with scenarios {
   })
 }
 
+test "says so when there's nothing to explain, or nothing that explains it" with scenarios {
+  with_example(() => {
+    write_small_workshop("Mon,Plain,2", "Base,0,,0\nMilk,1010,,0")
+    expect run_command("recipes book stock").stdout
+      .ends_with("+10\n\nThe count agrees with the book, within tolerance.\n")
+
+    write_small_workshop("Mon,Plain,2", "Base,0,,0\nMilk,1000,,0\nCones,50,,0")
+    expect run_command("recipes book stock").stdout
+      .ends_with("short\n\nNo likely explanation fits, so all of the gap remains unexplained.\n")
+  })
+}
+
+test "--top limits the explanations" with scenarios {
+  with_example(() => {
+    printed = run_command("recipes book stock --top 1").stdout
+    expect printed.contains("Best explanation") and not printed.contains("Explanation 2")
+  })
+}
+
 test "an amount below zero comes with its reason" with scenarios {
   with_example(() => {
     write_small_workshop("", "Base,300,,0\nMilk,0,,0\nCones,0,,50")

@@ -2,7 +2,9 @@
 import printf
 import unicode
 import ./amounts { batches_text }
-import ./tolerance { Tolerance }
+import ./findings { Evidence, Finding }
+import ./ledger
+import ./search { Explanation }
 import ./usage { Usage }
 import ./workshop { Workshop }
 
@@ -45,11 +47,11 @@ fn bases_section(shop: Workshop, usage: Usage) -> Text {
   format_table(["Base (grams)", "Opening", "Delivered", "Made", "Drawn", "Closing"], rows) + notes
 }
 
-fn ingredients_section(shop: Workshop, usage: Usage, tolerance: Tolerance) -> Text {
+fn ingredients_section(shop: Workshop, evidence: Evidence) -> Text {
   var rows = List<List<Text>>(), notes = ""
-  for at, use in usage.ingredients {
+  for at, use in evidence.uses {
     name = shop.ingredients[at].count.name
-    allowance = tolerance.allowance(use)
+    allowance = evidence.allowances[at]
     rows.push([
       name,
       use.counted.with_commas(),
@@ -65,9 +67,76 @@ fn ingredients_section(shop: Workshop, usage: Usage, tolerance: Tolerance) -> Te
   format_table(["Ingredient (grams)", "Counted", "Recorded", "Gap"], rows) + notes
 }
 
-pub fn write(shop: Workshop, usage: Usage, tolerance: Tolerance) -> Text {
+fn describe(finding: Finding, evidence: Evidence) -> Text {
+  amount = batches_text(finding.batches)
+  match finding.cause {
+    :unwritten(recipe) => {
+      profile = evidence.profiles[recipe]
+      if profile.is_base {
+        "{amount} of {profile.recipe.name} gone, but not into any written flavor"
+      } else {
+        "{amount} of {profile.recipe.name} made but not written down"
+      }
+    }
+  }
+}
+
+// Findings are lettered from A.
+fn letter(position: Size) -> Text { "{Char(u8('A' + position))}" }
+
+// The table has the ingredients that the explanation touches, and those that still need explaining.
+fn explanation_section(shop: Workshop, evidence: Evidence, findings: [Finding]) -> Text {
+  var text = "", rows = List<List<Text>>(), unexplained = List<Text>()
+  for at, finding in findings {
+    text.add(sentence("{letter(at)}. {describe(finding, evidence)}"))
+  }
+
+  for at, account in ledger.accounts(evidence.uses, findings) {
+    name = shop.ingredients[at].count.name
+    verdict = remark(account.remainder, evidence.allowances[at])
+    if not verdict.is_empty() {
+      unexplained.push("{name} {account.remainder.abs().with_commas()} g {verdict}")
+    } else if account.explained.all(grams => grams == 0) {
+      continue
+    }
+
+    rows.push(
+      [name, account.recorded.with_commas()]
+        + account.explained.map(grams => signed(grams))
+        + [signed(account.remainder), account.counted.with_commas(), verdict]
+    )
+  }
+
+  letters = List.filled_by(findings.size, at => letter(at))
+  header: List<Text> = ["Ingredient (grams)", "Recorded"]
+  text.add(format_table(header + letters + ["Remainder", "Counted"], rows))
+  if unexplained.is_empty() { return text + "What remains is within tolerance.\n" }
+  text + sentence("Still unexplained: {unexplained.join(", ")}.")
+}
+
+fn is_in_order(evidence: Evidence) -> Bool {
+  every at, use in evidence.uses { use.gap().abs() <= evidence.allowances[at] }
+}
+
+pub fn write(
+  shop: Workshop,
+  usage: Usage,
+  evidence: Evidence,
+  explanations: [Explanation],
+) -> Text {
   var sections = List<Text>()
   if not shop.bases.is_empty() { sections.push(bases_section(shop, usage)) }
-  sections.push(ingredients_section(shop, usage, tolerance))
+  sections.push(ingredients_section(shop, evidence))
+  for rank, explanation in explanations {
+    title = if rank == 0 { "Best explanation" } else { "Explanation {rank + 1}" }
+    sections.push("{title}\n" + explanation_section(shop, evidence, explanation.findings))
+  }
+
+  if is_in_order(evidence) {
+    sections.push("The count agrees with the book, within tolerance.\n")
+  } else if explanations.is_empty() {
+    sections.push("No likely explanation fits, so all of the gap remains unexplained.\n")
+  }
+
   sections.join("\n")
 }

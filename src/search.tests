@@ -1,0 +1,22 @@
+import ./findings { Cause }
+import ./small_shop { Gaps, base, evidence_with, pistachio }
+
+fn explanations(gaps: Gaps) -> List<List<(Cause, Int)>> {
+  explain(evidence_with(gaps), 3).map(explanation => {
+    explanation.findings.map(finding => (finding.cause, Int(finding.batches)))
+  })
+}
+
+test "the explanation that fits all the ingredients comes first" {
+  found = explanations(Gaps { milk: 8100, sugar: 1950, pistachio_paste: 1010, salt: 20 })
+  expect found == [[(:unwritten(pistachio), 200)], [(:unwritten(base), 100)]]
+}
+
+test "nothing is proposed for ordinary gaps" {
+  expect explanations(Gaps {}).is_empty()
+  expect explanations(Gaps { milk: 300, sugar: 100, pistachio_paste: 20, salt: -10 }).is_empty()
+}
+
+test "nothing is proposed for paste that's gone by itself" {
+  expect explanations(Gaps { pistachio_paste: 500, milk: 50, sugar: 20 }).is_empty()
+}
