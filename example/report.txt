@@ -17,6 +17,20 @@ Ricotta               1,500     1,500       0
 Lemon juice           2,610     2,600     +10
 
 Best explanation
+A. 1 batch of Pistachio written down as Hazelnut (see 2027-01-05, 2027-01-07)
+Ingredient (grams)  Recorded     A  Remainder  Counted
+Milk                  37,092   -35     +3,243   40,300  short
+Cream                  6,643    -6       +583    7,220  short
+Sugar                  8,892    -5       +433    9,320  short
+Dextrose               1,718    -1        +83    1,800  short
+Milk powder            1,993    -2       +174    2,165  short
+Carob flour              261     0        +21      282  short
+Pistachio paste        1,500  +500       +515    2,515  short
+Hazelnut paste           900  -450         +2      452
+Cocoa                  1,050     0        +45    1,095  short
+Still unexplained: Milk 3,243 g short, Cream 583 g short, Sugar 433 g short, Dextrose 83 g short, Milk powder 174 g short, Carob flour 21 g short, Pistachio paste 515 g short, Cocoa 45 g short.
+
+Explanation 2
 A. 1 batch of Pistachio made but not written down
 Ingredient (grams)  Recorded       A  Remainder  Counted
 Milk                  37,092  +3,108       +100   40,300

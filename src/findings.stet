@@ -16,26 +16,53 @@ pub fn gather(shop: Workshop, usage: Usage, tolerance: Tolerance) -> Evidence {
   }
 }
 
-pub type Cause = unwritten(recipe: Size)
+pub type Cause =
+  | unwritten(recipe: Size)
+  | wrong_flavor(written: Size, made: Size)
+  | never_made(flavor: Size)
+
+// Returns the recipe whose recorded batches this cause says were wrong.
+pub fn Cause.corrects(self) -> Size? {
+  match self {
+    :unwritten(_) => none
+    :wrong_flavor(recipe, _) | :never_made(recipe) => recipe
+  }
+}
 
 // `grams` is how much of each ingredient's use this would explain.
 pub data Finding { cause: Cause, batches: Batches, grams: List<Grams> }
 
+// Among causes that fit equally well, the one that's earlier here is printed first.
 pub fn Evidence.causes(self) -> List<Cause> {
-  List.filled_by(@profiles.size, recipe => Cause.unwritten(recipe))
+  var causes = List.filled_by(@profiles.size, recipe => Cause.unwritten(recipe))
+  for written, profile in @profiles {
+    if profile.is_base or profile.recipe.entries.is_empty() { continue }
+    for made, other in @profiles {
+      if made != written and not other.is_base { causes.push(:wrong_flavor(written, made)) }
+    }
+
+    causes.push(:never_made(written))
+  }
+
+  causes
 }
 
 // Returns the milligrams by which one batch of this cause changes an ingredient's use.
 fn Evidence.change(self, cause: Cause, ingredient: Size) -> Int {
   match cause {
     :unwritten(recipe) => @profiles[recipe].milligrams[ingredient]
+    :wrong_flavor(written, made) => {
+      @profiles[made].milligrams[ingredient] - @profiles[written].milligrams[ingredient]
+    }
+    :never_made(flavor) => -@profiles[flavor].milligrams[ingredient]
   }
 }
 
 // Returns the ingredients whose gaps would give this cause away.
 fn Evidence.telltales(self, cause: Cause) -> List<Size> {
   match cause {
-    :unwritten(recipe) => @profiles[recipe].main
+    :unwritten(recipe) | :never_made(recipe) => @profiles[recipe].main
+    :wrong_flavor(written, made) => @profiles[written].main + @profiles[made].main
   }
 }
 
@@ -55,6 +82,10 @@ fn Evidence.supports(self, cause: Cause, batches: Batches, remainder: [Int]) -> 
   var is_needed = false
   for at in @telltales(cause) {
     grams = @grams_for(cause, batches, at) else return false
+
+    // Two flavors may take nearly the same milk, and the count can't show so small a difference.
+    if cause is :wrong_flavor(_, _) and grams.abs() <= @allowances[at] { continue }
+
     gap = @uses[at].gap()
     if not shows(gap, grams) or not shows(remainder[at], grams) { return false }
     if min(gap.abs(), remainder[at].abs()) > @allowances[at] { is_needed = true }
@@ -63,12 +94,26 @@ fn Evidence.supports(self, cause: Cause, batches: Batches, remainder: [Int]) -> 
   is_needed
 }
 
+// Whether the book has this many batches for the cause to correct.
+fn Evidence.has_room(self, cause: Cause, batches: Batches) -> Bool {
+  recipe = cause.corrects() else return true
+  batches <= @profiles[recipe].recipe.written()
+}
+
+fn Evidence.usual_sizes(self, recipe: Size) -> List<Int> {
+  @profiles[recipe].recipe.entries.map(entry => Int(entry.batches)) + [one_batch]
+}
+
 // Returns the numbers of batches that are worth trying: the sizes that the workshop makes, and the
 // whole numbers on either side of each telltale's gap.
 fn Evidence.sizes(self, cause: Cause, remainder: [Int]) -> List<Batches> {
-  :unwritten(recipe) = cause
-  var sizes = @profiles[recipe].recipe.entries.map(entry => Int(entry.batches))
-  sizes.push(one_batch)
+  var sizes: List<Int> = match cause {
+    :unwritten(recipe) => @usual_sizes(recipe)
+    :wrong_flavor(recipe, _) | :never_made(recipe) => {
+      @usual_sizes(recipe) + [@profiles[recipe].recipe.written()]
+    }
+  }
+
   for at in @telltales(cause) {
     milligrams = @change(cause, at)
     if milligrams == 0 { continue }
@@ -90,6 +135,6 @@ fn Evidence.finding(self, cause: Cause, batches: Batches) -> Finding? {
 // Returns the amounts of this cause that may be proposed, with `remainder` still to explain.
 pub fn Evidence.propose(self, cause: Cause, remainder: [Int]) -> List<Finding> {
   @sizes(cause, remainder)
-    .filter(batches => @supports(cause, batches, remainder))
+    .filter(batches => @has_room(cause, batches) and @supports(cause, batches, remainder))
     .filter_map(batches => @finding(cause, batches))
 }

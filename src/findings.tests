@@ -1,4 +1,4 @@
-import ./small_shop { Gaps, base, evidence_with, lemon, pistachio }
+import ./small_shop { Gaps, base, evidence_with, hazelnut, lemon, pistachio }
 
 // Returns the hundredths of a batch that may be proposed.
 fn proposed(cause: Cause, gaps: Gaps) -> List<Int> {
@@ -38,4 +38,24 @@ test "a shortage has to be in the count, and can't have been explained already" 
 
   not_short = evidence_with(Gaps { lemon_juice: 1500 })
   expect not_short.propose(:unwritten(lemon), [0, 1000, 0, 0, 1500, 0]).is_empty()
+}
+
+test "a wrong flavor needs one paste short and the other over" {
+  cause = Cause.wrong_flavor(hazelnut, pistachio)
+  expect proposed(cause, Gaps { pistachio_paste: 500, hazelnut_paste: -390 }) == [100]
+  expect proposed(cause, each(Gaps { pistachio_paste: 500 }, Gaps { hazelnut_paste: -400 }))
+    .is_empty()
+}
+
+test "no more batches are corrected than the book has" {
+  expect proposed(:wrong_flavor(hazelnut, pistachio), Gaps {
+    pistachio_paste: 2500,
+    hazelnut_paste: -2000,
+  }) == [100, 200]
+
+  expect proposed(:never_made(lemon), Gaps { sugar: -3000, lemon_juice: -4500 }) == [100]
+}
+
+test "a batch that was never made leaves all its main ingredients over" {
+  expect proposed(:never_made(lemon), Gaps { lemon_juice: -1500 }).is_empty()
 }

@@ -6,7 +6,7 @@ import ./findings { Evidence, Finding }
 import ./ledger
 import ./search { Explanation }
 import ./usage { Usage }
-import ./workshop { Workshop }
+import ./workshop { Recipe, Workshop }
 
 // Names come from the files, so they may hold control characters.
 fn sentence(text: Str) -> Text { "{printf.replace_control_chars(text)}\n" }
@@ -67,16 +67,27 @@ fn ingredients_section(shop: Workshop, evidence: Evidence) -> Text {
   format_table(["Ingredient (grams)", "Counted", "Recorded", "Gap"], rows) + notes
 }
 
+// Returns the dates on which the book has this recipe, to show where to look.
+fn dates_of(recipe: Recipe) -> Text {
+  dates = Set.of(recipe.entries.map(entry => entry.date).filter(date => not date.is_empty()))
+  if dates.is_empty() { "" } else { " (see {dates.keys().join(", ")})" }
+}
+
 fn describe(finding: Finding, evidence: Evidence) -> Text {
   amount = batches_text(finding.batches)
   match finding.cause {
-    :unwritten(recipe) => {
-      profile = evidence.profiles[recipe]
-      if profile.is_base {
-        "{amount} of {profile.recipe.name} gone, but not into any written flavor"
-      } else {
-        "{amount} of {profile.recipe.name} made but not written down"
-      }
+    :unwritten(at) if evidence.profiles[at].is_base => {
+      "{amount} of {evidence.profiles[at].recipe.name} gone, but not into any written flavor"
+    }
+    :unwritten(at) => "{amount} of {evidence.profiles[at].recipe.name} made but not written down"
+    :wrong_flavor(written, made) => {
+      recipe = evidence.profiles[written].recipe
+      "{amount} of {evidence.profiles[made].recipe.name} written down as {recipe.name}"
+        + dates_of(recipe)
+    }
+    :never_made(at) => {
+      recipe = evidence.profiles[at].recipe
+      "{amount} of {recipe.name} written down but never made{dates_of(recipe)}"
     }
   }
 }

@@ -1,5 +1,5 @@
 import ./findings { Cause }
-import ./small_shop { Gaps, base, evidence_with, pistachio }
+import ./small_shop { Gaps, base, evidence_with, hazelnut, lemon, pistachio }
 
 fn explanations(gaps: Gaps) -> List<List<(Cause, Int)>> {
   explain(evidence_with(gaps), 3).map(explanation => {
@@ -19,4 +19,13 @@ test "nothing is proposed for ordinary gaps" {
 
 test "nothing is proposed for paste that's gone by itself" {
   expect explanations(Gaps { pistachio_paste: 500, milk: 50, sugar: 20 }).is_empty()
+}
+
+test "finds a wrong flavor" {
+  expect explanations(Gaps { pistachio_paste: 505, hazelnut_paste: -395, milk: 120 })
+    == [[(:wrong_flavor(hazelnut, pistachio), 100)]]
+}
+
+test "finds a batch that was written down and never made" {
+  expect explanations(Gaps { sugar: -990, lemon_juice: -1500 }) == [[(:never_made(lemon), 100)]]
 }
