@@ -31,6 +31,20 @@ Cocoa                  1,050     0        +45    1,095  short
 Still unexplained: Milk 3,243 g short, Cream 583 g short, Sugar 433 g short, Dextrose 83 g short, Milk powder 174 g short, Carob flour 21 g short, Pistachio paste 515 g short, Cocoa 45 g short.
 
 Explanation 2
+A. 1 batch of Hazelnut made with Pistachio paste in place of Hazelnut paste (see 2027-01-05, 2027-01-07)
+Ingredient (grams)  Recorded     A  Remainder  Counted
+Milk                  37,092     0     +3,208   40,300  short
+Cream                  6,643     0       +577    7,220  short
+Sugar                  8,892     0       +428    9,320  short
+Dextrose               1,718     0        +82    1,800  short
+Milk powder            1,993     0       +172    2,165  short
+Carob flour              261     0        +21      282  short
+Pistachio paste        1,500  +450       +565    2,515  short
+Hazelnut paste           900  -450         +2      452
+Cocoa                  1,050     0        +45    1,095  short
+Still unexplained: Milk 3,208 g short, Cream 577 g short, Sugar 428 g short, Dextrose 82 g short, Milk powder 172 g short, Carob flour 21 g short, Pistachio paste 565 g short, Cocoa 45 g short.
+
+Explanation 3
 A. 1 batch of Pistachio made but not written down
 Ingredient (grams)  Recorded       A  Remainder  Counted
 Milk                  37,092  +3,108       +100   40,300

@@ -1,5 +1,5 @@
 // The things that may have happened, and the rules for when one of them may be proposed.
-import ./amounts { Batches, one_batch }
+import ./amounts { Batches, Weight, one_batch }
 import ./profiles { Profile, profiles_of }
 import ./tolerance { Allowance, Tolerance }
 import ./usage { Grams, Usage, Use }
@@ -10,7 +10,7 @@ pub data Evidence { profiles: List<Profile>, uses: List<Use>, allowances: List<A
 
 pub fn gather(shop: Workshop, usage: Usage, tolerance: Tolerance) -> Evidence {
   Evidence {
-    profiles: profiles_of(shop),
+    profiles: profiles_of(shop, usage),
     uses: usage.ingredients,
     allowances: usage.ingredients.map(use => tolerance.allowance(use)),
   }
@@ -20,23 +20,44 @@ pub type Cause =
   | unwritten(recipe: Size)
   | wrong_flavor(written: Size, made: Size)
   | never_made(flavor: Size)
+  | substitution(Swap)
 
-// Returns the recipe whose recorded batches this cause says were wrong.
-pub fn Cause.corrects(self) -> Size? {
+// In one recipe, `stand_in` took the place of `left_out`, gram for gram.
+pub data Swap { recipe: Size, left_out: Size, stand_in: Size, grams: Weight }
+
+// Returns the recipe whose recorded batches this cause adds to or corrects.
+pub fn Cause.recipe(self) -> Size {
   match self {
-    :unwritten(_) => none
-    :wrong_flavor(recipe, _) | :never_made(recipe) => recipe
+    :unwritten(recipe) | :wrong_flavor(recipe, _) | :never_made(recipe) => recipe
+    :substitution(swap) => swap.recipe
   }
 }
 
 // `grams` is how much of each ingredient's use this would explain.
 pub data Finding { cause: Cause, batches: Batches, grams: List<Grams> }
 
+// Any two ingredients could be swapped, so this needs one to be plainly over and one plainly short.
+fn Evidence.swaps(self) -> List<Swap> {
+  var short = List<Size>(), swaps = List<Swap>()
+  for at, use in @uses {
+    if use.gap() > @allowances[at] { short.push(at) }
+  }
+
+  for recipe, profile in @profiles {
+    for left_out, grams in profile.named {
+      if profile.recorded == 0 or @uses[left_out].gap() >= -@allowances[left_out] { continue }
+      for stand_in in short { swaps.push(Swap { recipe, left_out, stand_in, grams }) }
+    }
+  }
+
+  swaps
+}
+
 // Among causes that fit equally well, the one that's earlier here is printed first.
 pub fn Evidence.causes(self) -> List<Cause> {
   var causes = List.filled_by(@profiles.size, recipe => Cause.unwritten(recipe))
   for written, profile in @profiles {
-    if profile.is_base or profile.recipe.entries.is_empty() { continue }
+    if profile.is_base or profile.recorded == 0 { continue }
     for made, other in @profiles {
       if made != written and not other.is_base { causes.push(:wrong_flavor(written, made)) }
     }
@@ -44,7 +65,7 @@ pub fn Evidence.causes(self) -> List<Cause> {
     causes.push(:never_made(written))
   }
 
-  causes
+  causes + @swaps().map(swap => Cause.substitution(swap))
 }
 
 // Returns the milligrams by which one batch of this cause changes an ingredient's use.
@@ -55,6 +76,9 @@ fn Evidence.change(self, cause: Cause, ingredient: Size) -> Int {
       @profiles[made].milligrams[ingredient] - @profiles[written].milligrams[ingredient]
     }
     :never_made(flavor) => -@profiles[flavor].milligrams[ingredient]
+    :substitution(swap) if ingredient == swap.stand_in => swap.grams * 1000
+    :substitution(swap) if ingredient == swap.left_out => -swap.grams * 1000
+    :substitution(_) => 0
   }
 }
 
@@ -63,6 +87,7 @@ fn Evidence.telltales(self, cause: Cause) -> List<Size> {
   match cause {
     :unwritten(recipe) | :never_made(recipe) => @profiles[recipe].main
     :wrong_flavor(written, made) => @profiles[written].main + @profiles[made].main
+    :substitution(swap) => [swap.left_out, swap.stand_in]
   }
 }
 
@@ -96,24 +121,15 @@ fn Evidence.supports(self, cause: Cause, batches: Batches, remainder: [Int]) -> 
 
 // Whether the book has this many batches for the cause to correct.
 fn Evidence.has_room(self, cause: Cause, batches: Batches) -> Bool {
-  recipe = cause.corrects() else return true
-  batches <= @profiles[recipe].recipe.written()
-}
-
-fn Evidence.usual_sizes(self, recipe: Size) -> List<Int> {
-  @profiles[recipe].recipe.entries.map(entry => Int(entry.batches)) + [one_batch]
+  cause is :unwritten(_) or batches <= @profiles[cause.recipe()].recorded
 }
 
 // Returns the numbers of batches that are worth trying: the sizes that the workshop makes, and the
 // whole numbers on either side of each telltale's gap.
 fn Evidence.sizes(self, cause: Cause, remainder: [Int]) -> List<Batches> {
-  var sizes: List<Int> = match cause {
-    :unwritten(recipe) => @usual_sizes(recipe)
-    :wrong_flavor(recipe, _) | :never_made(recipe) => {
-      @usual_sizes(recipe) + [@profiles[recipe].recipe.written()]
-    }
-  }
-
+  profile = @profiles[cause.recipe()]
+  var sizes = profile.recipe.entries.map(entry => Int(entry.batches)) + [one_batch]
+  if cause is not :unwritten(_) { sizes.push(profile.recorded) }
   for at in @telltales(cause) {
     milligrams = @change(cause, at)
     if milligrams == 0 { continue }

@@ -1,10 +1,17 @@
 // What one batch of each recipe would do to the stock count.
-import ./usage { Milligrams, expand_batch }
+import ./amounts { Weight, one_batch }
+import ./usage { Milligrams, Usage, expand_batch }
 import ./workshop { Recipe, Workshop }
 
-// `milligrams` has an amount for each of the workshop's ingredients, and `main` has positions in
-// it.
-pub data Profile { recipe: Recipe, is_base: Bool, milligrams: List<Milligrams>, main: List<Size> }
+// An ingredient is a position in the workshop's list of them.
+pub data Profile {
+  recipe: Recipe,
+  is_base: Bool,
+  recorded: Size,                // the hundredths of a batch that recorded use has
+  named: Map<Size, Weight>,      // the ingredients that the recipe names itself
+  milligrams: List<Milligrams>,  // each ingredient in one batch, with the bases expanded
+  main: List<Size>,
+}
 
 const main_percent = 5
 
@@ -35,18 +42,27 @@ fn main_ingredients(milligrams: [Milligrams], named: [Size]) -> List<Size> {
   main
 }
 
-fn profile_of(shop: Workshop, recipe: Recipe, is_base: Bool) -> Profile {
-  var named = List<Size>()
+fn profile_of(shop: Workshop, recipe: Recipe, is_base: Bool, recorded: Size) -> Profile {
+  var named = Map<Size, Weight>()
   for at, item in shop.ingredients {
-    if recipe.parts.has(item.key) { named.push(at) }
+    if recipe.parts.get(item.key) is some(grams) { named[at] = grams }
   }
 
   milligrams = expand_batch(shop, recipe)
-  Profile { recipe, is_base, main: main_ingredients(milligrams, named), milligrams }
+  main = main_ingredients(milligrams, named.keys())
+  Profile { recipe, is_base, recorded, named, milligrams, main }
 }
 
 // Returns a profile for each flavor, and then for each base.
-pub fn profiles_of(shop: Workshop) -> List<Profile> {
-  shop.flavors.map(flavor => profile_of(shop, flavor, is_base: false))
-    + shop.bases.map(base => profile_of(shop, base.recipe, is_base: true))
+pub fn profiles_of(shop: Workshop, usage: Usage) -> List<Profile> {
+  var profiles = shop.flavors.map(flavor => profile_of(shop, flavor, false, flavor.written()))
+  for at, base in shop.bases {
+    // If a base only left the refrigerator, there's no batch of it in which to find a mistake.
+    made = max(usage.bases[at].made, 0)
+    profiles.push(
+      profile_of(shop, base.recipe, true, (made * one_batch).ceil_div(base.batch_yield))
+    )
+  }
+
+  profiles
 }

@@ -4,7 +4,7 @@ test "a batch is expanded through its bases, whatever is in the refrigerator" {
     "date,recipe,batches\n",
     "item,opening,delivered,closing\nMilk,0,,0\nSalt,0,,0\nBeans,0,,0\nBase,9 kg,,0",
   )
-  expect profiles_of(shop).map(profile => (profile.milligrams, profile.main))
+  expect profiles_of(shop, usage.compare(shop)).map(profile => (profile.milligrams, profile.main))
     == [([2_000_000, 667, 40_000], [0, 2]), ([3_000_000, 1000, 0], [0])]
 }
 

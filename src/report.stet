@@ -73,21 +73,22 @@ fn dates_of(recipe: Recipe) -> Text {
   if dates.is_empty() { "" } else { " (see {dates.keys().join(", ")})" }
 }
 
-fn describe(finding: Finding, evidence: Evidence) -> Text {
+fn describe(finding: Finding, shop: Workshop, evidence: Evidence) -> Text {
   amount = batches_text(finding.batches)
+  profile = evidence.profiles[finding.cause.recipe()]
+  name = profile.recipe.name
+  dates = dates_of(profile.recipe)
   match finding.cause {
-    :unwritten(at) if evidence.profiles[at].is_base => {
-      "{amount} of {evidence.profiles[at].recipe.name} gone, but not into any written flavor"
+    :unwritten(_) if profile.is_base => "{amount} of {name} gone, but not into any written flavor"
+    :unwritten(_) => "{amount} of {name} made but not written down"
+    :wrong_flavor(_, made) => {
+      "{amount} of {evidence.profiles[made].recipe.name} written down as {name}{dates}"
     }
-    :unwritten(at) => "{amount} of {evidence.profiles[at].recipe.name} made but not written down"
-    :wrong_flavor(written, made) => {
-      recipe = evidence.profiles[written].recipe
-      "{amount} of {evidence.profiles[made].recipe.name} written down as {recipe.name}"
-        + dates_of(recipe)
-    }
-    :never_made(at) => {
-      recipe = evidence.profiles[at].recipe
-      "{amount} of {recipe.name} written down but never made{dates_of(recipe)}"
+    :never_made(_) => "{amount} of {name} written down but never made{dates}"
+    :substitution(swap) => {
+      stand_in = shop.ingredients[swap.stand_in].count.name
+      left_out = shop.ingredients[swap.left_out].count.name
+      "{amount} of {name} made with {stand_in} in place of {left_out}{dates}"
     }
   }
 }
@@ -99,7 +100,7 @@ fn letter(position: Size) -> Text { "{Char(u8('A' + position))}" }
 fn explanation_section(shop: Workshop, evidence: Evidence, findings: [Finding]) -> Text {
   var text = "", rows = List<List<Text>>(), unexplained = List<Text>()
   for at, finding in findings {
-    text.add(sentence("{letter(at)}. {describe(finding, evidence)}"))
+    text.add(sentence("{letter(at)}. {describe(finding, shop, evidence)}"))
   }
 
   for at, account in ledger.accounts(evidence.uses, findings) {

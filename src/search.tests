@@ -1,4 +1,4 @@
-import ./findings { Cause }
+import ./findings { Cause, Swap }
 import ./small_shop { Gaps, base, evidence_with, hazelnut, lemon, pistachio }
 
 fn explanations(gaps: Gaps) -> List<List<(Cause, Int)>> {
@@ -21,11 +21,22 @@ test "nothing is proposed for paste that's gone by itself" {
   expect explanations(Gaps { pistachio_paste: 500, milk: 50, sugar: 20 }).is_empty()
 }
 
-test "finds a wrong flavor" {
+test "finds a wrong flavor, and offers the substitution that's nearly the same" {
+  swap = Swap { recipe: hazelnut, left_out: 3, stand_in: 2, grams: 400 }
   expect explanations(Gaps { pistachio_paste: 505, hazelnut_paste: -395, milk: 120 })
-    == [[(:wrong_flavor(hazelnut, pistachio), 100)]]
+    == [[(:wrong_flavor(hazelnut, pistachio), 100)], [(:substitution(swap), 100)]]
 }
 
 test "finds a batch that was written down and never made" {
   expect explanations(Gaps { sugar: -990, lemon_juice: -1500 }) == [[(:never_made(lemon), 100)]]
+}
+
+test "finds a substitution in a flavor or in a base" {
+  juice_for_paste = Swap { recipe: pistachio, left_out: 2, stand_in: 4, grams: 500 }
+  expect explanations(Gaps { pistachio_paste: -1000, lemon_juice: 1000 })
+    == [[(:substitution(juice_for_paste), 200)]]
+
+  milk_for_sugar = Swap { recipe: base, left_out: 1, stand_in: 0, grams: 2000 }
+  expect explanations(Gaps { sugar: -2000, milk: 2000 })[0]
+    == [(:substitution(milk_for_sugar), 100)]
 }
