@@ -18,42 +18,45 @@ Lemon juice           2,610     2,600     +10
 
 Best explanation
 A. 1 batch of Pistachio written down as Hazelnut (see 2027-01-05, 2027-01-07)
-Ingredient (grams)  Recorded     A  Remainder  Counted
-Milk                  37,092   -35     +3,243   40,300  short
-Cream                  6,643    -6       +583    7,220  short
-Sugar                  8,892    -5       +433    9,320  short
-Dextrose               1,718    -1        +83    1,800  short
-Milk powder            1,993    -2       +174    2,165  short
-Carob flour              261     0        +21      282  short
-Pistachio paste        1,500  +500       +515    2,515  short
-Hazelnut paste           900  -450         +2      452
-Cocoa                  1,050     0        +45    1,095  short
-Still unexplained: Milk 3,243 g short, Cream 583 g short, Sugar 433 g short, Dextrose 83 g short, Milk powder 174 g short, Carob flour 21 g short, Pistachio paste 515 g short, Cocoa 45 g short.
+B. 1 batch of Pistachio made but not written down
+Ingredient (grams)  Recorded     A       B  Remainder  Counted
+Milk                  37,092   -35  +3,108       +135   40,300
+Cream                  6,643    -6    +557        +26    7,220
+Sugar                  8,892    -5    +408        +25    9,320
+Dextrose               1,718    -1     +82         +1    1,800
+Milk powder            1,993    -2    +167         +7    2,165
+Carob flour              261     0     +19         +2      282
+Pistachio paste        1,500  +500    +500        +15    2,515
+Hazelnut paste           900  -450       0         +2      452
+Cocoa                  1,050     0       0        +45    1,095  short
+Still unexplained: Cocoa 45 g short.
 
 Explanation 2
 A. 1 batch of Hazelnut made with Pistachio paste in place of Hazelnut paste (see 2027-01-05, 2027-01-07)
-Ingredient (grams)  Recorded     A  Remainder  Counted
-Milk                  37,092     0     +3,208   40,300  short
-Cream                  6,643     0       +577    7,220  short
-Sugar                  8,892     0       +428    9,320  short
-Dextrose               1,718     0        +82    1,800  short
-Milk powder            1,993     0       +172    2,165  short
-Carob flour              261     0        +21      282  short
-Pistachio paste        1,500  +450       +565    2,515  short
-Hazelnut paste           900  -450         +2      452
-Cocoa                  1,050     0        +45    1,095  short
-Still unexplained: Milk 3,208 g short, Cream 577 g short, Sugar 428 g short, Dextrose 82 g short, Milk powder 172 g short, Carob flour 21 g short, Pistachio paste 565 g short, Cocoa 45 g short.
+B. 1 batch of Pistachio made but not written down
+Ingredient (grams)  Recorded     A       B  Remainder  Counted
+Milk                  37,092     0  +3,108       +100   40,300
+Cream                  6,643     0    +557        +20    7,220
+Sugar                  8,892     0    +408        +20    9,320
+Dextrose               1,718     0     +82          0    1,800
+Milk powder            1,993     0    +167         +5    2,165
+Carob flour              261     0     +19         +2      282
+Pistachio paste        1,500  +450    +500        +65    2,515  short
+Hazelnut paste           900  -450       0         +2      452
+Cocoa                  1,050     0       0        +45    1,095  short
+Still unexplained: Pistachio paste 65 g short, Cocoa 45 g short.
 
 Explanation 3
-A. 1 batch of Pistachio made but not written down
-Ingredient (grams)  Recorded       A  Remainder  Counted
-Milk                  37,092  +3,108       +100   40,300
-Cream                  6,643    +557        +20    7,220
-Sugar                  8,892    +408        +20    9,320
-Dextrose               1,718     +82          0    1,800
-Milk powder            1,993    +167         +5    2,165
-Carob flour              261     +19         +2      282
-Pistachio paste        1,500    +500       +515    2,515  short
-Hazelnut paste           900       0       -448      452  over
-Cocoa                  1,050       0        +45    1,095  short
-Still unexplained: Pistachio paste 515 g short, Hazelnut paste 448 g over, Cocoa 45 g short.
+A. 1 batch of Hazelnut made with Milk in place of Hazelnut paste (see 2027-01-05, 2027-01-07)
+B. 1 batch of Pistachio made but not written down
+Ingredient (grams)  Recorded     A       B  Remainder  Counted
+Milk                  37,092  +450  +3,108       -350   40,300
+Cream                  6,643     0    +557        +20    7,220
+Sugar                  8,892     0    +408        +20    9,320
+Dextrose               1,718     0     +82          0    1,800
+Milk powder            1,993     0    +167         +5    2,165
+Carob flour              261     0     +19         +2      282
+Pistachio paste        1,500     0    +500       +515    2,515  short
+Hazelnut paste           900  -450       0         +2      452
+Cocoa                  1,050     0       0        +45    1,095  short
+Still unexplained: Pistachio paste 515 g short, Cocoa 45 g short.

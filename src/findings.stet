@@ -119,9 +119,19 @@ fn Evidence.supports(self, cause: Cause, batches: Batches, remainder: [Int]) -> 
   is_needed
 }
 
-// Whether the book has this many batches for the cause to correct.
-fn Evidence.has_room(self, cause: Cause, batches: Batches) -> Bool {
-  cause is :unwritten(_) or batches <= @profiles[cause.recipe()].recorded
+// Whether the cause has this many batches to correct, which `earlier` haven't corrected already.
+fn Evidence.has_room(self, cause: Cause, batches: Batches, earlier: [Finding]) -> Bool {
+  if cause is :unwritten(_) { return true }
+  recipe = cause.recipe()
+  taken = earlier.sum(finding => {
+    if finding.cause is :unwritten(_) or finding.cause.recipe() != recipe {
+      0
+    } else {
+      Int(finding.batches)
+    }
+  })
+
+  taken + batches <= @profiles[recipe].recorded
 }
 
 // Returns the numbers of batches that are worth trying: the sizes that the workshop makes, and the
@@ -148,9 +158,9 @@ fn Evidence.finding(self, cause: Cause, batches: Batches) -> Finding? {
   Finding { cause, batches, grams }
 }
 
-// Returns the amounts of this cause that may be proposed, with `remainder` still to explain.
-pub fn Evidence.propose(self, cause: Cause, remainder: [Int]) -> List<Finding> {
+// Returns the amounts of this cause that may be added to `earlier`, which have left `remainder`.
+pub fn Evidence.propose(self, cause: Cause, earlier: [Finding], remainder: [Int]) -> List<Finding> {
   @sizes(cause, remainder)
-    .filter(batches => @has_room(cause, batches) and @supports(cause, batches, remainder))
+    .filter(batches => @has_room(cause, batches, earlier) and @supports(cause, batches, remainder))
     .filter_map(batches => @finding(cause, batches))
 }

@@ -3,7 +3,7 @@ import ./small_shop { Gaps, base, evidence_with, hazelnut, lemon, pistachio }
 // Returns the hundredths of a batch that may be proposed.
 fn proposed(cause: Cause, gaps: Gaps) -> List<Int> {
   evidence = evidence_with(gaps)
-  evidence.propose(cause, evidence.uses.map(use => use.gap())).map(found => Int(found.batches))
+  evidence.propose(cause, [], evidence.uses.map(use => use.gap())).map(found => Int(found.batches))
 }
 
 test "an unwritten batch explains all of its ingredients, and not just the main ones" {
@@ -34,10 +34,10 @@ test "a main ingredient has to be short by half of what the batch takes" {
 
 test "a shortage has to be in the count, and can't have been explained already" {
   short = evidence_with(Gaps { sugar: 1000, lemon_juice: 1500 })
-  expect short.propose(:unwritten(lemon), [0, 0, 0, 0, 1500, 0]).is_empty()
+  expect short.propose(:unwritten(lemon), [], [0, 0, 0, 0, 1500, 0]).is_empty()
 
   not_short = evidence_with(Gaps { lemon_juice: 1500 })
-  expect not_short.propose(:unwritten(lemon), [0, 1000, 0, 0, 1500, 0]).is_empty()
+  expect not_short.propose(:unwritten(lemon), [], [0, 1000, 0, 0, 1500, 0]).is_empty()
 }
 
 test "a wrong flavor needs one paste short and the other over" {

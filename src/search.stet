@@ -1,8 +1,17 @@
 // Tries the causes against all the ingredients together, and ranks those that fit.
-import ./findings { Evidence, Finding }
+//
+// It's a beam search: each round adds one more finding to the best explanations of the last round.
+import ./findings { Cause, Evidence, Finding }
 
 // A lower cost is better.
 pub data Explanation { findings: List<Finding>, cost: F64 }
+
+// With more findings than this, nearly any gap could be made to fit.
+const max_findings = 3
+
+// These bound the work when a count is so far out that thousands of causes are possible.
+const max_leads = 200
+const beam_width = 40
 
 // What a finding has to explain to be worth proposing, in allowances.
 const finding_cost = 1.0
@@ -29,22 +38,74 @@ fn cost_of(evidence: Evidence, findings: [Finding]) -> F64 {
   cost
 }
 
-// Returns up to `limit` explanations, the best first.
-pub fn explain(evidence: Evidence, limit: Int) -> List<Explanation> {
+// Returns the causes that fit best when each is tried alone.
+fn leads(evidence: Evidence) -> List<Cause> {
   gaps = remainder(evidence, [])
-  unexplained_cost = cost_of(evidence, [])
-  var found = List<Explanation>()
-  for cause in evidence.causes() {
-    sized = evidence.propose(cause, gaps).map(finding => {
-      Explanation { findings: [finding], cost: cost_of(evidence, [finding]) }
-    })
+  var costed = evidence.causes().filter_map(cause => {
+    costs = evidence.propose(cause, [], gaps).map(finding => cost_of(evidence, [finding]))
+    (cause, try costs.min_by(cost => cost))
+  })
 
-    if sized.min_by(each => each.cost) is some(best) and best.cost < unexplained_cost {
-      found.push(best)
+  costed.sort_by(((_, cost)) => cost)
+  costed.first_items(max_leads).map(((cause, _)) => cause)
+}
+
+// Whether the explanation would be worse without any one of its findings.
+fn Explanation.is_lean(self, evidence: Evidence) -> Bool {
+  @findings.all(finding => {
+    @cost < cost_of(evidence, @findings.filter(other => other.cause != finding.cause))
+  })
+}
+
+fn Explanation.has_cause(self, cause: Cause) -> Bool { @findings.any(own => own.cause == cause) }
+
+// Returns the best explanations that add one finding to one of `shorter`.
+fn extend(evidence: Evidence, shorter: [Explanation], causes: [Cause]) -> List<Explanation> {
+  var longer = List<Explanation>()
+  for start in shorter {
+    left = remainder(evidence, start.findings)
+    for cause in causes {
+      if start.has_cause(cause) { continue }
+      for finding in evidence.propose(cause, start.findings, left) {
+        findings = start.findings + [finding]
+        longer.push(Explanation { cost: cost_of(evidence, findings), findings })
+      }
     }
   }
 
+  longer.sort_by(explanation => explanation.cost)
+  var best = List<Explanation>()
+  for candidate in longer {
+    if best.size == beam_width { break }
+    is_reordering = best.any(kept => candidate.findings.all(finding => kept.findings.has(finding)))
+    if not is_reordering and candidate.is_lean(evidence) { best.push(candidate) }
+  }
+
+  best
+}
+
+// Whether one only adds causes to the other, or has the same causes in other amounts.
+fn are_variants(a: Explanation, b: Explanation) -> Bool {
+  a.findings.all(finding => b.has_cause(finding.cause))
+    or b.findings.all(finding => a.has_cause(finding.cause))
+}
+
+// Returns up to `limit` explanations, the best first.
+pub fn explain(evidence: Evidence, limit: Int) -> List<Explanation> {
+  causes = leads(evidence)
+  var found = List<Explanation>()
+  var latest: List<Explanation> = [Explanation { findings: [], cost: cost_of(evidence, []) }]
+  for _ in 0..max_findings {
+    latest = extend(evidence, latest, causes)
+    found.extend(latest)
+  }
+
   found.sort_by(explanation => explanation.cost)
-  found.truncate(min(limit, found.size))
-  found
+  var best = List<Explanation>()
+  for candidate in found {
+    if best.size >= limit { break }
+    if not best.any(better => are_variants(better, candidate)) { best.push(candidate) }
+  }
+
+  best
 }

@@ -40,3 +40,39 @@ test "finds a substitution in a flavor or in a base" {
   expect explanations(Gaps { sugar: -2000, milk: 2000 })[0]
     == [(:substitution(milk_for_sugar), 100)]
 }
+
+test "finds three things that went wrong in one week" {
+  found = explanations(Gaps {
+    milk: 4050,
+    sugar: 3010,
+    pistachio_paste: 1000,
+    hazelnut_paste: -400,
+    lemon_juice: 3000,
+    salt: 20,
+  })
+
+  expect Set.of(found[0]) == Set.of([
+    (Cause.unwritten(pistachio), 100),
+    (Cause.unwritten(lemon), 200),
+    (Cause.wrong_flavor(hazelnut, pistachio), 100),
+  ])
+}
+
+test "two findings don't correct the same written batch" {
+  // The book has one batch of lemon, and this would need two.
+  gaps = Gaps {
+    milk: 8000,
+    pistachio_paste: 500,
+    hazelnut_paste: 400,
+    lemon_juice: -3000,
+    salt: 10,
+  }
+
+  found = explanations(gaps)
+  expect not found.is_empty()
+  for findings in found {
+    corrections =
+      findings.filter(((cause, _)) => cause is not :unwritten(_) and cause.recipe() == lemon)
+    expect corrections.sum(((_, batches)) => batches) <= 100
+  }
+}
