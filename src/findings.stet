@@ -101,9 +101,10 @@ fn shows(gap: Int, grams: Int) -> Bool {
   (grams > 0 and 2 * gap >= grams) or (grams < 0 and 2 * gap <= grams)
 }
 
-// Whether every telltale shows this much of the cause, and some telltale needs explaining. That has
-// to hold of the count itself, and also of what the explanation's other findings have left.
-fn Evidence.supports(self, cause: Cause, batches: Batches, remainder: [Int]) -> Bool {
+// Whether every telltale shows this much of the cause, and one is beyond its allowance, or both
+// for a substitution. That has to hold of the count itself, and also of `remainder`, which is what
+// the explanation's other findings leave.
+pub fn Evidence.supports(self, cause: Cause, batches: Batches, remainder: [Int]) -> Bool {
   var is_needed = false
   for at in @telltales(cause) {
     grams = @grams_for(cause, batches, at) else return false
@@ -113,7 +114,11 @@ fn Evidence.supports(self, cause: Cause, batches: Batches, remainder: [Int]) -> 
 
     gap = @uses[at].gap()
     if not shows(gap, grams) or not shows(remainder[at], grams) { return false }
-    if min(gap.abs(), remainder[at].abs()) > @allowances[at] { is_needed = true }
+    if min(gap.abs(), remainder[at].abs()) > @allowances[at] {
+      is_needed = true
+    } else if cause is :substitution(_) {
+      return false
+    }
   }
 
   is_needed

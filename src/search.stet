@@ -50,10 +50,12 @@ fn leads(evidence: Evidence) -> List<Cause> {
   costed.first_items(max_leads).map(((cause, _)) => cause)
 }
 
-// Whether the explanation would be worse without any one of its findings.
+// Whether each finding still has gaps of its own to explain, once all the others have had theirs.
 fn Explanation.is_lean(self, evidence: Evidence) -> Bool {
   @findings.all(finding => {
-    @cost < cost_of(evidence, @findings.filter(other => other.cause != finding.cause))
+    others = @findings.filter(other => other.cause != finding.cause)
+    @cost < cost_of(evidence, others)
+      and evidence.supports(finding.cause, finding.batches, remainder(evidence, others))
   })
 }
 

@@ -76,3 +76,20 @@ test "two findings don't correct the same written batch" {
     expect corrections.sum(((_, batches)) => batches) <= 100
   }
 }
+
+test "milk that an unwritten batch explains isn't also taken for a substitute" {
+  found = explanations(Gaps {
+    milk: 4000 + each(0, 300),
+    sugar: 1000,
+    pistachio_paste: 500,
+    hazelnut_paste: -400,
+    salt: 10,
+  })
+
+  expect not found.is_empty()
+  milk_for_paste =
+    Cause.substitution(Swap { recipe: hazelnut, left_out: 3, stand_in: 0, grams: 400 })
+  for findings in found {
+    expect not (findings.has((:unwritten(pistachio), 100)) and findings.has((milk_for_paste, 100)))
+  }
+}
