@@ -82,11 +82,19 @@ fn Evidence.change(self, cause: Cause, ingredient: Size) -> Int {
   }
 }
 
+// Returns the main ingredients that only one of two flavors has, or all of them if there's none.
+// One that they share, such as sugar, is easily hidden by some other mistake in the same week.
+fn telling_apart(a: Profile, b: Profile) -> List<Size> {
+  main = a.main + b.main
+  unshared = main.filter(at => a.milligrams[at] == 0 or b.milligrams[at] == 0)
+  if unshared.is_empty() { main } else { unshared }
+}
+
 // Returns the ingredients whose gaps would give this cause away.
 fn Evidence.telltales(self, cause: Cause) -> List<Size> {
   match cause {
     :unwritten(recipe) | :never_made(recipe) => @profiles[recipe].main
-    :wrong_flavor(written, made) => @profiles[written].main + @profiles[made].main
+    :wrong_flavor(written, made) => telling_apart(@profiles[written], @profiles[made])
     :substitution(swap) => [swap.left_out, swap.stand_in]
   }
 }
@@ -101,9 +109,9 @@ fn shows(gap: Int, grams: Int) -> Bool {
   (grams > 0 and 2 * gap >= grams) or (grams < 0 and 2 * gap <= grams)
 }
 
-// Whether every telltale shows this much of the cause, and one is beyond its allowance, or both
-// for a substitution. That has to hold of the count itself, and also of `remainder`, which is what
-// the explanation's other findings leave.
+// Whether every telltale shows this much of the cause in `remainder`, which is what the
+// explanation's other findings leave, and its gap in the count itself goes the same way. One
+// telltale has to be beyond its allowance too, or both for a substitution.
 pub fn Evidence.supports(self, cause: Cause, batches: Batches, remainder: [Int]) -> Bool {
   var is_needed = false
   for at in @telltales(cause) {
@@ -113,7 +121,7 @@ pub fn Evidence.supports(self, cause: Cause, batches: Batches, remainder: [Int])
     if cause is :wrong_flavor(_, _) and grams.abs() <= @allowances[at] { continue }
 
     gap = @uses[at].gap()
-    if not shows(gap, grams) or not shows(remainder[at], grams) { return false }
+    if gap.sign() != grams.sign() or not shows(remainder[at], grams) { return false }
     if min(gap.abs(), remainder[at].abs()) > @allowances[at] {
       is_needed = true
     } else if cause is :substitution(_) {

@@ -59,3 +59,14 @@ test "no more batches are corrected than the book has" {
 test "a batch that was never made leaves all its main ingredients over" {
   expect proposed(:never_made(lemon), Gaps { lemon_juice: -1500 }).is_empty()
 }
+
+test "two flavors are told apart by the main ingredients that they don't share, if any" {
+  profiles = evidence_with(Gaps {}).profiles
+  expect telling_apart(profiles[lemon], profiles[pistachio]) == [4, 0, 2]
+  expect telling_apart(profiles[lemon], profiles[lemon]).has(1)
+}
+
+test "an unwritten batch may be proposed where another finding hides most of its shortage" {
+  evidence = evidence_with(Gaps { sugar: 100, lemon_juice: 1500 })
+  expect evidence.supports(:unwritten(lemon), 100, [0, 1000, 0, 0, 1500, 0])
+}

@@ -38,16 +38,19 @@ fn cost_of(evidence: Evidence, findings: [Finding]) -> F64 {
   cost
 }
 
-// Returns the causes that fit best when each is tried alone.
+// Returns the causes that fit best when each is tried alone. Every unwritten batch is kept too,
+// since a wrong flavor can hide much of its shortage.
 fn leads(evidence: Evidence) -> List<Cause> {
   gaps = remainder(evidence, [])
-  var costed = evidence.causes().filter_map(cause => {
+  causes = evidence.causes()
+  var costed = causes.filter(cause => cause is not :unwritten(_)).filter_map(cause => {
     costs = evidence.propose(cause, [], gaps).map(finding => cost_of(evidence, [finding]))
     (cause, try costs.min_by(cost => cost))
   })
 
   costed.sort_by(((_, cost)) => cost)
-  costed.first_items(max_leads).map(((cause, _)) => cause)
+  causes.filter(cause => cause is :unwritten(_))
+    + costed.first_items(max_leads).map(((cause, _)) => cause)
 }
 
 // Whether each finding still has gaps of its own to explain, once all the others have had theirs.
