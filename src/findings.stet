@@ -9,6 +9,8 @@ import ./workshop { Workshop }
 pub data Evidence { profiles: List<Profile>, uses: List<Use>, allowances: List<Allowance> }
 
 pub fn gather(shop: Workshop, usage: Usage, tolerance: Tolerance) -> Evidence {
+  claim if succeeds { result.uses == usage.ingredients }
+
   Evidence {
     profiles: profiles_of(shop, usage),
     uses: usage.ingredients,
@@ -35,6 +37,40 @@ pub fn Cause.recipe(self) -> Size {
 
 // `grams` is how much of each ingredient's use this would explain.
 pub data Finding { cause: Cause, batches: Batches, grams: List<Grams> }
+
+pub spec fn Evidence.is_short(self, ingredient: Int) -> Bool {
+  @uses.get(ingredient) is some(use) and use.counted > use.recorded
+}
+
+// Whether some ingredient's gap is beyond its allowance.
+pub spec fn Evidence.needs_explaining(self) -> Bool {
+  any at, use in @uses {
+    @allowances.get(at) is some(allowance) and (use.counted - use.recorded).abs() > allowance
+  }
+}
+
+// Whether there's a gap to explain, and an unwritten batch has all of its main ingredients short.
+pub spec fn Evidence.is_fair(self, cause: Cause) -> Bool {
+  @needs_explaining()
+    and if cause is :unwritten(recipe) {
+      @profiles.get(recipe) is some(profile) and every at in profile.main { @is_short(at) }
+    } else {
+      true
+    }
+}
+
+// The hundredths of a recipe's recorded batches that these findings say were wrong.
+pub spec fn corrected(findings: [Finding], recipe: Int) -> Int {
+  findings.sum(finding => match finding.cause {
+    :unwritten(_) => 0
+    :wrong_flavor(of, _) | :never_made(of) => if of == recipe { finding.batches } else { 0 }
+    :substitution(swap) => if swap.recipe == recipe { finding.batches } else { 0 }
+  })
+}
+
+pub spec fn Evidence.is_within_book(self, findings: [Finding]) -> Bool {
+  every recipe, profile in @profiles { corrected(findings, recipe) <= profile.recorded }
+}
 
 // Any two ingredients could be swapped, so this needs one to be plainly over and one plainly short.
 fn Evidence.swaps(self) -> List<Swap> {
@@ -113,6 +149,8 @@ fn shows(gap: Int, grams: Int) -> Bool {
 // explanation's other findings leave, and its gap in the count itself goes the same way. One
 // telltale has to be beyond its allowance too, or both for a substitution.
 pub fn Evidence.supports(self, cause: Cause, batches: Batches, remainder: [Int]) -> Bool {
+  claim if result { @is_fair(cause) }
+
   var is_needed = false
   for at in @telltales(cause) {
     grams = @grams_for(cause, batches, at) else return false
@@ -134,6 +172,14 @@ pub fn Evidence.supports(self, cause: Cause, batches: Batches, remainder: [Int])
 
 // Whether the cause has this many batches to correct, which `earlier` haven't corrected already.
 fn Evidence.has_room(self, cause: Cause, batches: Batches, earlier: [Finding]) -> Bool {
+  claim if result and @is_within_book(earlier) {
+    every finding: Finding {
+      if finding.cause == cause and finding.batches == batches {
+        @is_within_book(earlier + [finding])
+      }
+    }
+  }
+
   if cause is :unwritten(_) { return true }
   recipe = cause.recipe()
   taken = earlier.sum(finding => {
@@ -173,6 +219,11 @@ fn Evidence.finding(self, cause: Cause, batches: Batches) -> Finding? {
 
 // Returns the amounts of this cause that may be added to `earlier`, which have left `remainder`.
 pub fn Evidence.propose(self, cause: Cause, earlier: [Finding], remainder: [Int]) -> List<Finding> {
+  claim every finding in result { @is_fair(finding.cause) }
+  claim every finding in result {
+    if @is_within_book(earlier) { @is_within_book(earlier + [finding]) }
+  }
+
   @sizes(cause, remainder)
     .filter(batches => @has_room(cause, batches, earlier) and @supports(cause, batches, remainder))
     .filter_map(batches => @finding(cause, batches))

@@ -55,6 +55,12 @@ fn profile_of(shop: Workshop, recipe: Recipe, is_base: Bool, recorded: Size) -> 
 
 // Returns a profile for each flavor, and then for each base.
 pub fn profiles_of(shop: Workshop, usage: Usage) -> List<Profile> {
+  claim if succeeds {
+    every at, flavor in shop.flavors {
+      result[at].recorded == flavor.entries.sum(entry => entry.batches)
+    }
+  }
+
   var profiles = shop.flavors.map(flavor => profile_of(shop, flavor, false, flavor.written()))
   for at, base in shop.bases {
     // If a base only left the refrigerator, there's no batch of it in which to find a mistake.

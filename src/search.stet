@@ -64,23 +64,47 @@ fn Explanation.is_lean(self, evidence: Evidence) -> Bool {
 
 fn Explanation.has_cause(self, cause: Cause) -> Bool { @findings.any(own => own.cause == cause) }
 
-// Returns the best explanations that add one finding to one of `shorter`.
-fn extend(evidence: Evidence, shorter: [Explanation], causes: [Cause]) -> List<Explanation> {
+spec fn keeps_rules(evidence: Evidence, explanation: Explanation) -> Bool {
+  evidence.is_within_book(explanation.findings)
+    and every finding in explanation.findings { evidence.is_fair(finding.cause) }
+}
+
+spec fn is_proposal(evidence: Evidence, explanation: Explanation) -> Bool {
+  explanation.findings.size > 0 and keeps_rules(evidence, explanation)
+}
+
+// Returns the explanations that add one finding to `start`.
+fn extend(evidence: Evidence, start: Explanation, causes: [Cause]) -> List<Explanation> {
+  proved require keeps_rules(evidence, start)
+  claim every explanation in result { is_proposal(evidence, explanation) }
+
+  left = remainder(evidence, start.findings)
   var longer = List<Explanation>()
-  for start in shorter {
-    left = remainder(evidence, start.findings)
-    for cause in causes {
-      if start.has_cause(cause) { continue }
-      for finding in evidence.propose(cause, start.findings, left) {
-        findings = start.findings + [finding]
-        longer.push(Explanation { cost: cost_of(evidence, findings), findings })
-      }
+  for cause in causes {
+    invariant every explanation in longer { is_proposal(evidence, explanation) }
+
+    if start.has_cause(cause) { continue }
+    for finding in evidence.propose(cause, start.findings, left) {
+      invariant every explanation in longer { is_proposal(evidence, explanation) }
+
+      findings = start.findings + [finding]
+      longer.push(Explanation { cost: cost_of(evidence, findings), findings })
     }
   }
 
-  longer.sort_by(explanation => explanation.cost)
+  longer
+}
+
+// Returns the best of a round's candidates, which the next round starts from.
+fn shortlist(evidence: Evidence, take candidates: List<Explanation>) -> List<Explanation> {
+  proved require every each in candidates { is_proposal(evidence, each) }
+  claim every each in result { is_proposal(evidence, each) }
+
+  candidates.sort_by(explanation => explanation.cost)
   var best = List<Explanation>()
-  for candidate in longer {
+  for candidate in candidates {
+    invariant every each in best { is_proposal(evidence, each) }
+
     if best.size == beam_width { break }
     is_reordering = best.any(kept => candidate.findings.all(finding => kept.findings.has(finding)))
     if not is_reordering and candidate.is_lean(evidence) { best.push(candidate) }
@@ -97,11 +121,22 @@ fn are_variants(a: Explanation, b: Explanation) -> Bool {
 
 // Returns up to `limit` explanations, the best first.
 pub fn explain(evidence: Evidence, limit: Int) -> List<Explanation> {
+  // An unrecorded batch is proposed only if all of its main ingredients are short.
+  claim every explanation in result {
+    every finding in explanation.findings { evidence.is_fair(finding.cause) }
+  }
+
+  // An explanation never corrects more batches than there were.
+  claim every explanation in result { evidence.is_within_book(explanation.findings) }
+
+  // If the count agrees with the book, nobody is suspected of anything.
+  claim if not evidence.needs_explaining() { result.is_empty() }
+
   causes = leads(evidence)
   var found = List<Explanation>()
   var latest: List<Explanation> = [Explanation { findings: [], cost: cost_of(evidence, []) }]
   for _ in 0..max_findings {
-    latest = extend(evidence, latest, causes)
+    latest = shortlist(evidence, latest.flat_map(start => extend(evidence, start, causes)))
     found.extend(latest)
   }
 
