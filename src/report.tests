@@ -1,4 +1,5 @@
 // These tests play a week in the model's workshop, and read the report as it's printed.
+import ./amounts { Batches, Weight }
 import ./model { Flavor, Week, main_ingredients_of, open_week }
 import ./tolerance { Tolerance }
 
@@ -132,4 +133,24 @@ test "whatever went wrong, the printed explanations keep the rules" (
         <= 100 * week.book.count(recipe => recipe == flavor.title)
     }
   }
+}
+
+type Extreme = Int where 1 <= it <= 1_000_000_000
+
+test "any amounts that the files allow give a report, or are refused as too large" (
+  weights: [Extreme; 6],
+  counts: [Weight; 6],
+  batches: Batches,
+) {
+  shop = workshop.read(
+    "base B yields {weights[0]}\n{weights[1]} g Milk\n{weights[2]} g Paste\n"
+      + "flavor F\n{weights[3]} g B\n{weights[4]} g Paste\nflavor G\n{weights[5]} g Milk",
+    "date,recipe,batches\nMon,F,{batches_text(batches).cut(' ').0}\nMon,B,1",
+    "item,opening,delivered,closing\nB,{counts[0]},,{counts[1]}\n"
+      + "Milk,{counts[2]},,{counts[3]}\nPaste,{counts[4]},,{counts[5]}",
+  )
+  compared = usage.compare(shop) catch usage.TooLarge(_) { return }
+  tolerance = Tolerance { percent: each(0, 2), grams: 1 }
+  evidence = findings.gather(shop, compared, tolerance) catch usage.TooLarge(_) { return }
+  expect write(shop, compared, evidence, search.explain(evidence, 3)).contains("Paste")
 }

@@ -1,0 +1,49 @@
+#!/bin/sh
+# Runs the built program on far more than a workshop has: 300 flavors, a chain of 30 bases, 330
+# ingredients and 100,000 lines of book.
+set -eu
+
+awk 'BEGIN {
+  for (b = 0; b < 30; b++) {
+    print "base Base " b " yields 10 kg\n5 kg Liquid " b
+    if (b > 0) print "5 kg Base " b - 1
+  }
+  for (f = 0; f < 300; f++) print "flavor Flavor " f "\n4 kg Base " f % 30 "\n500 g Paste " f
+}' > recipes
+
+# Flavor 7 is left out, so that one batch of it stands out.
+awk 'BEGIN {
+  print "date,recipe,batches"
+  for (i = 0; i < 100000; i++) if (i % 300 != 7) print "day " i % 365 ",Flavor " i % 300 "," (i % 7 + 1) / 4
+}' > book
+
+# Prints a stock count for the book's batches and `extra` of Flavor 7, each count out by up to
+# `noise` of itself.
+count() {
+  awk -F, -v extra="$1" -v noise="$2" '
+    function row(item, grams) { printf "%s,%.0f,,0\n", item, grams * (1 + noise * (2 * rand() - 1)) }
+    NR > 1 { made[substr($2, 8)] += $3 }
+    END {
+      made[7] += extra
+      print "item,opening,delivered,closing"
+      for (f = 0; f < 300; f++) { row("Paste " f, made[f] * 500); drawn[f % 30] += made[f] * 4000 }
+      for (b = 29; b >= 0; b--) {
+        print "Base " b ",0,,0"
+        row("Liquid " b, drawn[b] / 2)
+        drawn[b - 1] += drawn[b] / 2
+      }
+    }' book
+}
+
+count 0 0 > stock
+"$PROGRAM" recipes book stock > out
+grep -q 'The count agrees with the book' out
+
+count 3 0 > stock
+"$PROGRAM" recipes book stock > out
+grep -A1 'Best explanation' out | grep -q 'A. 3 batches of Flavor 7 made but not written down'
+
+# The slowest case is a count in which everything is out.
+count 0 0.9 > stock
+"$PROGRAM" recipes book stock > out
+grep -q 'Still unexplained' out
