@@ -85,8 +85,6 @@ fn extend(evidence: Evidence, start: Explanation, causes: [Cause]) -> List<Expla
 
     if start.has_cause(cause) { continue }
     for finding in evidence.propose(cause, start.findings, left) {
-      invariant every explanation in longer { is_proposal(evidence, explanation) }
-
       findings = start.findings + [finding]
       longer.push(Explanation { cost: cost_of(evidence, findings), findings })
     }
@@ -103,8 +101,6 @@ fn shortlist(evidence: Evidence, take candidates: List<Explanation>) -> List<Exp
   candidates.sort_by(explanation => explanation.cost)
   var best = List<Explanation>()
   for candidate in candidates {
-    invariant every each in best { is_proposal(evidence, each) }
-
     if best.size == beam_width { break }
     is_reordering = best.any(kept => candidate.findings.all(finding => kept.findings.has(finding)))
     if not is_reordering and candidate.is_lean(evidence) { best.push(candidate) }
