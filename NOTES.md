@@ -4,7 +4,8 @@
 The spec is a short brief, so these are decisions that the owner may want to change.
 
 - **What is a main ingredient?** With the bases expanded, it's one that is at least 5% of a batch's ingredients by weight. The heaviest always counts, and so does the heaviest that the recipe names itself, so that coffee is a main ingredient of coffee gelato.
-- **How short is short?** More was counted as used than was recorded, by at least half of what the proposed batches would take.
+- **How short is short?** More was counted as used than was recorded. Once the explanation's other findings are allowed for, at least half of what the proposed batches would take has to be missing too.
+- **Should rule 2 bend when two mistakes cancel?** It doesn't. If a gelato was written down as a sugary sorbet, sugar may be over for the week, and then a real unwritten batch isn't proposed. Its grams stay in the remainder.
 - **Which is believed about a base, the book or the refrigerator?** The refrigerator. The amount made is worked out from the flavors and the two counts. A line in the book for a base is shown beside that amount, and charges nothing.
 - **What if more base left the refrigerator than the book accounts for?** Its ingredients count as short, since that's what an unwritten batch made from last week's base looks like. Their recorded use can then be below zero, and the report says why.
 
@@ -15,3 +16,18 @@ The spec is a short brief, so these are decisions that the owner may want to cha
 4. An explanation never corrects more batches of a flavor than the book has.
 5. If the count agrees with the book, nobody is suspected of anything.
 6. A line that can't be understood stops the report. It's never skipped or guessed at.
+
+## Other rules
+- Counted use is the opening count, plus deliveries, less the closing count. If it's below zero by more than the allowance, the report asks whether a delivery is missing.
+- An ingredient's allowance is `--tolerance` of the larger of its counted and recorded use, or `--precision` if that's more.
+- Every line of the book is counted. Dates are only labels, in any form.
+- A blank delivery is zero. A blank count is refused, and so is "1.500" grams, which might mean 1,500.
+- A name that's missing from another file is refused, and so are a repeated recipe, part or stock row, and a base that goes into itself. A stock row that no recipe uses is compared with a recorded use of zero.
+- Only a base can go into another recipe, so a flavor may have the name of an ingredient. Finished gelato isn't counted.
+- Explanations are ranked by their remainders, each measured in its ingredient's allowances, plus one for each finding. One that only adds to a better one, trims it or changes its amounts isn't printed.
+- An explanation has at most three findings. Each is a whole number of batches, a size that the book has for that recipe, or all of that recipe's recorded batches.
+- A wrong flavor replaces the same number of batches. The main ingredients that tell the two flavors apart have to show it, where the difference is beyond their allowance.
+- A substitution replaces all of one ingredient in a batch of a flavor or a base, gram for gram. One has to be over and the other short, both beyond their allowances.
+- A batch that was never made is proposed only if all of its main ingredients are over.
+- An explanation's table leaves out an ingredient that it doesn't touch and whose gap is within its allowance.
+- To keep the arithmetic exact, a weight is at most 1,000 tonnes, a line of the book at most a million batches, and a total at most a million tonnes or a billion batches. More is refused.
