@@ -53,7 +53,9 @@ pub spec fn Evidence.needs_explaining(self) -> Bool {
 pub spec fn Evidence.is_fair(self, cause: Cause) -> Bool {
   @needs_explaining()
     and if cause is :unwritten(recipe) {
-      @profiles.get(recipe) is some(profile) and every at in profile.main { @is_short(at) }
+      @profiles.get(recipe) is some(profile) and every at in 0..profile.milligrams.size {
+        if profile.is_main(at) { @is_short(at) }
+      }
     } else {
       true
     }
@@ -165,6 +167,10 @@ pub fn Evidence.supports(self, cause: Cause, batches: Batches, remainder: [Int])
     } else if cause is :substitution(_) {
       return false
     }
+  }
+
+  prove if cause is :unwritten(recipe) {
+    every at in @profiles[recipe].main { @is_short(at) }
   }
 
   is_needed

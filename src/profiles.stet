@@ -4,27 +4,42 @@ import ./usage { Milligrams, Usage, expand_batch }
 import ./workshop { Recipe, Workshop }
 
 // An ingredient is a position in the workshop's list of them.
-pub data Profile {
-  recipe: Recipe,
-  is_base: Bool,
-  recorded: Size,                // the hundredths of a batch that recorded use has
-  named: Map<Size, Weight>,      // the ingredients that the recipe names itself
-  milligrams: List<Milligrams>,  // each ingredient in one batch, with the bases expanded
-  main: List<Size>,
+pub type Profile {
+  pub readonly recipe: Recipe,
+  pub readonly is_base: Bool,
+  pub readonly recorded: Size,                // the hundredths of a batch that recorded use has
+  pub readonly named: Map<Size, Weight>,      // the ingredients that the recipe names itself
+  pub readonly milligrams: List<Milligrams>,  // each ingredient in one batch, with bases expanded
+  pub readonly main: List<Size>,
+}
+  // The list that the search uses has the main ingredients, and no others.
+  claim lists_main(@main, @milligrams, @named.keys())
+
+// The rule for a main ingredient. `named` has the ingredients that the recipe names itself. The
+// heaviest of those is what gives a flavor its name, however little of it there is.
+spec fn is_main(milligrams: [Milligrams], named: [Size], at: Int) -> Bool {
+  amount = milligrams.get(at) else return false
+  is_large = amount * 20 >= milligrams.sum()
+  is_heaviest = every other in milligrams { other <= amount }
+  is_flavoring = (any own in named { own == at })
+    and every other in named { (milligrams.get(other) else 0) <= amount }
+  amount > 0 and (is_large or is_heaviest or is_flavoring)
+}
+
+spec fn lists_main(main: [Size], milligrams: [Milligrams], named: [Size]) -> Bool {
+  (every at in main { is_main(milligrams, named, at) }) and every at in 0..milligrams.size {
+    if is_main(milligrams, named, at) { main.has(at) }
+  }
+}
+
+pub spec fn Profile.is_main(self, ingredient: Int) -> Bool {
+  is_main(@milligrams, @named.keys(), ingredient)
 }
 
 const main_percent = 5
 
-// `named` has the positions of the ingredients that the recipe names itself. The heaviest of those
-// is what gives a flavor its name, however little of it there is.
 fn main_ingredients(milligrams: [Milligrams], named: [Size]) -> List<Size> {
-  claim every at in result { at < milligrams.size and milligrams[at] > 0 }
-  claim every at, amount in milligrams {
-    is_large = amount * 20 >= milligrams.sum()
-    is_heaviest = milligrams.all(other => other <= amount)
-    is_flavoring = named.has(at) and named.all(other => milligrams[other] <= amount)
-    if amount > 0 and (is_large or is_heaviest or is_flavoring) { result.has(at) }
-  }
+  claim lists_main(result, milligrams, named)
 
   require every at in named { at < milligrams.size }
 
@@ -33,10 +48,10 @@ fn main_ingredients(milligrams: [Milligrams], named: [Size]) -> List<Size> {
   heaviest_named = named.map(at => milligrams[at]).max()
   var main = List<Size>()
   for at, amount in milligrams {
-    is_main = i128(amount) * 100 >= total * main_percent
+    qualifies = i128(amount) * 100 >= total * main_percent
       or amount == heaviest
       or (amount == heaviest_named and named.has(at))
-    if amount > 0 and is_main { main.push(at) }
+    if amount > 0 and qualifies { main.push(at) }
   }
 
   main
