@@ -32,59 +32,66 @@ spec fn exact_draw(charges: [Charge], key: NameKey) -> Int {
 fn draw(charges: [Charge], key: NameKey) -> i128 {
   claim result == exact_draw(charges, key)
 
-  charges.sum(charge => i128(charge.billionths) * (charge.parts.get(key) else 0))
+  charges.sum(charge => {
+    if charge.billionths == 0 { return 0 }  // One batch draws on few bases, so this saves lookups.
+    i128(charge.billionths) * (charge.parts.get(key) else 0)
+  })
 }
 
+// The period is charged with the refrigerator's counts. A single batch is made from scratch.
+type Refrigerator = counted | ignored
+
 // Charges for as much of a base as was drawn, less the grams of it that came out of stock.
-fn charge_base(base: Base, charges: [Charge], from_stock: Int) -> Charge {
+fn charge_base(base: Base, charges: [Charge], refrigerator: Refrigerator) -> Charge {
+  from_stock = if refrigerator is :counted { base.item.count.used() } else { 0 }
   nanograms = draw(charges, base.item.key) - i128(from_stock) * billion
   charge_for(base.recipe, nanograms.div_round(base.batch_yield, :half_even) else never)
 }
 
 // Whether the base that's charged for, and the base that was already there or was delivered, come
 // to what was drawn and what's left. The only slack is half a billionth of a batch.
-spec fn is_balanced(base: Base, charged: Int, drawn: Int) -> Bool {
+spec fn is_balanced(base: Base, charged: Int, drawn: Int, refrigerator: Refrigerator) -> Bool {
   count = base.item.count
-  came_in = charged * base.batch_yield + (count.opening + count.delivered) * billion
-  went_out = drawn + count.closing * billion
+  (before, after) = match refrigerator {
+    :counted => (count.opening + count.delivered, count.closing)
+    :ignored => (0, 0)
+  }
+
+  came_in = charged * base.batch_yield + before * billion
+  went_out = drawn + after * billion
   -base.batch_yield <= 2 * (came_in - went_out) <= base.batch_yield
 }
 
-// Returns a charge for each flavor, and then one for each base. The book's lines for bases play no
-// part: a base is already charged through the flavors that drew it and what's left of it.
-fn charge_period(shop: Workshop) -> List<Charge> {
+// Whether each of these bases has its charge, from position `first` on, and is balanced by it.
+spec fn pays_for(charges: [Charge], first: Int, bases: [Base], refrigerator: Refrigerator) -> Bool {
+  first >= 0 and charges.size == first + bases.size and every at, base in bases {
+    charge = charges[first + at]
+    charge.parts == base.recipe.parts
+      and is_balanced(base, charge.billionths, exact_draw(charges, base.item.key), refrigerator)
+  }
+}
+
+// Returns the charges in `made`, and then one for each base.
+fn charge_bases(shop: Workshop, made: [Charge], refrigerator: Refrigerator) -> List<Charge> {
   claim if succeeds {
-    result.size == shop.flavors.size + shop.bases.size and every at, flavor in shop.flavors {
-      result[at].parts == flavor.parts
-        and result[at].billionths * one_batch == flavor.written() * billion
-    }
+    pays_for(result, made.size, shop.bases, refrigerator)
+      and every at, charge in made { identical(result[at], charge) }
   }
 
-  // Base made earlier is never charged twice.
-  claim if succeeds {
-    every at, base in shop.bases {
-      charge = result[shop.flavors.size + at]
-      charge.parts == base.recipe.parts
-        and is_balanced(base, charge.billionths, exact_draw(result, base.item.key))
-    }
-  }
-
-  var charges = List<Charge>()
-  for flavor in shop.flavors {
-    charges.push(charge_for(flavor, i128(flavor.written()) * (billion / one_batch)))
-  }
-
+  var charges = copy made
   for done, base in shop.bases {
-    invariant charges.size == shop.flavors.size + done
+    invariant charges.size == made.size + done
+    invariant every at, charge in made { identical(charges[at], charge) }
     invariant every at in 0..done {
-      charge = charges[shop.flavors.size + at]
+      charge = charges[made.size + at]
       earlier = shop.bases[at]
+      drawn = exact_draw(charges, earlier.item.key)
       charge.parts == earlier.recipe.parts
-        and is_balanced(earlier, charge.billionths, exact_draw(charges, earlier.item.key))
+        and is_balanced(earlier, charge.billionths, drawn, refrigerator)
     }
 
-    next = charge_base(base, charges, base.item.count.used())
-    prove is_balanced(base, next.billionths, exact_draw(charges, base.item.key))
+    next = charge_base(base, charges, refrigerator)
+    prove is_balanced(base, next.billionths, exact_draw(charges, base.item.key), refrigerator)
 
     // This base draws nothing of itself or of the bases before it, so they stay balanced.
     prove every at in 0..=done {
@@ -98,18 +105,53 @@ fn charge_period(shop: Workshop) -> List<Charge> {
   charges
 }
 
+// Returns a charge for each flavor, and then one for each base. The book's lines for bases play no
+// part: a base is already charged through the flavors that drew it and what's left of it.
+fn charge_period(shop: Workshop) -> List<Charge> {
+  // Base made earlier is never charged twice.
+  claim if succeeds { pays_for(result, shop.flavors.size, shop.bases, :counted) }
+
+  claim if succeeds {
+    every at, flavor in shop.flavors {
+      written = flavor.entries.sum(entry => entry.batches)
+      result[at].parts == flavor.parts and result[at].billionths * 100 == written * billion
+    }
+  }
+
+  var flavors = List<Charge>()
+  for flavor in shop.flavors {
+    flavors.push(charge_for(flavor, i128(flavor.written()) * (billion / one_batch)))
+  }
+
+  charge_bases(shop, flavors, :counted)
+}
+
+// Returns a charge for one batch of a recipe, and then one for its share of each base.
+fn charge_batch(shop: Workshop, recipe: Recipe) -> List<Charge> {
+  claim if succeeds {
+    pays_for(result, 1, shop.bases, :ignored)
+      and result[0].parts == recipe.parts
+      and result[0].billionths == billion
+  }
+
+  charge_bases(shop, [charge_for(recipe, billion)], :ignored)
+}
+
 fn to_grams(nanograms: i128) -> Grams {
   Grams.of(nanograms.div_round(billion, :half_even) else never) else fail TooLarge {}
 }
 
 // Returns how much of each ingredient goes into one batch of a recipe, with its bases expanded.
 pub fn expand_batch(shop: Workshop, recipe: Recipe) -> List<Milligrams> {
-  var charges: List<Charge> = [charge_for(recipe, billion)]
-  for base in shop.bases {
-    charge = charge_base(base, charges, from_stock: 0)
-    if charge.billionths != 0 { charges.push(charge) }
+  claim if succeeds {
+    result.size == shop.ingredients.size and every at, item in shop.ingredients {
+      charged = exact_draw(charge_batch(shop, recipe), item.key)
+      -1_000_000 <= 2 * (result[at] * 1_000_000 - charged) <= 1_000_000
+    }
   }
 
+  var charges = charge_batch(shop, recipe)
+  charges.retain(charge => charge.billionths != 0)
   shop.ingredients.map(item => {
     milligrams = draw(charges, item.key).div_round(1_000_000, :half_even) else never
     Milligrams.of(milligrams) else fail TooLarge {}
