@@ -1,6 +1,6 @@
 // The things that may have happened, and the rules for when one of them may be proposed.
 import ./amounts { Batches, Weight, one_batch }
-import ./profiles { Profile, profiles_of }
+import ./profiles { Profile, are_profiles_of, profiles_of }
 import ./tolerance { Allowance, Tolerance }
 import ./usage { Grams, Usage, Use }
 import ./workshop { Workshop }
@@ -10,6 +10,7 @@ pub data Evidence { profiles: List<Profile>, uses: List<Use>, allowances: List<A
 
 pub fn gather(shop: Workshop, usage: Usage, tolerance: Tolerance) -> Evidence {
   claim if succeeds { result.uses == usage.ingredients }
+  claim if succeeds { are_profiles_of(result.profiles, shop, usage) }
 
   Evidence {
     profiles: profiles_of(shop, usage),

@@ -56,6 +56,13 @@ test "no more batches are corrected than the book has" {
   expect proposed(:never_made(lemon), Gaps { sugar: -3000, lemon_juice: -4500 }) == [100]
 }
 
+test "no more batches of a base are corrected than were made" {
+  // The flavors drew 2.25 batches of the base, and these gaps would need five.
+  milk_for_sugar = Swap { recipe: base, left_out: 1, stand_in: 0, grams: 2000 }
+  expect proposed(:substitution(milk_for_sugar), Gaps { milk: 10_000, sugar: -10_000 })
+    == [100, 225]
+}
+
 test "a batch that was never made leaves all its main ingredients over" {
   expect proposed(:never_made(lemon), Gaps { lemon_juice: -1500 }).is_empty()
 }

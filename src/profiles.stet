@@ -1,7 +1,7 @@
 // What one batch of each recipe would do to the stock count.
 import ./amounts { Weight, one_batch }
-import ./usage { Milligrams, Usage, expand_batch }
-import ./workshop { Recipe, Workshop }
+import ./usage { BaseFlow, Milligrams, Usage, expand_batch, is_expansion }
+import ./workshop { Base, Recipe, Workshop }
 
 // An ingredient is a position in the workshop's list of them.
 pub type Profile {
@@ -57,7 +57,19 @@ fn main_ingredients(milligrams: [Milligrams], named: [Size]) -> List<Size> {
   main
 }
 
+// Whether this is the profile of that recipe, with the recipe's own weights.
+spec fn Profile.is_of(self, shop: Workshop, recipe: Recipe) -> Bool {
+  identical(@recipe, recipe)
+    and (every at, _ in @named { at < shop.ingredients.size })
+    and (every at, item in shop.ingredients { @named.get(at) == recipe.parts.get(item.key) })
+    and is_expansion(@milligrams, shop, recipe)
+}
+
 fn profile_of(shop: Workshop, recipe: Recipe, is_base: Bool, recorded: Size) -> Profile {
+  claim if succeeds {
+    result.is_of(shop, recipe) and result.is_base == is_base and result.recorded == recorded
+  }
+
   var named = Map<Size, Weight>()
   for at, item in shop.ingredients {
     if recipe.parts.get(item.key) is some(grams) { named[at] = grams }
@@ -68,22 +80,52 @@ fn profile_of(shop: Workshop, recipe: Recipe, is_base: Bool, recorded: Size) -> 
   Profile { recipe, is_base, recorded, named, milligrams, main }
 }
 
-// Returns a profile for each flavor, and then for each base.
-pub fn profiles_of(shop: Workshop, usage: Usage) -> List<Profile> {
-  claim if succeeds {
-    every at, flavor in shop.flavors {
-      result[at].recorded == flavor.entries.sum(entry => entry.batches)
+// Whether so many hundredths of a batch are the fewest that yield the grams that were made.
+spec fn is_fewest(hundredths: Int, batch_yield: Int, made: Int) -> Bool {
+  if made <= 0 { return hundredths == 0 }
+  (hundredths - 1) * batch_yield < made * 100 <= hundredths * batch_yield
+}
+
+// A flavor's profile has the batches that the book has.
+spec fn Profile.is_of_flavor(self, shop: Workshop, flavor: Recipe) -> Bool {
+  @is_of(shop, flavor) and not @is_base and @recorded == flavor.entries.sum(entry => entry.batches)
+}
+
+// A base's profile has the batches that were made, whatever the book says of it.
+spec fn Profile.is_of_base(self, shop: Workshop, base: Base, flow: BaseFlow) -> Bool {
+  @is_of(shop, base.recipe) and @is_base and is_fewest(@recorded, base.batch_yield, flow.made)
+}
+
+fn flavor_profile(shop: Workshop, flavor: Recipe) -> Profile {
+  claim if succeeds { result.is_of_flavor(shop, flavor) }
+
+  profile_of(shop, flavor, false, flavor.written())
+}
+
+fn base_profile(shop: Workshop, base: Base, flow: BaseFlow) -> Profile {
+  claim if succeeds { result.is_of_base(shop, base, flow) }
+
+  // If a base only left the refrigerator, there's no batch of it in which to find a mistake.
+  made = max(flow.made, 0)
+  profile_of(shop, base.recipe, true, (made * one_batch).ceil_div(base.batch_yield))
+}
+
+// Whether there's a profile for each flavor, and then for each base.
+pub spec fn are_profiles_of(profiles: [Profile], shop: Workshop, usage: Usage) -> Bool {
+  profiles.size == shop.flavors.size + shop.bases.size
+    and usage.bases.size == shop.bases.size
+    and (every at, flavor in shop.flavors { profiles[at].is_of_flavor(shop, flavor) })
+    and every at, base in shop.bases {
+      profiles[shop.flavors.size + at].is_of_base(shop, base, usage.bases[at])
     }
-  }
+}
 
-  var profiles = shop.flavors.map(flavor => profile_of(shop, flavor, false, flavor.written()))
-  for at, base in shop.bases {
-    // If a base only left the refrigerator, there's no batch of it in which to find a mistake.
-    made = max(usage.bases[at].made, 0)
-    profiles.push(
-      profile_of(shop, base.recipe, true, (made * one_batch).ceil_div(base.batch_yield))
-    )
-  }
+pub fn profiles_of(shop: Workshop, usage: Usage) -> List<Profile> {
+  claim if succeeds { are_profiles_of(result, shop, usage) }
 
-  profiles
+  require usage.bases.size == shop.bases.size
+
+  flavors = shop.flavors.map(flavor => flavor_profile(shop, flavor))
+  bases = List.filled_by(shop.bases.size, at => base_profile(shop, shop.bases[at], usage.bases[at]))
+  flavors + bases
 }

@@ -19,3 +19,24 @@ test "the heaviest ingredient that a recipe names is main, but a pinch beside it
 test "the heaviest ingredient is main even among many" {
   expect main_ingredients(List.filled(30, Milligrams(10)) + [11], []) == [30]
 }
+
+// Returns the hundredths of a batch in which a mistake may be found, for a base that yields 9 kg
+// and of which the flavors drew 4.5 kg. `count` is its opening, delivered and closing cells.
+fn batches_of_base(count: Str) -> Int {
+  shop = workshop.read(
+    "base Base yields 9 kg\n9 kg Milk\nflavor Plain\n4500 g Base",
+    "date,recipe,batches\nMon,Plain,1\nMon,Base,7",
+    "item,opening,delivered,closing\nMilk,0,,0\nBase,{count}",
+  )
+  profiles_of(shop, usage.compare(shop))[1].recorded
+}
+
+test batches_of_base {
+  "0,,0"        => 50
+  "0,,4500"     => 100
+  "0,,4501"     => 101
+  "4499,,0"     => 1
+  "4500,,0"     => 0
+  "0,9000,4500" => 0
+  "9000,,0"     => 0
+}

@@ -141,14 +141,18 @@ fn to_grams(nanograms: i128) -> Grams {
   Grams.of(nanograms.div_round(billion, :half_even) else never) else fail TooLarge {}
 }
 
+// Whether these are what one batch is charged for each ingredient, to the nearest milligram.
+pub spec fn is_expansion(milligrams: [Milligrams], shop: Workshop, recipe: Recipe) -> Bool {
+  charge_batch(shop, recipe) returns charges
+    and milligrams.size == shop.ingredients.size
+    and every at, item in shop.ingredients {
+      -1_000_000 <= 2 * (milligrams[at] * 1_000_000 - exact_draw(charges, item.key)) <= 1_000_000
+    }
+}
+
 // Returns how much of each ingredient goes into one batch of a recipe, with its bases expanded.
 pub fn expand_batch(shop: Workshop, recipe: Recipe) -> List<Milligrams> {
-  claim if succeeds {
-    result.size == shop.ingredients.size and every at, item in shop.ingredients {
-      charged = exact_draw(charge_batch(shop, recipe), item.key)
-      -1_000_000 <= 2 * (result[at] * 1_000_000 - charged) <= 1_000_000
-    }
-  }
+  claim if succeeds { is_expansion(result, shop, recipe) }
 
   var charges = charge_batch(shop, recipe)
   charges.retain(charge => charge.billionths != 0)
@@ -177,6 +181,16 @@ pub fn compare(shop: Workshop) -> Usage {
       charged = exact_draw(charge_period(shop), item.key)
       use.counted == item.count.opening + item.count.delivered - item.count.closing
         and -billion <= 2 * (use.recorded * billion - charged) <= billion
+    }
+  }
+
+  claim if succeeds {
+    result.bases.size == shop.bases.size and every at, base in shop.bases {
+      flow = result.bases[at]
+      count = base.item.count
+      drawn = exact_draw(charge_period(shop), base.item.key)
+      -billion <= 2 * (flow.drawn * billion - drawn) <= billion
+        and count.opening + count.delivered + flow.made == flow.drawn + count.closing
     }
   }
 
