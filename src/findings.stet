@@ -39,6 +39,73 @@ pub fn Cause.recipe(self) -> Size {
 // `grams` is how much of each ingredient's use this would explain.
 pub data Finding { cause: Cause, batches: Batches, grams: List<Grams> }
 
+// Whether a cause could have happened. Only a flavor is written down wrongly, and a substitution
+// replaces all of one of the recipe's own ingredients with a different one.
+pub spec fn Evidence.is_possible(self, cause: Cause) -> Bool {
+  match cause {
+    :unwritten(recipe) => recipe < @profiles.size
+    :wrong_flavor(written, made) => @is_flavor(written) and @is_flavor(made) and written != made
+    :never_made(flavor) => @is_flavor(flavor)
+    :substitution(swap) => {
+      @profiles.get(swap.recipe) is some(profile)
+        and profile.named.get(swap.left_out) == swap.grams
+        and swap.stand_in < @uses.size
+        and swap.stand_in != swap.left_out
+    }
+  }
+}
+
+spec fn Evidence.is_flavor(self, recipe: Int) -> Bool {
+  @profiles.get(recipe) is some(profile) and not profile.is_base
+}
+
+// The milligrams of an ingredient in one batch of a recipe.
+spec fn Evidence.in_batch(self, recipe: Int, ingredient: Int) -> Int {
+  profile = @profiles.get(recipe) else return 0
+  profile.milligrams.get(ingredient) else 0
+}
+
+// The milligrams of an ingredient that one batch really took, if this cause is what happened.
+spec fn Evidence.really_took(self, cause: Cause, ingredient: Int) -> Int {
+  match cause {
+    :unwritten(made) | :wrong_flavor(_, made) => @in_batch(made, ingredient)
+    :never_made(_) => 0
+    :substitution(swap) => {
+      added = if ingredient == swap.stand_in { swap.grams } else { 0 }
+      left_out = if ingredient == swap.left_out { swap.grams } else { 0 }
+      @in_batch(swap.recipe, ingredient) + (added - left_out) * 1000
+    }
+  }
+}
+
+// The milligrams of it that recorded use has for the same batch.
+spec fn Evidence.was_charged(self, cause: Cause, ingredient: Int) -> Int {
+  match cause {
+    :unwritten(_) => 0
+    :wrong_flavor(written, _) | :never_made(written) => @in_batch(written, ingredient)
+    :substitution(swap) => @in_batch(swap.recipe, ingredient)
+  }
+}
+
+// Whether `grams` is what these batches really took less what they were charged, to the nearest.
+spec fn Evidence.comes_to(
+  self,
+  cause: Cause,
+  hundredths: Int,
+  ingredient: Int,
+  grams: Int,
+) -> Bool {
+  milligrams = @really_took(cause, ingredient) - @was_charged(cause, ingredient)
+  -100_000 <= 2 * (grams * 100_000 - milligrams * hundredths) <= 100_000
+}
+
+// Whether a finding's column is what its sentence describes, for every ingredient.
+pub spec fn Evidence.is_as_described(self, finding: Finding) -> Bool {
+  @is_possible(finding.cause)
+    and finding.grams.size == @uses.size
+    and every at, grams in finding.grams { @comes_to(finding.cause, finding.batches, at, grams) }
+}
+
 pub spec fn Evidence.is_short(self, ingredient: Int) -> Bool {
   @uses.get(ingredient) is some(use) and use.counted > use.recorded
 }
@@ -77,15 +144,26 @@ pub spec fn Evidence.is_within_book(self, findings: [Finding]) -> Bool {
 
 // Any two ingredients could be swapped, so this needs one to be plainly over and one plainly short.
 fn Evidence.swaps(self) -> List<Swap> {
+  claim every swap in result { @is_possible(:substitution(swap)) }
+
   var short = List<Size>(), swaps = List<Swap>()
   for at, use in @uses {
     if use.gap() > @allowances[at] { short.push(at) }
   }
 
+  prove every at in short { at < @uses.size and @uses[at].counted > @uses[at].recorded }
   for recipe, profile in @profiles {
+    invariant every swap in swaps { @is_possible(:substitution(swap)) }
+
     for left_out, grams in profile.named {
+      invariant every swap in swaps { @is_possible(:substitution(swap)) }
+
       if profile.recorded == 0 or @uses[left_out].gap() >= -@allowances[left_out] { continue }
-      for stand_in in short { swaps.push(Swap { recipe, left_out, stand_in, grams }) }
+      for stand_in in short {
+        invariant every swap in swaps { @is_possible(:substitution(swap)) }
+
+        swaps.push(Swap { recipe, left_out, stand_in, grams })
+      }
     }
   }
 
@@ -94,6 +172,8 @@ fn Evidence.swaps(self) -> List<Swap> {
 
 // Among causes that fit equally well, the one that's earlier here is printed first.
 pub fn Evidence.causes(self) -> List<Cause> {
+  claim every cause in result { @is_possible(cause) }
+
   var causes = List.filled_by(@profiles.size, recipe => Cause.unwritten(recipe))
   for written, profile in @profiles {
     if profile.is_base or profile.recorded == 0 { continue }
@@ -109,6 +189,10 @@ pub fn Evidence.causes(self) -> List<Cause> {
 
 // Returns the milligrams by which one batch of this cause changes an ingredient's use.
 fn Evidence.change(self, cause: Cause, ingredient: Size) -> Int {
+  claim if @is_possible(cause) {
+    result == @really_took(cause, ingredient) - @was_charged(cause, ingredient)
+  }
+
   match cause {
     :unwritten(recipe) => @profiles[recipe].milligrams[ingredient]
     :wrong_flavor(written, made) => {
@@ -140,6 +224,10 @@ fn Evidence.telltales(self, cause: Cause) -> List<Size> {
 
 // Returns none if it's more than any gap can be.
 fn Evidence.grams_for(self, cause: Cause, batches: Batches, ingredient: Size) -> Grams? {
+  claim if @is_possible(cause) and result is some(grams) {
+    @comes_to(cause, batches, ingredient, grams)
+  }
+
   Grams.of(try @change(cause, ingredient).mul_div(batches, one_batch * 1000, :half_even))
 }
 
@@ -219,6 +307,9 @@ fn Evidence.sizes(self, cause: Cause, remainder: [Int]) -> List<Batches> {
 }
 
 fn Evidence.finding(self, cause: Cause, batches: Batches) -> Finding? {
+  claim if result is some(finding) { finding.cause == cause and finding.batches == batches }
+  claim if result is some(finding) and @is_possible(cause) { @is_as_described(finding) }
+
   var grams = List<Grams>()
   for at in 0..@uses.size { grams.push(try @grams_for(cause, batches, at)) }
   Finding { cause, batches, grams }
@@ -227,6 +318,10 @@ fn Evidence.finding(self, cause: Cause, batches: Batches) -> Finding? {
 // Returns the amounts of this cause that may be added to `earlier`, which have left `remainder`.
 pub fn Evidence.propose(self, cause: Cause, earlier: [Finding], remainder: [Int]) -> List<Finding> {
   claim every finding in result { @is_fair(finding.cause) }
+  claim if @is_possible(cause) {
+    every finding in result { @is_as_described(finding) }
+  }
+
   claim every finding in result {
     if @is_within_book(earlier) { @is_within_book(earlier + [finding]) }
   }

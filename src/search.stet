@@ -41,6 +41,8 @@ fn cost_of(evidence: Evidence, findings: [Finding]) -> F64 {
 // Returns the causes that fit best when each is tried alone. Every unwritten batch is kept too,
 // since a wrong flavor can hide much of its shortage.
 fn leads(evidence: Evidence) -> List<Cause> {
+  claim every cause in result { evidence.is_possible(cause) }
+
   gaps = remainder(evidence, [])
   causes = evidence.causes()
   var costed = causes.filter(cause => cause is not :unwritten(_)).filter_map(cause => {
@@ -65,8 +67,9 @@ fn Explanation.is_lean(self, evidence: Evidence) -> Bool {
 fn Explanation.has_cause(self, cause: Cause) -> Bool { @findings.any(own => own.cause == cause) }
 
 spec fn keeps_rules(evidence: Evidence, explanation: Explanation) -> Bool {
-  evidence.is_within_book(explanation.findings)
-    and every finding in explanation.findings { evidence.is_fair(finding.cause) }
+  evidence.is_within_book(explanation.findings) and every finding in explanation.findings {
+    evidence.is_fair(finding.cause) and evidence.is_as_described(finding)
+  }
 }
 
 spec fn is_proposal(evidence: Evidence, explanation: Explanation) -> Bool {
@@ -76,6 +79,7 @@ spec fn is_proposal(evidence: Evidence, explanation: Explanation) -> Bool {
 // Returns the explanations that add one finding to `start`.
 fn extend(evidence: Evidence, start: Explanation, causes: [Cause]) -> List<Explanation> {
   proved require keeps_rules(evidence, start)
+  proved require every cause in causes { evidence.is_possible(cause) }
   claim every explanation in result { is_proposal(evidence, explanation) }
 
   left = remainder(evidence, start.findings)
@@ -120,6 +124,11 @@ pub fn explain(evidence: Evidence, limit: Int) -> List<Explanation> {
   // An unrecorded batch is proposed only if all of its main ingredients are short.
   claim every explanation in result {
     every finding in explanation.findings { evidence.is_fair(finding.cause) }
+  }
+
+  // Each finding's grams are those of the mistake that it names.
+  claim every explanation in result {
+    every finding in explanation.findings { evidence.is_as_described(finding) }
   }
 
   // An explanation never corrects more batches than there were.
