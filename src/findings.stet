@@ -11,6 +11,10 @@ pub data Evidence { profiles: List<Profile>, uses: List<Use>, allowances: List<A
 pub fn gather(shop: Workshop, usage: Usage, tolerance: Tolerance) -> Evidence {
   claim if succeeds { result.uses == usage.ingredients }
   claim if succeeds { are_profiles_of(result.profiles, shop, usage) }
+  claim if succeeds {
+    result.allowances.size == result.uses.size
+      and every at, use in result.uses { tolerance.allows(use, result.allowances[at]) }
+  }
 
   Evidence {
     profiles: profiles_of(shop, usage),
@@ -129,6 +133,34 @@ pub spec fn Evidence.is_fair(self, cause: Cause) -> Bool {
     }
 }
 
+spec fn Evidence.is_over(self, ingredient: Int) -> Bool {
+  @uses.get(ingredient) is some(use) and use.counted < use.recorded
+}
+
+// Whether the count bears out a cause that doubts a written batch or a recipe.
+pub spec fn Evidence.is_borne_out(self, cause: Cause) -> Bool {
+  match cause {
+    :never_made(flavor) => {
+      @profiles.get(flavor) is some(profile) and every at in 0..profile.milligrams.size {
+        if profile.is_main(at) { @is_over(at) }
+      }
+    }
+    :substitution(swap) => {
+      @is_over(swap.left_out)
+        and @is_short(swap.stand_in)
+        and @is_beyond_allowance(swap.left_out)
+        and @is_beyond_allowance(swap.stand_in)
+    }
+    :unwritten(_) | :wrong_flavor(_, _) => true
+  }
+}
+
+spec fn Evidence.is_beyond_allowance(self, ingredient: Int) -> Bool {
+  @uses.get(ingredient) is some(use)
+    and @allowances.get(ingredient) is some(allowance)
+    and (use.counted - use.recorded).abs() > allowance
+}
+
 // The hundredths of a recipe's recorded batches that these findings say were wrong.
 pub spec fn corrected(findings: [Finding], recipe: Int) -> Int {
   findings.sum(finding => match finding.cause {
@@ -241,9 +273,16 @@ fn shows(gap: Int, grams: Int) -> Bool {
 // telltale has to be beyond its allowance too, or both for a substitution.
 pub fn Evidence.supports(self, cause: Cause, batches: Batches, remainder: [Int]) -> Bool {
   claim if result { @is_fair(cause) }
+  claim if result and @is_possible(cause) { @is_borne_out(cause) }
 
   var is_needed = false
-  for at in @telltales(cause) {
+  telltales = @telltales(cause)
+  for done, at in telltales {
+    invariant if @is_possible(cause) and cause is :substitution(swap) {
+      (done < 1 or (@is_over(swap.left_out) and @is_beyond_allowance(swap.left_out)))
+        and (done < 2 or (@is_short(swap.stand_in) and @is_beyond_allowance(swap.stand_in)))
+    }
+
     grams = @grams_for(cause, batches, at) else return false
 
     // Two flavors may take nearly the same milk, and the count can't show so small a difference.
@@ -260,6 +299,10 @@ pub fn Evidence.supports(self, cause: Cause, batches: Batches, remainder: [Int])
 
   prove if cause is :unwritten(recipe) {
     every at in @profiles[recipe].main { @is_short(at) }
+  }
+
+  prove if cause is :never_made(flavor) {
+    every at in @profiles[flavor].main { @is_over(at) }
   }
 
   is_needed
@@ -319,7 +362,7 @@ fn Evidence.finding(self, cause: Cause, batches: Batches) -> Finding? {
 pub fn Evidence.propose(self, cause: Cause, earlier: [Finding], remainder: [Int]) -> List<Finding> {
   claim every finding in result { @is_fair(finding.cause) }
   claim if @is_possible(cause) {
-    every finding in result { @is_as_described(finding) }
+    every finding in result { @is_as_described(finding) and @is_borne_out(finding.cause) }
   }
 
   claim every finding in result {

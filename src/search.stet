@@ -68,7 +68,9 @@ fn Explanation.has_cause(self, cause: Cause) -> Bool { @findings.any(own => own.
 
 spec fn keeps_rules(evidence: Evidence, explanation: Explanation) -> Bool {
   evidence.is_within_book(explanation.findings) and every finding in explanation.findings {
-    evidence.is_fair(finding.cause) and evidence.is_as_described(finding)
+    evidence.is_fair(finding.cause)
+      and evidence.is_borne_out(finding.cause)
+      and evidence.is_as_described(finding)
   }
 }
 
@@ -124,6 +126,11 @@ pub fn explain(evidence: Evidence, limit: Int) -> List<Explanation> {
   // An unrecorded batch is proposed only if all of its main ingredients are short.
   claim every explanation in result {
     every finding in explanation.findings { evidence.is_fair(finding.cause) }
+  }
+
+  // A batch that was never made, or a substitution, has to show in the count too.
+  claim every explanation in result {
+    every finding in explanation.findings { evidence.is_borne_out(finding.cause) }
   }
 
   // Each finding's grams are those of the mistake that it names.

@@ -8,7 +8,21 @@ pub type Precision = Int where 1 <= it <= 1_000_000_000      // in grams
 // `percent` covers what sticks to the tubs, and `grams` covers the scales.
 pub data Tolerance { percent: Percent, grams: Precision }
 
+// Whether a gap of this many grams is within the precision, or within the share of either use.
+spec fn Tolerance.is_ordinary(self, use: Use, gap: Int) -> Bool {
+  gap <= @grams
+    or gap * 100 <= use.counted.abs() * @percent
+    or gap * 100 <= use.recorded.abs() * @percent
+}
+
+// Whether this is the largest gap that's ordinary.
+pub spec fn Tolerance.allows(self, use: Use, allowance: Int) -> Bool {
+  @is_ordinary(use, allowance) and not @is_ordinary(use, allowance + 1)
+}
+
 pub fn Tolerance.allowance(self, use: Use) -> Allowance {
+  claim @allows(use, result)
+
   max(@grams, max(use.counted.abs(), use.recorded.abs()) * @percent / 100)
 }
 
