@@ -15,9 +15,16 @@ pub data Base { recipe: Recipe, batch_yield: Yield, item: Item }
 
 // A base comes after all the bases that it goes into, so one pass can expand them.
 pub data Workshop { flavors: List<Recipe>, bases: List<Base>, ingredients: List<Item> }
-  where every used in 0..bases.size {
-    every user in used..bases.size { not bases[user].recipe.parts.has(bases[used].item.key) }
-  }
+  where are_distinct(bases, ingredients),
+    every used in 0..bases.size {
+      every user in used..bases.size { not bases[user].recipe.parts.has(bases[used].item.key) }
+    }
+
+// A base that was listed twice, or as an ingredient too, would be charged twice.
+fn are_distinct(bases: [Base], ingredients: [Item]) -> Bool {
+  keys = bases.map(base => base.item.key) + ingredients.map(item => item.key)
+  Set.of(keys).size == keys.size
+}
 
 // Returns the hundredths of a batch that the book has.
 pub fn Recipe.written(self) -> Size { @entries.sum(entry => Int(entry.batches)) }

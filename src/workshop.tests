@@ -43,3 +43,10 @@ test "a base that goes into itself is refused" {
   expect complaint("base A yields 1 g\n1 g B\nbase B yields 1 g\n1 g A", "", "A,0,,0\nB,0,,0")
     == "recipes 1: A goes into B goes into A"
 }
+
+test "a workshop can't list a base twice, or as an ingredient too" {
+  shop = read("base B yields 1 g\n1 g Milk", book_header, stock_header + "B,0,,0\nMilk,0,,0")
+  expect are_distinct(shop.bases, shop.ingredients)
+  expect not are_distinct(shop.bases + shop.bases, shop.ingredients)
+  expect not are_distinct(shop.bases, shop.ingredients + [shop.bases[0].item])
+}
