@@ -1,41 +1,37 @@
-// A plain model of the example's workshop. It makes whole batches and moves grams off the shelves,
-// as the family would, and it calls none of the program's code.
+// A plain model of a workshop. It makes batches and moves grams off the shelves, as the family
+// would, and it calls none of the program's code.
 
-pub table Flavor | title: Str {
-  pistachio      | "Pistachio"
-  hazelnut       | "Hazelnut"
-  almond         | "Almond"
-  chocolate      | "Chocolate"
-  ricotta        | "Ricotta"
-  lemon          | "Lemon"
+// A flavor has no yield.
+pub data Recipe { parts: Map<Text, Int>, batch_yield: Int? = none }
+
+// `text` is the recipes file that the program is given.
+pub data Cookbook { recipes: Map<Text, Recipe>, text: Text }
+
+const example_text: [u8] = embed "../example/recipes.txt"
+
+pub fn example() -> Cookbook {
+  var recipes = Map<Text, Recipe>()
+  recipes["Sugar syrup"] = base(5800, [("Sugar", 3000), ("Dextrose", 600)])
+  recipes["White base"] = base(19400, [
+    ("Milk", 13400),
+    ("Cream", 2400),
+    ("Sugar syrup", 3400),
+    ("Milk powder", 720),
+    ("Carob flour", 80),
+  ])
+  recipes["Pistachio"] = flavor([("White base", 4500), ("Pistachio paste", 500)])
+  recipes["Hazelnut"] = flavor([("White base", 4550), ("Hazelnut paste", 450)])
+  recipes["Almond"] = flavor([("White base", 4400), ("Almond paste", 600)])
+  recipes["Chocolate"] = flavor([("White base", 4300), ("Cocoa", 350), ("Sugar syrup", 350)])
+  recipes["Ricotta"] = flavor([("White base", 3200), ("Ricotta", 1500), ("Sugar", 300)])
+  recipes["Lemon"] = flavor([("Sugar syrup", 2200), ("Lemon juice", 1300), ("Carob flour", 20)])
+  Cookbook { recipes, text: example_text.utf8_lossy() }
 }
 
-fn parts_of(recipe: Str) -> List<(Text, Int)> {
-  match recipe {
-    "Sugar syrup" => [("Sugar", 3000), ("Dextrose", 600)]
-    "White base" => [
-      ("Milk", 13400),
-      ("Cream", 2400),
-      ("Sugar syrup", 3400),
-      ("Milk powder", 720),
-      ("Carob flour", 80),
-    ]
-    "Pistachio" => [("White base", 4500), ("Pistachio paste", 500)]
-    "Hazelnut" => [("White base", 4550), ("Hazelnut paste", 450)]
-    "Almond" => [("White base", 4400), ("Almond paste", 600)]
-    "Chocolate" => [("White base", 4300), ("Cocoa", 350), ("Sugar syrup", 350)]
-    "Ricotta" => [("White base", 3200), ("Ricotta", 1500), ("Sugar", 300)]
-    "Lemon" => [("Sugar syrup", 2200), ("Lemon juice", 1300), ("Carob flour", 20)]
-    else => panic("not a recipe")
-  }
-}
+fn flavor(parts: [(Text, Int)]) -> Recipe { Recipe { parts: Map.of_pairs(parts) } }
 
-fn yield_of(item: Str) -> Int? {
-  match item {
-    "White base" => 19400
-    "Sugar syrup" => 5800
-    else => none
-  }
+fn base(batch_yield: Int, parts: [(Text, Int)]) -> Recipe {
+  Recipe { parts: Map.of_pairs(parts), batch_yield }
 }
 
 // These were worked out by hand, from the rule in NOTES.md.
@@ -51,43 +47,105 @@ pub fn main_ingredients_of(recipe: Str) -> List<Text> {
   }
 }
 
-pub data Week { opening: Map<Text, Int>, stock: Map<Text, Int>, book: List<Text> = [] }
+// Returns none unless this is a base.
+pub fn Cookbook.yield_of(self, name: Str) -> Int? { (try @recipes.get(name)).batch_yield }
 
-pub fn open_week(white_base: Int, syrup: Int) -> Week {
-  var stock = Map<Text, Int>()
-  for recipe in ["White base", "Sugar syrup"] {
-    for (item, _) in parts_of(recipe) { stock[item] = 5_000_000 }
-  }
+pub fn Cookbook.flavors(self) -> List<Text> {
+  @recipes.keys().filter(name => @yield_of(name) is none)
+}
 
-  for flavor in Flavor.all {
-    for (item, _) in parts_of(flavor.title) { stock[item] = 5_000_000 }
-  }
+pub fn Cookbook.bases(self) -> List<Text> {
+  @recipes.keys().filter(name => @yield_of(name) is not none)
+}
 
-  stock["White base"] = white_base
-  stock["Sugar syrup"] = syrup
-  Week { opening: stock, stock }
+pub fn Cookbook.ingredients_in(self, recipe: Str) -> List<Text> {
+  @recipes[recipe].parts.keys().filter(item => @yield_of(item) is none)
+}
+
+pub fn Cookbook.ingredients(self) -> List<Text> {
+  Set.of(@recipes.keys().flat_map(recipe => @ingredients_in(recipe))).keys()
+}
+
+// Each of these takes whole grams of a base, whose weights are multiples of 50 g. So the
+// refrigerator's count is exact, and an honest week has to agree with the book to the gram.
+pub table Portion | hundredths: Int | written: Str {
+  whole           | 100             | "1"
+  half            | 50              | "0.5"
+  fifth           | 20              | "0.2"
+  uneven          | 138             | "1.38"
+  triple          | 300             | "3"
+}
+
+pub data Line { recipe: Text, portion: Portion }
+
+// `taken` is in hundredths of a gram, and goes down when a base is made.
+data Shelf { opening: Int, delivered: Int = 0, taken: Int = 0 }
+
+fn Shelf.left(self) -> Int { (@opening + @delivered) * 100 - @taken }
+
+pub type Week {
+  pub readonly cookbook: Cookbook,
+  pub readonly book: List<Line> = [],
+  shelves: Map<Text, Shelf>,
+}
+
+// `refrigerator` has the grams of each base.
+pub fn open_week(cookbook: Cookbook, refrigerator: [u16]) -> Week {
+  var shelves = Map.of(cookbook.ingredients(), item => (item, Shelf { opening: 5_000_000 }))
+  for at, name in cookbook.bases() { shelves[name] = Shelf { opening: refrigerator[at] } }
+  Week { cookbook, shelves }
+}
+
+pub fn Week.items(self) -> List<Text> { @shelves.keys() }
+
+pub fn Week.write_down(edit self, recipe: Str, portion: Portion) {
+  @book.push(Line { recipe, portion })
+}
+
+pub fn Week.deliver(edit self, item: Str, grams: Int) { @shelves[item].delivered += grams }
+
+// If `grams` is below zero, more is found than there should be.
+pub fn Week.spill(edit self, item: Str, grams: Int) {
+  @shelves[item].taken += min(grams, @shelves[item].left() / 100) * 100
 }
 
 // When a base runs out, another batch of it is made and written down.
-pub fn Week.make(edit self, recipe: Str) {
-  for (item, grams) in parts_of(recipe) {
-    if yield_of(item) is some(batch_yield) and @stock[item] < grams {
-      @make(item)
-      @book.push(item)
-      @stock[item] += batch_yield
-    }
-
-    @stock[item] -= grams
+fn Week.fetch(edit self, item: Str, hundredths_of_gram: Int) {
+  while @cookbook.yield_of(item) is not none and @shelves[item].left() < hundredths_of_gram {
+    @make(item, :whole)
+    @write_down(item, :whole)
   }
+
+  @shelves[item].taken += hundredths_of_gram
 }
 
-pub fn Week.used(self, item: Str) -> Int { @opening[item] - @stock[item] }
+pub data StandIn { item: Text, in_place_of: Text }
+
+// A base goes into the refrigerator.
+pub fn Week.make(edit self, name: Str, portion: Portion, stand_in: StandIn? = none) {
+  recipe = @cookbook.recipes[name]
+  for part, grams in recipe.parts {
+    item = if stand_in is some(other) and other.in_place_of == part { other.item } else { part }
+    @fetch(item, grams * portion.hundredths)
+  }
+
+  if recipe.batch_yield is some(grams) { @shelves[name].taken -= grams * portion.hundredths }
+}
+
+// The scales show whole grams.
+pub fn Week.used(self, item: Str) -> Int {
+  @shelves[item].taken.mul_div(1, 100, :half_even) else panic("it's small")
+}
 
 pub fn Week.book_csv(self) -> Text {
-  "date,recipe,batches\n" + @book.map(recipe => ",{recipe},1\n").join("")
+  "date,recipe,batches\n" + @book.map(line => ",{line.recipe},{line.portion.written}\n").join("")
 }
 
 pub fn Week.stock_csv(self) -> Text {
-  "item,opening,delivered,closing\n"
-    + @stock.map((item, closing) => "{item},{@opening[item]},,{closing}\n").join("")
+  rows = @shelves.map((item, shelf) => {
+    delivered = if shelf.delivered == 0 { "" } else { "{shelf.delivered}" }
+    "{item},{shelf.opening},{delivered},{shelf.opening + shelf.delivered - @used(item)}\n"
+  })
+
+  "item,opening,delivered,closing\n" + rows.join("")
 }

@@ -1,50 +1,71 @@
 // These tests play a week in the model's workshop, and read the report as it's printed.
 import ./amounts { Batches, Weight }
-import ./model { Flavor, Week, main_ingredients_of, open_week }
+import ./model { Cookbook, Portion, StandIn, Week, example, main_ingredients_of, open_week }
 import ./tolerance { Tolerance }
 
-const recipes: [u8] = embed "../example/recipes.txt"
+const usual = Tolerance { percent: 2, grams: 10 }
 
-type Flavors = List<Flavor> where it.size <= 12
+// With this, a small slip shows even in a busy week.
+const strict = Tolerance { percent: 0, grams: 10 }
+
+// A choice from a list of any size.
+type Pick = u8
+
+fn pick(names: [Text], choice: Pick) -> Text { names[Int(choice) % names.size] }
+
+type Batchwork = List<(Pick, Portion)> where it.size <= 12
+type Deliveries = List<(Pick, u16)> where it.size <= 4
+
+// A batch may be of a base, and so may a delivery.
+data Work { refrigerator: [u16; 2], deliveries: Deliveries, batches: Batchwork }
 
 type Slip =
-  | unwritten(Flavor)
-  | miswritten(made: Flavor, written: Flavor)
-  | never_made(Flavor)
-  | spilled(item: u8, grams: i16)
+  | unwritten(Pick, Portion)
+  | miswritten(made: Pick, written: Pick, Portion)
+  | never_made(Pick, Portion)
+  | substituted(recipe: Pick, left_out: Pick, stand_in: Pick, Portion)
+  | spilled(item: Pick, grams: i16)
 
 type Slips = List<Slip> where it.size <= 6
 
-fn honest_week(flavors: [Flavor], white_base: u16, syrup: u16) -> Week {
-  var week = open_week(white_base, syrup)
-  for flavor in flavors {
-    week.make(flavor.title)
-    week.book.push(flavor.title)
+fn honest_week(cookbook: Cookbook, work: Work) -> Week {
+  var week = open_week(cookbook, work.refrigerator)
+  for (item, grams) in work.deliveries { week.deliver(pick(week.items(), item), grams) }
+  for (choice, portion) in work.batches {
+    recipe = pick(cookbook.recipes.keys(), choice)
+    week.make(recipe, portion)
+    week.write_down(recipe, portion)
   }
 
   week
 }
 
 fn commit(slip: Slip, edit week: Week) {
+  cookbook = week.cookbook
+  flavors = cookbook.flavors()
   match slip {
-    :unwritten(flavor) => week.make(flavor.title)
-    :miswritten(made, written) => {
-      week.make(made.title)
-      week.book.push(written.title)
+    :unwritten(flavor, portion) => week.make(pick(flavors, flavor), portion)
+    :miswritten(made, written, portion) => {
+      week.make(pick(flavors, made), portion)
+      week.write_down(pick(flavors, written), portion)
     }
-    :never_made(flavor) => week.book.push(flavor.title)
-    :spilled(item, grams) => {
-      name = week.stock.keys()[Int(item) % week.stock.size]
-      week.stock[name] = max(week.stock[name] - grams, 0)
+    :never_made(flavor, portion) => week.write_down(pick(flavors, flavor), portion)
+    :substituted(choice, left_out, stand_in, portion) => {
+      recipe = pick(cookbook.recipes.keys(), choice)
+      in_place_of = pick(cookbook.ingredients_in(recipe), left_out)
+      item = pick(cookbook.ingredients().filter(other => other != in_place_of), stand_in)
+      week.make(recipe, portion, StandIn { item, in_place_of })
+      week.write_down(recipe, portion)
     }
+    :spilled(item, grams) => week.spill(pick(week.items(), item), grams)
   }
 }
 
 // Returns the report's sections, starting with the table of ingredients.
-fn sections_for(week: Week) -> List<Text> {
-  shop = workshop.read(recipes.utf8_lossy(), week.book_csv(), week.stock_csv())
+fn sections_for(week: Week, tolerance: Tolerance) -> List<Text> {
+  shop = workshop.read(week.cookbook.text, week.book_csv(), week.stock_csv())
   compared = usage.compare(shop)
-  evidence = findings.gather(shop, compared, Tolerance { percent: 2, grams: 10 })
+  evidence = findings.gather(shop, compared, tolerance)
   printed = write(shop, compared, evidence, search.explain(evidence, 5))
   printed.split_text("\n\n").map(section => Text(section))[1..]
 }
@@ -61,13 +82,9 @@ fn rows_of(section: Str) -> Map<Text, List<Int>> {
   rows
 }
 
-test "an honest week has no gaps, whatever base it starts and ends with" (
-  flavors: Flavors,
-  white_base: u16,
-  syrup: u16,
-) {
-  week = honest_week(flavors, white_base, syrup)
-  sections = sections_for(week)
+test "an honest week has no gaps, whatever base it starts and ends with" (work: Work) {
+  week = honest_week(example(), work)
+  sections = sections_for(week, usual)
   expect sections[1..] == ["The count agrees with the book, within tolerance.\n"]
   expect rows_of(sections[0]).size == 12
   for item, numbers in rows_of(sections[0]) {
@@ -76,34 +93,58 @@ test "an honest week has no gaps, whatever base it starts and ends with" (
 }
 
 test "one slip is the best explanation, and leaves no more than rounding" (
-  flavors: Flavors,
-  white_base: u16,
-  a: Flavor,
-  b: Flavor,
+  work: Work,
+  a: Pick,
+  b: Pick,
+  portion: Portion,
 ) {
+  (size, tolerance) = each((Portion.whole, usual), (portion, strict))
+  var week = honest_week(example(), work)
+  first = pick(week.cookbook.flavors(), a)
+  second = pick(week.cookbook.flavors(), b)
+  amount = if size is :whole { "1 batch" } else { "{size.written} batches" }
   (slip, wording) = each(
-    (Slip.unwritten(a), "1 batch of {a.title} made but not written down"),
-    (Slip.miswritten(a, b), "1 batch of {a.title} written down as {b.title}"),
-    (Slip.never_made(a), "1 batch of {a.title} written down but never made"),
+    (Slip.unwritten(a, size), "{amount} of {first} made but not written down"),
+    (Slip.miswritten(a, b, size), "{amount} of {first} written down as {second}"),
+    (Slip.never_made(a, size), "{amount} of {first} written down but never made"),
   )
-  if slip is :miswritten(_, _) and a == b { return }
+  if slip is :miswritten(_, _, _) and first == second { return }
 
-  var week = honest_week(flavors, white_base, 0)
+  // A fraction of a batch is only proposed in a size that the book has.
+  if slip is :unwritten(_, _) and size.hundredths % 100 != 0 {
+    week.make(first, size)
+    week.write_down(first, size)
+  }
+
   commit(slip, edit week)
-  best = sections_for(week)[1]
+  best = sections_for(week, tolerance)[1]
   expect best.starts_with("Best explanation\nA. {wording}\nIngredient")
   for _, numbers in rows_of(best) { expect numbers[2].abs() <= 1 }
 }
 
-test "whatever went wrong, the printed explanations keep the rules" (
-  flavors: Flavors,
-  white_base: u16,
-  syrup: u16,
-  slips: Slips,
-) {
-  var week = honest_week(flavors, white_base, syrup)
+test "a substitution in a flavor or a base is the best explanation" (work: Work, portion: Portion) {
+  (recipe, item, in_place_of) = each(
+    ("Pistachio", "Almond paste", "Pistachio paste"),
+    ("Ricotta", "Cream", "Ricotta"),
+    ("White base", "Milk", "Cream"),
+    ("Sugar syrup", "Sugar", "Dextrose"),
+  )
+
+  var week = honest_week(example(), work)
+  week.make(recipe, portion, StandIn { item, in_place_of })
+  week.write_down(recipe, portion)
+  amount = if portion is :whole { "1 batch" } else { "{portion.written} batches" }
+  best = sections_for(week, strict)[1]
+  expect best.starts_with(
+    "Best explanation\nA. {amount} of {recipe} made with {item} in place of {in_place_of}\nIngr"
+  )
+  expect rows_of(best).map((_, numbers) => numbers[2]) == [0, 0]
+}
+
+test "whatever went wrong, the printed explanations keep the rules" (work: Work, slips: Slips) {
+  var week = honest_week(example(), work)
   for slip in slips { commit(slip, edit week) }
-  sections = sections_for(week)
+  sections = sections_for(week, usual)
   compared = rows_of(sections[0])
 
   for section in sections[1..] {
@@ -128,9 +169,9 @@ test "whatever went wrong, the printed explanations keep the rules" (
       }
     }
 
-    for flavor in Flavor.all {
-      expect (corrected.get(flavor.title) else 0)
-        <= 100 * week.book.count(recipe => recipe == flavor.title)
+    for flavor in week.cookbook.flavors() {
+      expect (corrected.get(flavor) else 0)
+        <= week.book.filter(line => line.recipe == flavor).sum(line => line.portion.hundredths)
     }
   }
 }
