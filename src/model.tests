@@ -34,19 +34,6 @@ fn base(batch_yield: Int, parts: [(Text, Int)]) -> Recipe {
   Recipe { parts: Map.of_pairs(parts), batch_yield }
 }
 
-// These were worked out by hand, from the rule in NOTES.md.
-pub fn main_ingredients_of(recipe: Str) -> List<Text> {
-  match recipe {
-    "Sugar syrup" => ["Sugar", "Dextrose"]
-    "White base" => ["Milk", "Cream", "Sugar"]
-    "Pistachio" | "Hazelnut" | "Almond" => ["Milk", "Cream", "Sugar", "{recipe} paste"]
-    "Chocolate" => ["Milk", "Cream", "Sugar", "Cocoa"]
-    "Ricotta" => ["Milk", "Cream", "Sugar", "Ricotta"]
-    "Lemon" => ["Sugar", "Dextrose", "Lemon juice"]
-    else => panic("not a recipe")
-  }
-}
-
 // Returns none unless this is a base.
 pub fn Cookbook.yield_of(self, name: Str) -> Int? { (try @recipes.get(name)).batch_yield }
 
@@ -64,6 +51,33 @@ pub fn Cookbook.ingredients_in(self, recipe: Str) -> List<Text> {
 
 pub fn Cookbook.ingredients(self) -> List<Text> {
   Set.of(@recipes.keys().flat_map(recipe => @ingredients_in(recipe))).keys()
+}
+
+// Returns the grams of an ingredient in one batch, by going down through each of its bases.
+pub fn Cookbook.grams_in(self, recipe: Str, ingredient: Str) -> F64 {
+  var total = 0.0
+  for part, grams in @recipes[recipe].parts {
+    if @yield_of(part) is some(batch_yield) {
+      total += @grams_in(part, ingredient) * F64(grams) / F64(batch_yield)
+    } else if part == ingredient {
+      total += F64(grams)
+    }
+  }
+
+  total
+}
+
+pub fn Cookbook.main_ingredients(self, recipe: Str) -> List<Text> {
+  milligrams = Map.of(@ingredients(), item => (item, (@grams_in(recipe, item) * 1000.0).round()))
+  var total = 0.0
+  for _, amount in milligrams { total += amount }
+  named = @ingredients_in(recipe)
+  @ingredients().filter(item => {
+    amount = milligrams[item]
+    amount * 20.0 >= total
+      or milligrams.all((_, other) => other <= amount)
+      or (named.has(item) and named.all(other => milligrams[other] <= amount))
+  })
 }
 
 // Each of these takes whole grams of a base, whose weights are multiples of 50 g. So the
@@ -135,6 +149,25 @@ pub fn Week.make(edit self, name: Str, portion: Portion, stand_in: StandIn? = no
 // The scales show whole grams.
 pub fn Week.used(self, item: Str) -> Int {
   @shelves[item].taken.mul_div(1, 100, :half_even) else panic("it's small")
+}
+
+// Returns the batches of a recipe that there were, if the book's flavors and the counts are true.
+pub fn Week.recorded_batches(self, recipe: Str) -> F64 {
+  if @cookbook.yield_of(recipe) is some(batch_yield) {
+    return (@recorded_grams(recipe) - F64(@used(recipe))) / F64(batch_yield)
+  }
+
+  F64(@book.filter(line => line.recipe == recipe).sum(line => line.portion.hundredths)) / 100.0
+}
+
+// Returns the grams of an ingredient or a base that those batches took.
+pub fn Week.recorded_grams(self, item: Str) -> F64 {
+  var total = 0.0
+  for name, recipe in @cookbook.recipes {
+    if recipe.parts.get(item) is some(grams) { total += @recorded_batches(name) * F64(grams) }
+  }
+
+  total
 }
 
 pub fn Week.book_csv(self) -> Text {

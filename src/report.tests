@@ -1,6 +1,7 @@
 // These tests play a week in the model's workshop, and read the report as it's printed.
 import ./amounts { Batches, Weight }
-import ./model { Cookbook, Portion, StandIn, Week, example, main_ingredients_of, open_week }
+import ./model { Cookbook, Portion, StandIn, Week, example, open_week }
+import ./reading { Sentence, rows_of, sentences_of }
 import ./tolerance { Tolerance }
 
 const usual = Tolerance { percent: 2, grams: 10 }
@@ -70,18 +71,6 @@ fn sections_for(week: Week, tolerance: Tolerance) -> List<Text> {
   printed.split_text("\n\n").map(section => Text(section))[1..]
 }
 
-// Returns the numbers in each row of a section's table.
-fn rows_of(section: Str) -> Map<Text, List<Int>> {
-  var rows = Map<Text, List<Int>>()
-  for line in section.lines() {
-    (name, some(cells)) = line.cut_text("  ") else continue
-    numbers = cells.words().filter_map(cell => cell.replace(",", "").to_int())
-    if not numbers.is_empty() { rows[name] = numbers }
-  }
-
-  rows
-}
-
 test "an honest week has no gaps, whatever base it starts and ends with" (work: Work) {
   week = honest_week(example(), work)
   sections = sections_for(week, usual)
@@ -141,38 +130,147 @@ test "a substitution in a flavor or a base is the best explanation" (work: Work,
   expect rows_of(best).map((_, numbers) => numbers[2]) == [0, 0]
 }
 
+// These were worked out by hand, from the rule in NOTES.md.
+fn main_ingredients_of(recipe: Str) -> List<Text> {
+  match recipe {
+    "Sugar syrup" => ["Sugar", "Dextrose"]
+    "White base" => ["Milk", "Cream", "Sugar"]
+    "Pistachio" | "Hazelnut" | "Almond" => ["Milk", "Cream", "Sugar", "{recipe} paste"]
+    "Chocolate" => ["Milk", "Cream", "Sugar", "Cocoa"]
+    "Ricotta" => ["Milk", "Cream", "Sugar", "Ricotta"]
+    "Lemon" => ["Sugar", "Dextrose", "Lemon juice"]
+    else => panic("not a recipe")
+  }
+}
+
+test "the model has the main ingredients that were worked out by hand" {
+  cookbook = example()
+  for recipe, _ in cookbook.recipes {
+    expect cookbook.main_ingredients(recipe).sorted() == main_ingredients_of(recipe).sorted()
+  }
+}
+
+// Returns the grams of an ingredient that one batch would account for, if this sentence were true.
+fn meaning(sentence: Sentence, item: Str, cookbook: Cookbook) -> F64 {
+  in_batch = cookbook.grams_in(sentence.recipe, item)
+  match sentence.story {
+    :unwritten | :base_gone => in_batch
+    :never_made => -in_batch
+    :really(made) => cookbook.grams_in(made, item) - in_batch
+    :made_with(stand_in) => {
+      grams = F64(cookbook.recipes[sentence.recipe].parts[stand_in.in_place_of])
+      if item == stand_in.item {
+        grams
+      } else if item == stand_in.in_place_of {
+        -grams
+      } else {
+        0.0
+      }
+    }
+  }
+}
+
+// Returns the ingredients that have to be short for this to be said, and those that have to be
+// over.
+fn signs_of(sentence: Sentence, cookbook: Cookbook) -> (List<Text>, List<Text>) {
+  main = cookbook.main_ingredients(sentence.recipe)
+  match sentence.story {
+    :unwritten | :base_gone => (main, [])
+    :never_made => ([], main)
+    :made_with(stand_in) => ([stand_in.item], [stand_in.in_place_of])
+    :really(made) => (
+      cookbook.main_ingredients(made)
+        .filter(item => cookbook.grams_in(sentence.recipe, item) == 0.0),
+      main.filter(item => cookbook.grams_in(made, item) == 0.0),
+    )
+  }
+}
+
+// An ingredient's row in an explanation, with its gap for the week and its allowance.
+data Row { item: Text, columns: List<Int>, remainder: Int, gap: Int, allowance: Int }
+
+// Checks that an explanation's table adds up and agrees with `compared`, the table of ingredients.
+// Returns a row for every ingredient, even one that isn't printed.
+fn check_table(section: Str, compared: Map<Text, List<Int>>, tolerance: Tolerance) -> List<Row> {
+  printed = rows_of(section)
+  findings = sentences_of(section).size
+  compared.map((item, numbers) => {
+    [counted, recorded, gap] = numbers else panic("a row has three numbers")
+    allowance = max(tolerance.grams, max(counted.abs(), recorded.abs()) * tolerance.percent / 100)
+    if not printed.has(item) { expect gap.abs() <= allowance }
+    row = printed.get(item) else ([recorded] + List.filled(findings, 0) + [gap, counted])
+    expect row.size == findings + 3 and row[0] == recorded and row.last() == counted
+    expect row[..row.size - 1].sum() == counted
+
+    remainder = row[findings + 1]
+    verdict = if remainder > 0 { "short" } else { "over" }
+    is_listed = section.contains(" {item} {remainder.abs().with_commas()} g {verdict}")
+    expect is_listed == (remainder.abs() > allowance)
+    Row { item, columns: row[1..findings + 1], remainder, gap, allowance }
+  })
+}
+
+// Checks that the column at this position is what its sentence means, and that the count shows it.
+fn check_finding(sentence: Sentence, position: Size, rows: [Row], cookbook: Cookbook) {
+  (short, over) = signs_of(sentence, cookbook)
+  for row in rows {
+    // A batch is worked out to the milligram, and a column to the gram.
+    grams = row.columns[position]
+    exact = meaning(sentence, row.item, cookbook) * sentence.batches
+    expect (F64(grams) - exact).abs() <= 0.5 + 0.0011 * sentence.batches
+
+    // The gap goes the column's way, and the other findings leave at least half of the column.
+    if sentence.story is :really(_) and grams.abs() <= row.allowance { continue }
+    if short.has(row.item) { expect row.gap > 0 and 2 * (row.remainder + grams) >= grams }
+    if over.has(row.item) { expect row.gap < 0 and 2 * (row.remainder + grams) <= grams }
+  }
+}
+
+// No more batches are corrected than there were, which for a base is rounded up to a hundredth.
+fn check_batches(sentences: [Sentence], week: Week) {
+  var corrected = Map<Text, F64>()
+  for sentence in sentences {
+    is_base = week.cookbook.yield_of(sentence.recipe) is not none
+    if sentence.story is not :made_with(_) { expect is_base == (sentence.story is :base_gone) }
+    if sentence.story is :really(made) { expect week.cookbook.flavors().has(made) }
+    if sentence.story is :unwritten | :base_gone { continue }
+
+    edit batches = corrected.get_or_insert(sentence.recipe, 0.0)
+    batches += sentence.batches
+    rounding = if week.cookbook.yield_of(sentence.recipe) is some(grams) {
+      0.01 + 0.5 / F64(grams)
+    } else {
+      0.0
+    }
+
+    expect batches <= week.recorded_batches(sentence.recipe) + rounding + 1e-9
+  }
+}
+
 test "whatever went wrong, the printed explanations keep the rules" (work: Work, slips: Slips) {
   var week = honest_week(example(), work)
   for slip in slips { commit(slip, edit week) }
-  sections = sections_for(week, usual)
+  tolerance = each(usual, strict)
+  sections = sections_for(week, tolerance)
+
   compared = rows_of(sections[0])
+  expect compared.keys() == week.cookbook.ingredients()
+  for item, numbers in compared {
+    expect numbers[0] == week.used(item) and numbers[2] == numbers[0] - numbers[1]
+    expect (F64(numbers[1]) - week.recorded_grams(item)).abs() <= 0.501
+  }
 
   for section in sections[1..] {
-    for item, numbers in rows_of(section) {
-      expect numbers[0] == compared[item][1]
-      expect numbers.last() == week.used(item)
-      expect numbers[..numbers.size - 1].sum() == week.used(item)
+    if section.starts_with("The count agrees") or section.starts_with("No likely") {
+      expect sections.size == 2
+      continue
     }
 
-    var corrected = Map<Text, Int>()
-    for line in section.lines() {
-      (amount, some(what)) = line.cut_text(" of ") else continue
-      if amount.get(1) != '.' { continue }
-      batches = (amount.words().get(1) else "").to_float() else panic("a finding has an amount")
-      recipe = what.cut_text(" made ").0.cut_text(" gone").0.cut_text(" written ").0
-      if what.ends_with("not written down") or what.ends_with("any written flavor") {
-        for item in main_ingredients_of(recipe) { expect compared[item][0] > compared[item][1] }
-      } else {
-        written = what.cut_text(" written down as ").1 else recipe
-        corrected.get_or_insert(written, 0) += (batches * 100.0).round().to_int()
-          else panic("it's small")
-      }
-    }
-
-    for flavor in week.cookbook.flavors() {
-      expect (corrected.get(flavor) else 0)
-        <= week.book.filter(line => line.recipe == flavor).sum(line => line.portion.hundredths)
-    }
+    sentences = sentences_of(section)
+    expect 1 <= sentences.size <= 3
+    rows = check_table(section, compared, tolerance)
+    for position, sentence in sentences { check_finding(sentence, position, rows, week.cookbook) }
+    check_batches(sentences, week)
   }
 }
 

@@ -1,0 +1,51 @@
+// Reads a printed report back, as the family would.
+import ./model { StandIn }
+
+// Returns the numbers in each row of a section's table.
+pub fn rows_of(section: Str) -> Map<Text, List<Int>> {
+  var rows = Map<Text, List<Int>>()
+  for line in section.lines() {
+    (name, some(cells)) = line.cut_text("  ") else continue
+    numbers = cells.words().filter_map(cell => cell.replace(",", "").to_int())
+    if not numbers.is_empty() { rows[name] = numbers }
+  }
+
+  rows
+}
+
+pub type Story = unwritten | base_gone | never_made | really(made: Text) | made_with(StandIn)
+
+// What a finding says happened to some batches of a recipe.
+pub data Sentence { batches: F64, recipe: Text, story: Story }
+
+// Reads a line such as "A. 2 batches of Lemon made but not written down".
+fn read_sentence(line: Str) -> Sentence? {
+  (amount, rest) = line.cut_text(" of ")
+  batches = try (try amount.words().get(1)).to_float()
+  what = try rest
+  if what.strip_suffix(" made but not written down") is some(recipe) {
+    return Sentence { batches, recipe, story: :unwritten }
+  }
+
+  if what.strip_suffix(" gone, but not into any written flavor") is some(recipe) {
+    return Sentence { batches, recipe, story: :base_gone }
+  }
+
+  if what.strip_suffix(" written down but never made") is some(recipe) {
+    return Sentence { batches, recipe, story: :never_made }
+  }
+
+  if what.cut_text(" written down as ") is (made, some(recipe)) {
+    return Sentence { batches, recipe, story: :really(made) }
+  }
+
+  (recipe, swap) = what.cut_text(" made with ")
+  (item, left_out) = (try swap).cut_text(" in place of ")
+  Sentence { batches, recipe, story: :made_with(StandIn { item, in_place_of: try left_out }) }
+}
+
+// Returns an explanation's findings, in the order of their columns.
+pub fn sentences_of(section: Str) -> List<Sentence> {
+  lines = section.lines().filter(line => line.get(1) == '.')
+  lines.map(line => read_sentence(line) else panic("a finding has one of these wordings"))
+}
