@@ -1,5 +1,6 @@
 // A plain model of a workshop. It makes batches and moves grams off the shelves, as the family
 // would, and it calls none of the program's code.
+import random
 
 // A flavor has no yield.
 pub data Recipe { parts: Map<Text, Int>, batch_yield: Int? = none }
@@ -32,6 +33,65 @@ fn flavor(parts: [(Text, Int)]) -> Recipe { Recipe { parts: Map.of_pairs(parts) 
 
 fn base(batch_yield: Int, parts: [(Text, Int)]) -> Recipe {
   Recipe { parts: Map.of_pairs(parts), batch_yield }
+}
+
+pub const max_bases = 4
+
+const pantry: List<Text> = ["Milk", "Cream", "Sugar", "Honey", "Cocoa", "Salt"]
+
+// Returns one to three of the pantry's ingredients, from a pinch to kilograms, and some bases.
+fn invent_parts(edit rng: random.Rng, bases: [Text]) -> List<(Text, Int)> {
+  var parts = List<(Text, Int)>()
+  count = rng.between(1, 3)
+  for item in rng.sample(pantry, count) {
+    most = if rng.chance(0.3) { 40 } else { 4000 }
+    parts.push((item, rng.between(1, most)))
+  }
+
+  for name in bases {
+    if rng.chance(0.5) { parts.push((name, 50 * rng.between(1, 100))) }
+  }
+
+  parts
+}
+
+// Returns recipes whose bases go into each other, and lose or gain weight. If `has_pastes`, each
+// flavor has a paste of its own, which is its heaviest part. Otherwise they may be hard to tell
+// apart, and a flavor may be nothing but base.
+pub fn invent(seed: u64, has_pastes: Bool) -> Cookbook {
+  var rng = random.new(seed), recipes = Map<Text, Recipe>(), bases = List<Text>()
+  for number in 0..rng.between(0, max_bases) {
+    parts = invent_parts(edit rng, bases)
+    grams = parts.sum(part => part.1) * rng.between(50, 200) / 100
+    recipes["Base {number}"] = base((grams + 1).round_up(50), parts)
+    bases.push("Base {number}")
+  }
+
+  for number in 0..rng.between(2, 5) {
+    var parts = invent_parts(edit rng, bases)
+    if has_pastes {
+      parts.push(("Paste {number}", rng.between(5000, 6000)))
+    } else if not bases.is_empty() and rng.chance(0.2) {
+      parts = [(bases[rng.below(bases.size)], 4500)]
+    }
+
+    recipes["Flavor {number}"] = flavor(parts)
+  }
+
+  // The file may have a base before or after those that use it.
+  var paragraphs = recipes.map((name, recipe) => recipe.paragraph(name))
+  rng.shuffle(edit paragraphs)
+  Cookbook { recipes, text: paragraphs.join("") }
+}
+
+fn Recipe.paragraph(self, name: Str) -> Text {
+  heading = if @batch_yield is some(grams) {
+    "base {name} yields {grams} g"
+  } else {
+    "flavor {name}"
+  }
+
+  "{heading}\n" + @parts.map((item, grams) => "  {grams} g {item}\n").join("")
 }
 
 // Returns none unless this is a base.

@@ -1,6 +1,6 @@
 // These tests play a week in the model's workshop, and read the report as it's printed.
 import ./amounts { Batches, Weight }
-import ./model { Cookbook, Portion, StandIn, Week, example, open_week }
+import ./model { Cookbook, Portion, StandIn, Week, example, invent, open_week }
 import ./reading { Sentence, rows_of, sentences_of }
 import ./tolerance { Tolerance }
 
@@ -18,7 +18,7 @@ type Batchwork = List<(Pick, Portion)> where it.size <= 12
 type Deliveries = List<(Pick, u16)> where it.size <= 4
 
 // A batch may be of a base, and so may a delivery.
-data Work { refrigerator: [u16; 2], deliveries: Deliveries, batches: Batchwork }
+data Work { refrigerator: [u16; model.max_bases], deliveries: Deliveries, batches: Batchwork }
 
 type Slip =
   | unwritten(Pick, Portion)
@@ -53,7 +53,9 @@ fn commit(slip: Slip, edit week: Week) {
     :never_made(flavor, portion) => week.write_down(pick(flavors, flavor), portion)
     :substituted(choice, left_out, stand_in, portion) => {
       recipe = pick(cookbook.recipes.keys(), choice)
-      in_place_of = pick(cookbook.ingredients_in(recipe), left_out)
+      own = cookbook.ingredients_in(recipe)
+      if own.is_empty() or cookbook.ingredients().size == 1 { return }
+      in_place_of = pick(own, left_out)
       item = pick(cookbook.ingredients().filter(other => other != in_place_of), stand_in)
       week.make(recipe, portion, StandIn { item, in_place_of })
       week.write_down(recipe, portion)
@@ -62,35 +64,54 @@ fn commit(slip: Slip, edit week: Week) {
   }
 }
 
-// Returns the report's sections, starting with the table of ingredients.
+fn check_bases(section: Str, week: Week) {
+  rows = rows_of(section)
+  expect rows.keys().sorted() == week.cookbook.bases().sorted()
+  for name, numbers in rows {
+    [opening, delivered, made, drawn, closing, ..] = numbers else panic("a row has five amounts")
+    expect opening + delivered - closing == week.used(name) and drawn - made == week.used(name)
+    expect (F64(drawn) - week.recorded_grams(name)).abs() <= 0.501
+  }
+}
+
+// Checks the report's table of bases, and returns its sections from the table of ingredients on.
 fn sections_for(week: Week, tolerance: Tolerance) -> List<Text> {
   shop = workshop.read(week.cookbook.text, week.book_csv(), week.stock_csv())
   compared = usage.compare(shop)
   evidence = findings.gather(shop, compared, tolerance)
   printed = write(shop, compared, evidence, search.explain(evidence, 5))
-  printed.split_text("\n\n").map(section => Text(section))[1..]
+  sections = printed.split_text("\n\n").map(section => Text(section))
+  expect sections[0].starts_with("Base (grams)") == not week.cookbook.bases().is_empty()
+  if week.cookbook.bases().is_empty() { return sections }
+  check_bases(sections[0], week)
+  sections[1..]
 }
 
-test "an honest week has no gaps, whatever base it starts and ends with" (work: Work) {
-  week = honest_week(example(), work)
+test "an honest week has no gaps, whatever base it starts and ends with" (seed: u64, work: Work) {
+  week = honest_week(each(example(), invent(seed, has_pastes: false)), work)
   sections = sections_for(week, usual)
   expect sections[1..] == ["The count agrees with the book, within tolerance.\n"]
-  expect rows_of(sections[0]).size == 12
+  expect rows_of(sections[0]).keys() == week.cookbook.ingredients()
   for item, numbers in rows_of(sections[0]) {
     expect numbers == [week.used(item), week.used(item), 0]
   }
 }
 
 test "one slip is the best explanation, and leaves no more than rounding" (
+  seed: u64,
   work: Work,
   a: Pick,
   b: Pick,
   portion: Portion,
 ) {
-  (size, tolerance) = each((Portion.whole, usual), (portion, strict))
-  var week = honest_week(example(), work)
-  first = pick(week.cookbook.flavors(), a)
-  second = pick(week.cookbook.flavors(), b)
+  (cookbook, size, tolerance) = each(
+    (example(), Portion.whole, usual),
+    (example(), portion, strict),
+    (invent(seed, has_pastes: true), portion, strict),
+  )
+  var week = honest_week(cookbook, work)
+  first = pick(cookbook.flavors(), a)
+  second = pick(cookbook.flavors(), b)
   amount = if size is :whole { "1 batch" } else { "{size.written} batches" }
   (slip, wording) = each(
     (Slip.unwritten(a, size), "{amount} of {first} made but not written down"),
@@ -128,6 +149,28 @@ test "a substitution in a flavor or a base is the best explanation" (work: Work,
     "Best explanation\nA. {amount} of {recipe} made with {item} in place of {in_place_of}\nIngr"
   )
   expect rows_of(best).map((_, numbers) => numbers[2]) == [0, 0]
+}
+
+// Another recipe may have the same ingredient in a weight that fits just as well.
+test "in any workshop, one substitution is explained by one that names the same ingredients" (
+  seed: u64,
+  work: Work,
+  choices: [Pick; 3],
+  portion: Portion,
+) {
+  var week = honest_week(invent(seed, has_pastes: true), work)
+  commit(:substituted(choices[0], choices[1], choices[2], portion), edit week)
+  sections = sections_for(week, strict)
+  gaps = rows_of(sections[0]).map((item, numbers) => (item, numbers[2]))
+  (item, short) = gaps.max_by(gap => gap.1) else panic("there are ingredients")
+  (in_place_of, over) = gaps.min_by(gap => gap.1) else panic("there are ingredients")
+  if min(short, -over) <= strict.grams { return }
+
+  expect sentences_of(sections[1]).map(sentence => sentence.story)
+    == [:made_with(StandIn { item, in_place_of })]
+
+  // The real slip leaves up to a gram of rounding in each of the two, and this fits no worse.
+  expect rows_of(sections[1]).values().sum(numbers => numbers[2].abs()) <= 2
 }
 
 // These were worked out by hand, from the rule in NOTES.md.
@@ -247,8 +290,12 @@ fn check_batches(sentences: [Sentence], week: Week) {
   }
 }
 
-test "whatever went wrong, the printed explanations keep the rules" (work: Work, slips: Slips) {
-  var week = honest_week(example(), work)
+test "whatever went wrong, the printed explanations keep the rules" (
+  seed: u64,
+  work: Work,
+  slips: Slips,
+) {
+  var week = honest_week(each(example(), invent(seed, has_pastes: false)), work)
   for slip in slips { commit(slip, edit week) }
   tolerance = each(usual, strict)
   sections = sections_for(week, tolerance)
