@@ -68,6 +68,9 @@ pub fn parse(text: Str) -> Map<NameKey, Recipe> {
   for index, untrimmed in text.trim_prefix("\u{feff}").lines() {
     line = index + 1
     content = unicode.trim(untrimmed)
+
+    // An editor may show a line break there, and in a comment it would hide the next line.
+    if content.has('\r') { fail mistake(line, "a CR isn't followed by an LF") }
     if content.is_empty() or content.starts_with("#") { continue }
 
     if content[0].is_digit() {

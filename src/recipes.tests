@@ -36,3 +36,8 @@ test "a bad ingredient is refused" {
   expect complaint("flavor A\n0 g Milk") == "2: a weight in a recipe has to be above zero"
   expect complaint("flavor A\n1 g Milk\n2 g milk") == "3: milk is in A twice"
 }
+
+test "a comment that ends in a lone CR can't swallow the next line" {
+  expect complaint("flavor A\n1 g Milk\n# Less in summer\r2 g Sugar\n")
+    == "3: a CR isn't followed by an LF"
+}

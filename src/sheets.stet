@@ -12,11 +12,22 @@ pub fn Count.used(self) -> Int { @opening + @delivered - @closing }
 
 data Row { line: Int, cells: List<Text> }
 
+// Two ditto marks in a column read as one quoted cell, which holds the rest of the first line and
+// the start of the next. A note that just runs over several lines doesn't have that shape.
+fn joins_lines(cells: [Text], separator: csv.Separator) -> Bool {
+  any column, cell in cells {
+    cell.has('\n')
+      and cell.cut('\n').0.split(separator).count() == cells.size - column
+      and (cell.cut_last('\n').1 else "").split(separator).count() == column + 1
+  }
+}
+
 // Returns each row's cells in the order of `columns`. Other columns and empty rows are left out.
 fn read_rows(text: Str, source: Source, columns: [Str]) -> List<Row> {
   var rows = List<Row>()
   {
-    var reader = csv.named_reader(text, csv.guess_separator(text))
+    separator = csv.guess_separator(text)
+    var reader = csv.named_reader(text, separator)
     reader.rename_columns(name => unicode.name_key(name))
     positions = columns.map(column => {
       reader.names.find_where(name => name == column)
@@ -25,6 +36,11 @@ fn read_rows(text: Str, source: Source, columns: [Str]) -> List<Row> {
 
     while reader.next() {
       if reader.row.all(cell => cell.is_blank()) { continue }
+      if joins_lines(reader.row, separator) {
+        message = "a quotation mark joins this line to the next; write out any ditto marks"
+        fail source.mistake(reader.line, message)
+      }
+
       cells = positions.map(position => Text(unicode.trim(reader.row[position])))
       rows.push(Row { line: reader.line, cells })
     }

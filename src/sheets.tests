@@ -41,3 +41,20 @@ test "a bad stock count is refused" {
   expect stock_complaint("Milk,1,2 l,1")
     == `2: delivered: "2 l" isn't a weight, such as 500 or 4.4 kg`
 }
+
+test "ditto marks can't swallow a line" {
+  complaint = "a quotation mark joins this line to the next; write out any ditto marks"
+  expect book_complaint("Mon,Lemon,1\n\",Almond,1\n\",Lemon,2") == "3: {complaint}"
+  expect stock_complaint("Milk,1,\",1\nSugar,1,\",1") == "2: {complaint}"
+  expect book_complaint("\",Lemon,1\r\nTue,Almond,1\r\n\",Lemon,2") == "2: {complaint}"
+
+  // It's the same in a column that isn't read.
+  expect parse_book(
+    "date;recipe;batches;who\nMon;Lemon;1;\"\nMon;Almond;1;\""
+  ) fails input.Mistake { line: 2, .. }
+}
+
+test "a note may run over several lines, or have many commas" {
+  note = each("soft, wet, pale, flat\nso refrozen", "a, b, c, d, e")
+  expect parse_book("date,recipe,batches,note\nMon,Lemon,1,\"{note}\"\nTue,Lemon,2,").size == 2
+}
