@@ -82,6 +82,34 @@ test "a mistake in a file is reported with its line, and there's no report" with
   })
 }
 
+test "any line of the example stops the report if it's garbled" with scenarios {
+  (name, contents) =
+    each(("recipes", example_recipes), ("book", example_book), ("stock", example_stock))
+  text = contents.utf8_lossy()
+  with_example(() => {
+    for at, line in text.lines() {
+      if line.is_blank() or line.starts_with("#") { continue }
+      var lines = text.lines().map(other => Text(other))
+      lines[at] = if name == "recipes" { "?{line}" } else { "{line}?" }
+      write_file(name, lines.join("\n"))
+      ran = run_command("recipes book stock")
+      expect ran.exit_code == 1 and ran.stdout == ""
+      expect ran.stderr.starts_with("pistachios: {name}:{at + 1}: ")
+    }
+  })
+}
+
+test "amounts that are too large stop the report" with scenarios {
+  with_example(() => {
+    write_small_workshop("Mon,Plain,1000000", "Base,0,,0\nMilk,0,,0")
+    write_file("recipes", "base Base yields 1 g\n1000 kg Milk\nflavor Plain\n500 g Base")
+    expect run_command("recipes book stock") == CommandResult {
+      exit_code: 1,
+      stderr: "pistachios: the amounts are too large to work out; check the yields\n",
+    }
+  })
+}
+
 test "a missing file or a wrong option exits with 2" with scenarios {
   with_example(() => {
     expect run_command("recipes book x")

@@ -29,5 +29,11 @@ expect_text err 'stock.csv:1: the header has no column named date'
 expect_exit 2 "$PROGRAM" missing missing missing
 expect_text err 'no such file or folder'
 
+if [ -w /dev/full ]; then
+  expect_exit 3 sh -c '"$@" > /dev/full' sh \
+    "$PROGRAM" "$example/recipes.txt" "$example/book.csv" "$example/stock.csv"
+  expect_text err 'the report was lost'
+fi
+
 expect_exit 0 "$PROGRAM" --help
 expect_text out usage
