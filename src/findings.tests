@@ -47,6 +47,18 @@ test "a wrong flavor needs one paste short and the other over" {
     .is_empty()
 }
 
+test "a wrong flavor needn't show in an ingredient that the two take nearly the same of" {
+  // One Dark was written down as Light. That's 50 g less milk, but 30 g more was counted.
+  shop = workshop.read(
+    "flavor Light\n4000 g Milk\n300 g Cocoa\nflavor Dark\n3950 g Milk\n700 g Cocoa",
+    "date,recipe,batches\nMon,Light,1",
+    "item,opening,delivered,closing\nMilk,4030,,0\nCocoa,700,,0",
+  )
+  percent = each(1, 2)
+  evidence = gather(shop, usage.compare(shop), Tolerance { percent, grams: 10 })
+  expect evidence.supports(:wrong_flavor(0, 1), 100, [30, 400]) == (percent == 2)
+}
+
 test "no more batches are corrected than the book has" {
   expect proposed(:wrong_flavor(hazelnut, pistachio), Gaps {
     pistachio_paste: 2500,

@@ -66,6 +66,25 @@ test "an amount below zero comes with its reason" with scenarios {
   })
 }
 
+test "no delivery is asked about for what the scales can't show" with scenarios {
+  with_example(() => {
+    grams = each(10, 11)
+    write_small_workshop("", "Base,0,,0\nMilk,0,,{grams}")
+    expect run_command("recipes book stock").stdout.contains("delivery missing") == (grams > 10)
+  })
+}
+
+test "a batch that was never made comes with each of its dates, once" with scenarios {
+  with_example(() => {
+    write_small_workshop(
+      "Mon,Plain,1\nMon,Plain,1\n,Plain,1\nTue,Plain,1",
+      "Base,0,,0\nMilk,1500,,0",
+    )
+    expect run_command("recipes book stock").stdout
+      .contains("A. 1 batch of Plain written down but never made (see Mon, Tue)\n")
+  })
+}
+
 test "a name can't send commands to the terminal" with scenarios {
   with_example(() => {
     write_small_workshop("", "Base,0,,0\nMilk,0,,0\n\u{1b}[2JCones,0,,50")

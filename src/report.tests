@@ -290,6 +290,41 @@ fn check_batches(sentences: [Sentence], week: Week) {
   }
 }
 
+// Returns the remainders in allowances, with the finding at `undone` taken back if there is one.
+fn misfit(rows: [Row], undone: Size? = none) -> F64 {
+  var total = 0.0
+  for row in rows {
+    grams = row.remainder + (undone.map(position => row.columns[position]) else 0)
+    total += F64(grams.abs()) / F64(row.allowance)
+  }
+
+  total
+}
+
+fn tells_all_of(a: [Sentence], b: [Sentence]) -> Bool {
+  b.all(told => a.any(own => own.recipe == told.recipe and own.story == told.story))
+}
+
+data Printed { sentences: List<Sentence>, rows: List<Row> }
+
+fn Printed.cost(self) -> F64 { misfit(@rows) + F64(@sentences.size) }
+
+// Each finding explains more than the one allowance that it costs, the cheapest explanation comes
+// first, and none is just an earlier one with findings added or taken away.
+fn check_ranking(explanations: [Printed]) {
+  for rank, worse in explanations {
+    for position in 0..worse.sentences.size {
+      expect misfit(worse.rows, undone: position) - misfit(worse.rows) > 1.0 - 1e-9
+    }
+
+    for better in explanations[..rank] {
+      expect better.cost() <= worse.cost() + 1e-9
+      expect not tells_all_of(better.sentences, worse.sentences)
+      expect not tells_all_of(worse.sentences, better.sentences)
+    }
+  }
+}
+
 test "whatever went wrong, the printed explanations keep the rules" (
   seed: u64,
   work: Work,
@@ -307,6 +342,7 @@ test "whatever went wrong, the printed explanations keep the rules" (
     expect (F64(numbers[1]) - week.recorded_grams(item)).abs() <= 0.501
   }
 
+  var explanations = List<Printed>()
   for section in sections[1..] {
     if section.starts_with("The count agrees") or section.starts_with("No likely") {
       expect sections.size == 2
@@ -318,7 +354,10 @@ test "whatever went wrong, the printed explanations keep the rules" (
     rows = check_table(section, compared, tolerance)
     for position, sentence in sentences { check_finding(sentence, position, rows, week.cookbook) }
     check_batches(sentences, week)
+    explanations.push(Printed { sentences, rows })
   }
+
+  check_ranking(explanations)
 }
 
 type Extreme = Int where 1 <= it <= 1_000_000_000
