@@ -62,11 +62,21 @@ Both may be separated by semicolons, and may have other columns.
 ## What's proved, and what's tested
 Proved, for any workshop that has been read in:
 - For every ingredient, recorded use, the findings and the remainder add up to the counted use, to the gram.
-- An unwritten batch is proposed only if all of its main ingredients are short. Those include each that's 5% or more of the expanded batch. Expanding that one batch is only tested.
-- No base is charged twice. What's charged for is what was drawn plus what's left, less what was already there or was delivered, to a billionth of a batch. An ingredient's recorded use is the sum of those charges and the flavors', to the nearest gram.
-- An explanation never corrects more batches of a flavor than the book has.
-- Nothing is proposed if every gap is within its allowance. Working out the allowance is only tested.
+- A finding's column is the mistake that it names: what those batches really took, less what recorded use has for them. One batch is worked out to the milligram, and the column to the nearest gram. Only a flavor can be written down wrongly, and a substitution moves the recipe's own weight of one ingredient to another.
+- An unwritten batch is proposed only if all of its main ingredients are short. Those are each that's 5% or more of the batch with its bases expanded, the heaviest, and the heaviest that the recipe names itself.
+- A batch that was never made is proposed only if all of its main ingredients are over. A substitution is proposed only if one ingredient is over and the other short, both beyond their allowances.
+- No base is charged twice. What's charged for is what was drawn plus what's left, less what was already there or was delivered, to a billionth of a batch. An ingredient's recorded use is the sum of those charges and the flavors', to the nearest gram. A single batch is expanded in the same way, with an empty refrigerator.
+- An explanation never corrects more batches of a flavor than the book has. Nor does it correct more batches of a base than the report shows as made, rounded up to a hundredth of a batch.
+- Nothing is proposed if every gap is within its allowance, which is `--tolerance` of the larger of counted and recorded use, or `--precision` if that's more.
 
-That each base is expanded after those that use it is checked on every run.
+The proofs cover each step from that workshop to the numbers in the tables. They don't cover reading the files, the lines that pass each step's answer to the next, or the report's words and layout. They say what may be proposed, and not that anything will be, or that a run won't be refused as too large.
 
-Reading the files, finding and ranking the right explanation, and the printed report are only tested, partly against a model that plays out whole weeks. The search isn't exhaustive, and can miss the best combination of several mistakes.
+Checked on every run: each base and ingredient is listed once, and each base is expanded after those that use it.
+
+Only tested:
+- Reading the files. That includes counting every line of the book, and stopping at one that can't be understood.
+- That the right explanation is found, and how they're ranked. The search isn't exhaustive, and can miss the best combination of several mistakes.
+- That the other findings leave at least half of a proposed batch to explain, and which gaps a wrong flavor needs.
+- The printed report, and that each sentence names the recipe, ingredients and batches of its column.
+
+Many of those tests play whole weeks in a plain model of a workshop (src/model.tests), and read the printed report back. The weeks have the example's recipes or invented ones, fractions of a batch, deliveries, substitutions and the other mistakes.
