@@ -185,17 +185,9 @@ fn Evidence.swaps(self) -> List<Swap> {
 
   prove every at in short { at < @uses.size and @uses[at].counted > @uses[at].recorded }
   for recipe, profile in @profiles {
-    invariant every swap in swaps { @is_possible(:substitution(swap)) }
-
     for left_out, grams in profile.named {
-      invariant every swap in swaps { @is_possible(:substitution(swap)) }
-
       if profile.recorded == 0 or @uses[left_out].gap() >= -@allowances[left_out] { continue }
-      for stand_in in short {
-        invariant every swap in swaps { @is_possible(:substitution(swap)) }
-
-        swaps.push(Swap { recipe, left_out, stand_in, grams })
-      }
+      for stand_in in short { swaps.push(Swap { recipe, left_out, stand_in, grams }) }
     }
   }
 

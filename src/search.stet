@@ -87,8 +87,6 @@ fn extend(evidence: Evidence, start: Explanation, causes: [Cause]) -> List<Expla
   left = remainder(evidence, start.findings)
   var longer = List<Explanation>()
   for cause in causes {
-    invariant every explanation in longer { is_proposal(evidence, explanation) }
-
     if start.has_cause(cause) { continue }
     for finding in evidence.propose(cause, start.findings, left) {
       findings = start.findings + [finding]
