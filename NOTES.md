@@ -23,7 +23,7 @@ The spec is a short brief, so these are decisions that the owner may want to cha
 - Counted use is the opening count, plus deliveries, less the closing count. If it's below zero by more than the allowance, the report asks whether a delivery is missing.
 - An ingredient's allowance is `--tolerance` of the larger of its counted and recorded use, or `--precision` if that's more.
 - Every line of the book is counted. Dates are only labels, in any form.
-- Ditto marks (") are refused, since CSV would read two of them as one cell and lose a line. A quoted note may still run over several lines.
+- Bare ditto marks (") in a CSV file are refused, since CSV would read two of them as one cell and lose a line. A quoted note may still run over several lines.
 - A line ends in LF or CR LF. A CR in the middle of one is refused, even in a comment.
 - A blank delivery is zero. A blank count is refused, and so is "1.500" grams, which might mean 1,500.
 - A name that's missing from another file is refused, and so are a repeated recipe, part or stock row, and a base that goes into itself. A stock row that no recipe uses is compared with a recorded use of zero.
