@@ -66,6 +66,16 @@ test "an amount below zero comes with its reason" with scenarios {
   })
 }
 
+test "syrup isn't said to have left the refrigerator because a base did" with scenarios {
+  with_example(() => {
+    write_small_workshop("", "Base,500,,0\nSyrup,0,,0\nSugar,0,,0")
+    write_file("recipes", "base Base yields 1 kg\n1 kg Syrup\nsyrup Syrup yields 1 kg\n600 g Sugar")
+    printed = run_command("recipes book stock").stdout
+    expect printed.contains("500 g more Base left the refrigerator")
+    expect not printed.contains("more Syrup left the refrigerator")
+  })
+}
+
 test "no delivery is asked about for what the scales can't show" with scenarios {
   with_example(() => {
     grams = each(10, 11)
