@@ -230,6 +230,24 @@ pub fn Week.recorded_grams(self, item: Str) -> F64 {
   total
 }
 
+// Returns the grams of a base that the book's flavors needed, themselves or in the bases that had
+// to be made for them and for the closing count.
+pub fn Week.needed_grams(self, base: Str) -> F64 {
+  var total = 0.0
+  for name, recipe in @cookbook.recipes {
+    grams = recipe.parts.get(base) else continue
+    batches = if recipe.batch_yield is some(batch_yield) {
+      max(@needed_grams(name) - F64(@used(name)), 0.0) / F64(batch_yield)
+    } else {
+      @recorded_batches(name)
+    }
+
+    total += batches * F64(grams)
+  }
+
+  total
+}
+
 pub fn Week.book_csv(self) -> Text {
   "date,recipe,batches\n" + @book.map(line => ",{line.recipe},{line.portion.written}\n").join("")
 }

@@ -13,6 +13,18 @@ pub fn rows_of(section: Str) -> Map<Text, List<Int>> {
   rows
 }
 
+// Returns the grams of each base that the section says left the refrigerator unexplained.
+pub fn missing_in(section: Str) -> Map<Text, Int> {
+  var missing = Map<Text, Int>()
+  for line in section.lines() {
+    (grams, some(rest)) = line.cut_text(" g more ") else continue
+    name = rest.cut_text(" left the refrigerator").0
+    missing[name] = grams.replace(",", "").to_int() else panic("the note starts with a number")
+  }
+
+  missing
+}
+
 pub type Story = unwritten | base_gone | never_made | really(made: Text) | made_with(StandIn)
 
 // What a finding says happened to some batches of a recipe.

@@ -1,7 +1,7 @@
 // These tests play a week in the model's workshop, and read the report as it's printed.
 import ./amounts { Batches, Weight }
 import ./model { Cookbook, Portion, StandIn, Week, example, invent, open_week }
-import ./reading { Sentence, rows_of, sentences_of }
+import ./reading { Sentence, missing_in, rows_of, sentences_of }
 import ./tolerance { Tolerance }
 
 const usual = Tolerance { percent: 2, grams: 10 }
@@ -71,6 +71,11 @@ fn check_bases(section: Str, week: Week) {
     [opening, delivered, made, drawn, closing, ..] = numbers else panic("a row has five amounts")
     expect opening + delivered - closing == week.used(name) and drawn - made == week.used(name)
     expect (F64(drawn) - week.recorded_grams(name)).abs() <= 0.501
+
+    // What's reported missing really left the refrigerator, and nothing in the book needed it.
+    missing = missing_in(section).get(name) else 0
+    expect missing <= max(opening + delivered - closing, 0)
+    expect (F64(missing) - max(F64(week.used(name)) - week.needed_grams(name), 0.0)).abs() <= 0.501
   }
 }
 
