@@ -21,6 +21,7 @@ The spec is a short brief, so these are decisions that the owner may want to cha
 
 ## Other rules
 - Counted use is the opening count, plus deliveries, less the closing count. If it's below zero by more than the allowance, the report asks whether a delivery is missing.
+- A base is reported as having left the refrigerator only if it did, and nothing in the book needed it. The syrup in a missing base is taken off the syrup's Drawn and Made, which may go below zero, but isn't reported missing itself.
 - An ingredient's allowance is `--tolerance` of the larger of its counted and recorded use, or `--precision` if that's more.
 - Every line of the book is counted. Dates are only labels, in any form.
 - Bare ditto marks (") in a CSV file are refused, since CSV would read two of them as one cell and lose a line. A quoted note may still run over several lines.

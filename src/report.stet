@@ -34,11 +34,11 @@ fn bases_section(shop: Workshop, usage: Usage) -> Text {
     amounts: List<Int> = [count.opening, count.delivered, flow.made, flow.drawn, count.closing]
     in_book = if written == 0 { "" } else { "{batches_text(written)} in the book" }
     rows.push([base.recipe.name] + amounts.map(grams => grams.with_commas()) + [in_book])
-    if flow.made < 0 {
+    if flow.missing > 0 {
       notes.add(
         sentence(
-          "{(-flow.made).with_commas()} g more {base.recipe.name} left the refrigerator than the "
-            + "book explains. What was in it is taken off recorded use."
+          "{flow.missing.with_commas()} g more {base.recipe.name} left the refrigerator than the "
+            + "book explains. What was in it, including any other base, is taken off recorded use."
         )
       )
     }

@@ -168,8 +168,22 @@ pub data Use { counted: Grams, recorded: Grams }
 // This is above zero if the ingredient is short: more of it is gone than the book explains.
 pub fn Use.gap(self) -> Int { @counted - @recorded }
 
-// `made` is below zero if more left the refrigerator than the recorded batches drew.
-pub data BaseFlow { drawn: Grams, made: Grams }
+// Returns the grams of each base that left the refrigerator, though nothing in the book needed
+// them. The bases in a missing base went into it earlier, so they aren't missing on its account.
+fn missing_bases(shop: Workshop, flavors: [Charge]) -> List<Grams> {
+  var charges = copy flavors, missing = List<Grams>()
+  for base in shop.bases {
+    needed = to_grams(draw(charges, base.item.key))
+    missing.push(max(base.item.count.used() - needed, 0))
+    next = charge_base(base, charges, :counted)
+    if next.billionths > 0 { charges.push(next) }
+  }
+
+  missing
+}
+
+// `made` can be below zero if this base is missing, or if one that it goes into is.
+pub data BaseFlow { drawn: Grams, made: Grams, missing: Grams }
 
 // These lists are in the order of the workshop's.
 pub data Usage { bases: List<BaseFlow>, ingredients: List<Use> }
@@ -195,9 +209,12 @@ pub fn compare(shop: Workshop) -> Usage {
   }
 
   charges = charge_period(shop)
-  bases = shop.bases.map(base => {
-    drawn = to_grams(draw(charges, base.item.key))
-    BaseFlow { drawn, made: Grams.of(drawn - base.item.count.used()) else fail TooLarge {} }
+  missing = missing_bases(shop, charges[..shop.flavors.size])
+  bases = List.filled_by(shop.bases.size, at => {
+    item = shop.bases[at].item
+    drawn = to_grams(draw(charges, item.key))
+    made = Grams.of(drawn - item.count.used()) else fail TooLarge {}
+    BaseFlow { drawn, made, missing: missing[at] }
   })
 
   ingredients = shop.ingredients.map(item => {
