@@ -1,7 +1,9 @@
-fn book_complaint(rows: Str) -> Text {
-  _ = parse_book("date,recipe,batches\n{rows}") catch e { return "{e.line}: {e.message}" }
+fn file_complaint(book: Str) -> Text {
+  _ = parse_book(book) catch e { return "{e.line}: {e.message}" }
   "accepted"
 }
+
+fn book_complaint(rows: Str) -> Text { file_complaint("date,recipe,batches\n{rows}") }
 
 fn stock_complaint(rows: Str) -> Text {
   _ = parse_stock("item,opening,delivered,closing\n{rows}") catch e {
@@ -52,6 +54,15 @@ test "ditto marks can't swallow a line" {
   expect parse_book(
     "date;recipe;batches;who\nMon;Lemon;1;\"\nMon;Almond;1;\""
   ) fails input.Mistake { line: 2, .. }
+}
+
+test "other stray quotation marks can't swallow a line either" {
+  (text, line) = each(
+    ("date,recipe,batches,note\nMon,Lemon,1,\"soft, wet\nTue,Lemon,1,\"\n", 2),
+    ("date,recipe,batches\n\",Almond,1\r\",Lemon,2\n", 2),
+    ("date,recipe,batches,\"\nMon,Lemon,1,\"\nTue,Lemon,1,\n", 1),
+  )
+  expect file_complaint(text).starts_with("{line}: a quotation mark joins this line")
 }
 
 test "a note may run over several lines, or have many commas" {
