@@ -1,3 +1,5 @@
+import ./typing { LineEnd }
+
 fn complaint(text: Str) -> Text {
   _ = parse(text) catch e { return "{e.line}: {e.message}" }
   "accepted"
@@ -44,4 +46,13 @@ test "a comment that ends in a lone CR can't swallow the next line" {
 
 test "nor can a comment that ends in a line separator, as a word processor may save it" {
   expect complaint("flavor A\n1 g Milk\n# Less in summer\u{2028}2 g Sugar\n").starts_with("3: ")
+}
+
+test "however a line ends, the next one is read or the recipes are refused" {
+  before = each("# Less in summer", "1 g Salt", "flavor B", "")
+  recipes = parse("flavor A\n1 g Milk\n{before}{each(LineEnd.all).typed}2 g Sugar\n") catch _ {
+    return
+  }
+
+  expect recipes.any((_, recipe) => recipe.parts.has(key_of("Sugar")))
 }

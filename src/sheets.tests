@@ -1,3 +1,5 @@
+import ./typing { LineEnd }
+
 fn file_complaint(book: Str) -> Text {
   _ = parse_book(book) catch e { return "{e.line}: {e.message}" }
   "accepted"
@@ -63,6 +65,33 @@ test "other stray quotation marks can't swallow a line either" {
     ("date,recipe,batches,\"\nMon,Lemon,1,\"\nTue,Lemon,1,\n", 1),
   )
   expect file_complaint(text).starts_with("{line}: a quotation mark joins this line")
+}
+
+table Scribble | typed: Str {
+  blank        | ""
+  ditto        | "\""
+  opens        | "\"soft"
+  opens_a_list | "\"soft, wet; pale"
+  closes       | "pan 12\""
+  ends_a_list  | "soft, wet; pan 12\""
+  quoted       | "\"soft, wet; pale\""
+}
+
+test "whatever is typed in the other columns, every line is counted or the book is refused" {
+  column = each(0..=3)
+  separator = each(",", ";")
+  end = each(LineEnd.all)
+  scribbles = [each(Scribble.all), each(Scribble.all), each(Scribble.all)]
+  var lines = List<Text>()
+  for at, scribble in scribbles {
+    var cells: List<Text> = ["Mon", "Lemon", "1"]
+    if at == 0 { cells = ["date", "recipe", "batches"] }
+    cells.insert(column, scribble.typed)
+    lines.push(cells.join(separator))
+  }
+
+  entries = parse_book("{lines[0]}\n{lines[1]}{end.typed}{lines[2]}\n") catch _ { return }
+  expect entries.size == 2
 }
 
 test "a note may run over several lines, or have many commas" {
