@@ -24,8 +24,8 @@ The spec is a short brief, so these are decisions that the owner may want to cha
 - A base is reported as having left the refrigerator only if it did, and nothing in the book needed it. The syrup in a missing base is taken off the syrup's Drawn and Made, which may go below zero, but isn't reported missing itself.
 - An ingredient's allowance is `--tolerance` of the larger of its counted and recorded use, or `--precision` if that's more.
 - Every line of the book is counted. Dates are only labels, in any form.
-- Bare ditto marks (") in a CSV file are refused, since CSV would read two of them as one cell and lose a line. A quoted note may still run over several lines.
-- A line ends in LF or CR LF. A CR in the middle of one is refused, even in a comment.
+- Ditto marks (") and other stray quotation marks in a CSV file are refused, since CSV would read two of them as one cell and lose a line. A quoted note may still run over several lines, unless two of those lines have as many separators as a row.
+- A line ends in LF or CR LF. In the recipes, any other line break, such as a lone CR or U+2028, is refused, even in a comment.
 - A blank delivery is zero. A blank count is refused, and so is "1.500" grams, which might mean 1,500.
 - A name that's missing from another file is refused, and so are a repeated recipe, part or stock row, and a base that goes into itself. A stock row that no recipe uses is compared with a recorded use of zero.
 - Only a base can go into another recipe, so a flavor may have the name of an ingredient. Finished gelato isn't counted.

@@ -13,3 +13,6 @@ pub fn Source.mistake(self, line: Int, take message: Text) -> Mistake {
 pub type NameKey = distinct Text
 
 pub fn key_of(name: Str) -> NameKey { NameKey(unicode.name_key(name)) }
+
+// An editor may show any of these as the end of a line.
+pub fn is_line_break(c: Char) -> Bool { c is '\n'..='\r' | '\u{85}' | '\u{2028}' | '\u{2029}' }

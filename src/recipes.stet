@@ -6,7 +6,7 @@
 //       4500 g White base
 import unicode
 import ./amounts { Weight, parse_weight }
-import ./input { Mistake, NameKey, Source, key_of }
+import ./input { Mistake, NameKey, Source, is_line_break, key_of }
 
 pub type Yield = Weight where it > 0
 pub type Kind = flavor | base(Yield)
@@ -69,8 +69,11 @@ pub fn parse(text: Str) -> Map<NameKey, Recipe> {
     line = index + 1
     content = unicode.trim(untrimmed)
 
-    // An editor may show a line break there, and in a comment it would hide the next line.
-    if content.has('\r') { fail mistake(line, "a CR isn't followed by an LF") }
+    // In a comment, any other kind of line break would hide the next line.
+    if content.chars.any(c => is_line_break(c)) {
+      fail mistake(line, "a line has to end in LF or CR LF")
+    }
+
     if content.is_empty() or content.starts_with("#") { continue }
 
     if content[0].is_digit() {

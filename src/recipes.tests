@@ -41,7 +41,7 @@ test "a bad ingredient is refused" {
 
 test "a comment that ends in a lone CR can't swallow the next line" {
   expect complaint("flavor A\n1 g Milk\n# Less in summer\r2 g Sugar\n")
-    == "3: a CR isn't followed by an LF"
+    == "3: a line has to end in LF or CR LF"
 }
 
 test "nor can a comment that ends in a line separator, as a word processor may save it" {

@@ -2,7 +2,7 @@
 import csv
 import unicode
 import ./amounts { Batches, Weight, parse_batches, parse_weight }
-import ./input { NameKey, Source, key_of }
+import ./input { NameKey, Source, is_line_break, key_of }
 
 pub data Entry { date: Text, recipe: Text, batches: Batches, line: Int }
 pub data Count { name: Text, opening: Weight, delivered: Weight, closing: Weight }
@@ -12,15 +12,15 @@ pub fn Count.used(self) -> Int { @opening + @delivered - @closing }
 
 data Row { line: Int, cells: List<Text> }
 
-// Two ditto marks in a column read as one quoted cell, which holds the rest of the first line and
-// the start of the next. A note that just runs over several lines doesn't have that shape.
-fn joins_lines(cells: [Text], separator: csv.Separator) -> Bool {
-  any column, cell in cells {
-    cell.has('\n')
-      and cell.cut('\n').0.split(separator).count() == cells.size - column
-      and (cell.cut_last('\n').1 else "").split(separator).count() == column + 1
-  }
+// Two stray quotation marks, such as ditto marks, read as one cell that holds the lines between
+// them. A note may run over several lines too, but then only one of them is as wide as a row.
+fn joins_lines(cells: [Text], separator: csv.Separator, row_width: Size) -> Bool {
+  chars = cells.join("{Char(separator)}").char_list()
+  lines = chars.split_where(c => is_line_break(c))
+  lines.count(line => line.count(c => c == Char(separator)) + 1 >= row_width) > 1
 }
+
+const joined = "a quotation mark joins this line to the next; write out any ditto marks"
 
 // Returns each row's cells in the order of `columns`. Other columns and empty rows are left out.
 fn read_rows(text: Str, source: Source, columns: [Str]) -> List<Row> {
@@ -28,6 +28,7 @@ fn read_rows(text: Str, source: Source, columns: [Str]) -> List<Row> {
   {
     separator = csv.guess_separator(text)
     var reader = csv.named_reader(text, separator)
+    if joins_lines(reader.names, separator, columns.size) { fail source.mistake(1, joined) }
     reader.rename_columns(name => unicode.name_key(name))
     positions = columns.map(column => {
       reader.names.find_where(name => name == column)
@@ -36,9 +37,8 @@ fn read_rows(text: Str, source: Source, columns: [Str]) -> List<Row> {
 
     while reader.next() {
       if reader.row.all(cell => cell.is_blank()) { continue }
-      if joins_lines(reader.row, separator) {
-        message = "a quotation mark joins this line to the next; write out any ditto marks"
-        fail source.mistake(reader.line, message)
+      if joins_lines(reader.row, separator, reader.names.size) {
+        fail source.mistake(reader.line, joined)
       }
 
       cells = positions.map(position => Text(unicode.trim(reader.row[position])))

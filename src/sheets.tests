@@ -98,3 +98,7 @@ test "a note may run over several lines, or have many commas" {
   note = each("soft, wet, pale, flat\nso refrozen", "a, b, c, d, e")
   expect parse_book("date,recipe,batches,note\nMon,Lemon,1,\"{note}\"\nTue,Lemon,2,").size == 2
 }
+
+test "a heading may run over several lines too, and a note may be in any column" {
+  expect parse_book("\"note\n(if any)\",date,recipe,batches\n\"soft,\nwet\",Mon,Lemon,1").size == 1
+}
