@@ -30,6 +30,10 @@ test "a bad heading is refused" {
   expect complaint("flavor A\nflavor B\n1 g Milk") == "1: A has no ingredients"
 }
 
+test "a yield of 10 isn't taken for 10 g" {
+  expect complaint("base White yields 10\n10 kg Milk") == `1: "10" isn't a weight in g or kg`
+}
+
 test "a bad ingredient is refused" {
   expect complaint("1 g Milk") == "1: expected a flavor or a base before its ingredients"
   expect complaint("flavor A\n" + each("3 eggs", "3 large eggs", "500 g", "2 l Milk"))
