@@ -60,3 +60,9 @@ test "however a line ends, the next one is read or the recipes are refused" {
 
   expect recipes.any((_, recipe) => recipe.parts.has(key_of("Sugar")))
 }
+
+test "any weight in the recipes needs its unit" (number: Yield) {
+  recipe = each("base B yields #\n1 g Milk", "syrup S yields #\n1 g Milk", "flavor F\n# Milk")
+  expect complaint(recipe.replace("#", "{number} g")) == "accepted"
+  expect complaint(recipe.replace("#", "{number}")) != "accepted"
+}
