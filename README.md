@@ -35,7 +35,7 @@ It exits with 0 after any report, 1 for a mistake in a file, 2 for a wrong optio
 ## The three files
 They're UTF-8, and names match whatever their case. A weight is in whole grams (`500 g`) or in kilograms (`4.4 kg` or `4,4 kg`).
 
-**The recipes** say what goes into one batch. A `base` or a `syrup` also says how much comes out, and may use other bases. Leave out what you don't count, such as water. A line that starts with `#` is a comment.
+**The recipes** say what goes into one batch. A `base` or a `syrup` also says how much comes out, and may use other bases. Every weight needs its unit. Leave out what you don't count, such as water. A line that starts with `#` is a comment.
 
     base White base yields 9.7 kg
       8 kg Milk

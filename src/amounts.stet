@@ -17,14 +17,20 @@ fn parse_scaled(text: Str, places: Size) -> Int? {
   Int.of(digits)
 }
 
-// Reads "500", "500 g" or "4.4 kg".
+// Reads "500 g" or "4.4 kg".
 pub fn parse_weight(text: Str) -> Weight? {
   lower = text.lower_ascii()
   if lower.strip_suffix("kg") is some(kilograms) {
     return Weight.of(try parse_scaled(kilograms.trim(), 3))
   }
 
-  Weight.of(try parse_scaled(lower.trim_suffix("g").trim(), 0))
+  grams = try lower.strip_suffix("g")
+  Weight.of(try parse_scaled(grams.trim(), 0))
+}
+
+// In the stock count alone, a bare number is in grams.
+pub fn parse_count(text: Str) -> Weight? {
+  parse_weight(text) else Weight.of(try parse_scaled(text, 0))
 }
 
 pub fn parse_batches(text: Str) -> Batches? { Batches.of(try parse_scaled(text, 2)) }

@@ -1,13 +1,13 @@
-test "a weight is in grams unless it says kg" {
-  expect parse_weight(each("4400", "4400g", "4400 g", "4.4 kg", "4,4kg", "4.400 KG")) == 4400
-  expect parse_weight("0") == 0
-  expect parse_weight("1000000 kg") == 1_000_000_000
+test "a count is in grams unless it says kg" {
+  expect parse_count(each("4400", "4400g", "4400 g", "4.4 kg", "4,4kg", "4.400 KG")) == 4400
+  expect parse_count("0") == 0
+  expect parse_count("1000000 kg") == 1_000_000_000
 }
 
 test "a weight that could be misread is refused" {
-  expect parse_weight(each("1.000", "1,500 g", "0.5 g", "1.0005 kg", "1.000,5 kg", "1 000")) is none
-  expect parse_weight(each("", "g", "kg", "-5", "+5", "5 l", "5 mg", "5. kg", "1e3")) is none
-  expect parse_weight(each("1000000001", "99999999999999999999 kg")) is none
+  expect parse_count(each("1.000", "1,500 g", "0.5 g", "1.0005 kg", "1.000,5 kg", "1 000")) is none
+  expect parse_count(each("", "g", "kg", "-5", "+5", "5 l", "5 mg", "5. kg", "1e3")) is none
+  expect parse_count(each("1000000001", "99999999999999999999 kg")) is none
 }
 
 test "batches may have two decimal places" {

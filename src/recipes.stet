@@ -32,7 +32,8 @@ fn parse_heading(text: Str, line: Int) -> Recipe {
     "base" | "syrup" => {
       (name, some(weight)) = rest.cut_text(" yields ")
         else fail mistake(line, "expected a yield, as in \"base White base yields 9.7 kg\"")
-      grams = parse_weight(weight.trim()) else fail mistake(line, "\"{weight}\" isn't a weight")
+      grams = parse_weight(weight.trim())
+        else fail mistake(line, "\"{weight}\" isn't a weight in g or kg")
       batch_yield = Yield.of(grams) else fail mistake(line, "a yield has to be above zero")
       Recipe { name: unicode.trim(name), kind: :base(batch_yield), parts: Map(), line }
     }

@@ -24,7 +24,7 @@ test "a bad heading is refused" {
     == `1: expected "flavor NAME", "base NAME yields WEIGHT" or a weight`
   expect complaint(each("base White", "base yields 5 kg"))
     == `1: expected a yield, as in "base White base yields 9.7 kg"`
-  expect complaint("base White yields 9 l") == `1: "9 l" isn't a weight`
+  expect complaint("base White yields 9 l") == `1: "9 l" isn't a weight in g or kg`
   expect complaint("base White yields 0 g") == "1: a yield has to be above zero"
   expect complaint("flavor A\n1 g Milk\nbase a yields 1 g") == "3: there are two recipes for a"
   expect complaint("flavor A\nflavor B\n1 g Milk") == "1: A has no ingredients"

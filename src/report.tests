@@ -373,7 +373,7 @@ test "any amounts that the files allow give a report, or are refused as too larg
   batches: Batches,
 ) {
   shop = workshop.read(
-    "base B yields {weights[0]}\n{weights[1]} g Milk\n{weights[2]} g Paste\n"
+    "base B yields {weights[0]} g\n{weights[1]} g Milk\n{weights[2]} g Paste\n"
       + "flavor F\n{weights[3]} g B\n{weights[4]} g Paste\nflavor G\n{weights[5]} g Milk",
     "date,recipe,batches\nMon,F,{batches_text(batches).cut(' ').0}\nMon,B,1",
     "item,opening,delivered,closing\nB,{counts[0]},,{counts[1]}\n"

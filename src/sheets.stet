@@ -1,7 +1,7 @@
 // Reads the batch book and the stock count, which are CSV files with a header.
 import csv
 import unicode
-import ./amounts { Batches, Weight, parse_batches, parse_weight }
+import ./amounts { Batches, Weight, parse_batches, parse_count }
 import ./input { NameKey, Source, is_line_break, key_of }
 
 pub data Entry { date: Text, recipe: Text, batches: Batches, line: Int }
@@ -65,7 +65,7 @@ pub fn parse_book(text: Str) -> List<Entry> {
 }
 
 fn weight_in(cell: Str, column: Str, line: Int) -> Weight {
-  parse_weight(cell) else fail Source.stock.mistake(
+  parse_count(cell) else fail Source.stock.mistake(
     line,
     "{column}: \"{cell}\" isn't a weight, such as 500 or 4.4 kg",
   )
