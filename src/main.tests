@@ -22,6 +22,20 @@ fn write_small_workshop(book: Str, stock: Str) {
   write_file("stock", "item,opening,delivered,closing\n{stock}")
 }
 
+// Replaces the example with two flavors whose flavorings weigh less than their cream. `used` has
+// the grams of milk, cream, coffee and vanilla that are gone.
+fn write_light_flavors(book: Str, used: [Int; 4]) {
+  write_small_workshop(
+    book,
+    "Base,0,,0\nMilk,{used[0]},,0\nCream,{used[1]},,0\nCoffee,{used[2]},,0\nVanilla,{used[3]},,0",
+  )
+  write_file(
+    "recipes",
+    "base Base yields 1 kg\n1 kg Milk\nflavor Coffee\n4500 g Base\n200 g Cream\n90 g Coffee\n"
+      + "flavor Vanilla\n4500 g Base\n200 g Cream\n25 g Vanilla",
+  )
+}
+
 test "prints the example's report" with scenarios {
   with_example(() => {
     expect run_command("recipes book stock")
@@ -47,6 +61,19 @@ test "says so when there's nothing to explain, or nothing that explains it" with
     write_small_workshop("Mon,Plain,2", "Base,0,,0\nMilk,1000,,0\nCones,50,,0")
     expect run_command("recipes book stock").stdout
       .ends_with("short\n\nNo likely explanation fits, so all of the gap remains unexplained.\n")
+  })
+}
+
+test "a slip that shows only in a light flavoring is found" with scenarios {
+  with_example(() => {
+    write_light_flavors("Mon,Vanilla,2\nMon,Coffee,2", [18_000, 800, 270, 25])
+    expect run_command("recipes book stock").stdout
+      .contains("Best explanation\nA. 1 batch of Coffee written down as Vanilla")
+
+    // In so busy a week, one batch's milk and cream are within their allowances.
+    write_light_flavors("Mon,Vanilla,50\nMon,Coffee,2", [238_500, 10_600, 270, 1250])
+    expect run_command("recipes book stock").stdout
+      .contains("Best explanation\nA. 1 batch of Coffee made but not written down")
   })
 }
 
