@@ -55,10 +55,13 @@ fn invent_parts(edit rng: random.Rng, bases: [Text]) -> List<(Text, Int)> {
   parts
 }
 
-// Returns recipes whose bases go into each other, and lose or gain weight. If `has_pastes`, each
-// flavor has a paste of its own, which is its heaviest part. Otherwise they may be hard to tell
-// apart, and a flavor may be nothing but base.
-pub fn invent(seed: u64, has_pastes: Bool) -> Cookbook {
+pub type Flavors =
+  | with_pastes   // each has a paste of its own, which is its heaviest part
+  | mixed         // they may be hard to tell apart, and one may be nothing but base
+  | nearly_alike  // they differ only in a little essence
+
+// Returns recipes whose bases go into each other, and lose or gain weight.
+pub fn invent(seed: u64, flavors: Flavors) -> Cookbook {
   var rng = random.new(seed), recipes = Map<Text, Recipe>(), bases = List<Text>()
   for number in 0..rng.between(0, max_bases) {
     parts = invent_parts(edit rng, bases)
@@ -69,8 +72,15 @@ pub fn invent(seed: u64, has_pastes: Bool) -> Cookbook {
 
   for number in 0..rng.between(2, 5) {
     var parts = invent_parts(edit rng, bases)
-    if has_pastes {
+    if flavors is :with_pastes {
       parts.push(("Paste {number}", rng.between(5000, 6000)))
+    } else if flavors is :nearly_alike {
+      if recipes.get("Flavor 0") is some(first) {
+        parts =
+          first.parts.map((item, grams) => (item, grams)).filter(part => part.0 != "Essence 0")
+      }
+
+      parts.push(("Essence {number}", rng.between(5, 200)))
     } else if not bases.is_empty() and rng.chance(0.2) {
       parts = [(bases[rng.below(bases.size)], 4500)]
     }

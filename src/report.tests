@@ -1,6 +1,6 @@
 // These tests play a week in the model's workshop, and read the report as it's printed.
 import ./amounts { Batches, Weight }
-import ./model { Cookbook, Portion, StandIn, Week, example, invent, open_week }
+import ./model { Cookbook, Flavors, Portion, StandIn, Week, example, invent, open_week }
 import ./reading { Sentence, missing_in, rows_of, sentences_of }
 import ./tolerance { Tolerance }
 
@@ -93,7 +93,7 @@ fn sections_for(week: Week, tolerance: Tolerance) -> List<Text> {
 }
 
 test "an honest week has no gaps, whatever base it starts and ends with" (seed: u64, work: Work) {
-  week = honest_week(each(example(), invent(seed, has_pastes: false)), work)
+  week = honest_week(each(example(), invent(seed, :mixed)), work)
   sections = sections_for(week, usual)
   expect sections[1..] == ["The count agrees with the book, within tolerance.\n"]
   expect rows_of(sections[0]).keys() == week.cookbook.ingredients()
@@ -112,7 +112,7 @@ test "one slip is the best explanation, and leaves no more than rounding" (
   (cookbook, size, tolerance) = each(
     (example(), Portion.whole, usual),
     (example(), portion, strict),
-    (invent(seed, has_pastes: true), portion, strict),
+    (invent(seed, :with_pastes), portion, strict),
   )
   var week = honest_week(cookbook, work)
   first = pick(cookbook.flavors(), a)
@@ -163,7 +163,7 @@ test "in any workshop, one substitution is explained by one that names the same 
   choices: [Pick; 3],
   portion: Portion,
 ) {
-  var week = honest_week(invent(seed, has_pastes: true), work)
+  var week = honest_week(invent(seed, :with_pastes), work)
   commit(:substituted(choices[0], choices[1], choices[2], portion), edit week)
   sections = sections_for(week, strict)
   gaps = rows_of(sections[0]).map((item, numbers) => (item, numbers[2]))
@@ -237,6 +237,11 @@ fn signs_of(sentence: Sentence, cookbook: Cookbook) -> (List<Text>, List<Text>) 
 // An ingredient's row in an explanation, with its gap for the week and its allowance.
 data Row { item: Text, columns: List<Int>, remainder: Int, gap: Int, allowance: Int }
 
+// `numbers` is a row in the table of ingredients, which starts with counted and recorded use.
+fn allowance_of(numbers: [Int], tolerance: Tolerance) -> Int {
+  max(tolerance.grams, max(numbers[0].abs(), numbers[1].abs()) * tolerance.percent / 100)
+}
+
 // Checks that an explanation's table adds up and agrees with `compared`, the table of ingredients.
 // Returns a row for every ingredient, even one that isn't printed.
 fn check_table(section: Str, compared: Map<Text, List<Int>>, tolerance: Tolerance) -> List<Row> {
@@ -244,7 +249,7 @@ fn check_table(section: Str, compared: Map<Text, List<Int>>, tolerance: Toleranc
   findings = sentences_of(section).size
   compared.map((item, numbers) => {
     [counted, recorded, gap] = numbers else panic("a row has three numbers")
-    allowance = max(tolerance.grams, max(counted.abs(), recorded.abs()) * tolerance.percent / 100)
+    allowance = allowance_of(numbers, tolerance)
     if not printed.has(item) { expect gap.abs() <= allowance }
     row = printed.get(item) else ([recorded] + List.filled(findings, 0) + [gap, counted])
     expect row.size == findings + 3 and row[0] == recorded and row.last() == counted
@@ -335,7 +340,7 @@ test "whatever went wrong, the printed explanations keep the rules" (
   work: Work,
   slips: Slips,
 ) {
-  var week = honest_week(each(example(), invent(seed, has_pastes: false)), work)
+  var week = honest_week(each(example(), invent(seed, :mixed)), work)
   for slip in slips { commit(slip, edit week) }
   tolerance = each(usual, strict)
   sections = sections_for(week, tolerance)
@@ -363,6 +368,37 @@ test "whatever went wrong, the printed explanations keep the rules" (
   }
 
   check_ranking(explanations)
+}
+
+test "in any workshop, a slip that plainly shows is explained at least as well as by the truth" (
+  seed: u64,
+  work: Work,
+  a: Pick,
+  b: Pick,
+) {
+  cookbook = invent(seed, each(Flavors.mixed, :nearly_alike))
+  portion = each(Portion.whole, Portion.triple)
+  slip = each(Slip.unwritten(a, portion), :miswritten(a, b, portion), :never_made(a, portion))
+  tolerance = each(usual, strict, Tolerance { percent: 30, grams: 10 })
+
+  // Rounding can hide a gram or two of a main ingredient, and then the rules forbid the truth.
+  flavor = pick(cookbook.flavors(), a)
+  if cookbook.main_ingredients(flavor).any(item => cookbook.grams_in(flavor, item) < 3.0) { return }
+
+  var week = honest_week(cookbook, work)
+  commit(slip, edit week)
+  sections = sections_for(week, tolerance)
+  compared = rows_of(sections[0])
+  if compared.all((_, numbers) => numbers[2].abs() <= 2 * allowance_of(numbers, tolerance)) {
+    return
+  }
+
+  // The truth is one finding, and leaves up to a gram of each ingredient.
+  expect sections[1].starts_with("Best explanation")
+  rows = check_table(sections[1], compared, tolerance)
+  var truth = 1.0
+  for row in rows { truth += 1.0 / F64(row.allowance) }
+  expect Printed { sentences: sentences_of(sections[1]), rows }.cost() <= truth + 1e-9
 }
 
 type Extreme = Int where 1 <= it <= 1_000_000_000
