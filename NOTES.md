@@ -31,6 +31,7 @@ The spec is a short brief, so these are decisions that the owner may want to cha
 - Only a base can go into another recipe, so a flavor may have the name of an ingredient. Finished gelato isn't counted.
 - Explanations are ranked by their remainders, each measured in its ingredient's allowances, plus one for each finding. One that only adds to a better one, trims it or changes its amounts isn't printed.
 - An explanation has at most three findings. Each is a whole number of batches, a size that the book has for that recipe, or all of that recipe's recorded batches.
+- A finding has to account for a gap that's beyond its allowance. That may be in an ingredient that isn't a main one, if the finding moves it by more than its allowance.
 - A wrong flavor replaces the same number of batches. The main ingredients that tell the two flavors apart have to show it, where the difference is beyond their allowance.
 - A substitution replaces all of one ingredient in a batch of a flavor or a base, gram for gram. One has to be over and the other short, both beyond their allowances.
 - A batch that was never made is proposed only if all of its main ingredients are over.

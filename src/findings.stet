@@ -260,9 +260,29 @@ fn shows(gap: Int, grams: Int) -> Bool {
   (grams > 0 and 2 * gap >= grams) or (grams < 0 and 2 * gap <= grams)
 }
 
+// Whether an ingredient's gap is beyond its allowance, both in the count and in `remainder`.
+fn Evidence.is_out(self, ingredient: Size, remainder: [Int]) -> Bool {
+  min(@uses[ingredient].gap().abs(), remainder[ingredient].abs()) > @allowances[ingredient]
+}
+
+// Whether any ingredient is out in a way that this much of the cause plainly accounts for. In a
+// busy week, or between two similar flavors, only a light flavoring may be.
+fn Evidence.is_called_for(self, cause: Cause, batches: Batches, remainder: [Int]) -> Bool {
+  claim if result { @needs_explaining() }
+
+  for at, use in @uses {
+    if not @is_out(at, remainder) { continue }
+    grams = @grams_for(cause, batches, at) else return false
+    is_plain = grams.abs() > @allowances[at] and use.gap().sign() == grams.sign()
+    if is_plain and shows(remainder[at], grams) { return true }
+  }
+
+  false
+}
+
 // Whether every telltale shows this much of the cause in `remainder`, which is what the
 // explanation's other findings leave, and its gap in the count itself goes the same way. One
-// telltale has to be beyond its allowance too, or both for a substitution.
+// ingredient has to be beyond its allowance too, or both telltales for a substitution.
 pub fn Evidence.supports(self, cause: Cause, batches: Batches, remainder: [Int]) -> Bool {
   claim if result { @is_fair(cause) }
   claim if result and @is_possible(cause) { @is_borne_out(cause) }
@@ -282,7 +302,7 @@ pub fn Evidence.supports(self, cause: Cause, batches: Batches, remainder: [Int])
 
     gap = @uses[at].gap()
     if gap.sign() != grams.sign() or not shows(remainder[at], grams) { return false }
-    if min(gap.abs(), remainder[at].abs()) > @allowances[at] {
+    if @is_out(at, remainder) {
       is_needed = true
     } else if cause is :substitution(_) {
       return false
@@ -297,7 +317,7 @@ pub fn Evidence.supports(self, cause: Cause, batches: Batches, remainder: [Int])
     every at in @profiles[flavor].main { @is_over(at) }
   }
 
-  is_needed
+  is_needed or @is_called_for(cause, batches, remainder)
 }
 
 // Whether the cause has this many batches to correct, which `earlier` haven't corrected already.
@@ -324,12 +344,17 @@ fn Evidence.has_room(self, cause: Cause, batches: Batches, earlier: [Finding]) -
 }
 
 // Returns the numbers of batches that are worth trying: the sizes that the workshop makes, and the
-// whole numbers on either side of each telltale's gap.
+// whole numbers on either side of the gap of each telltale, and of each ingredient that's out.
 fn Evidence.sizes(self, cause: Cause, remainder: [Int]) -> List<Batches> {
   profile = @profiles[cause.recipe()]
   var sizes = profile.recipe.entries.map(entry => Int(entry.batches)) + [one_batch]
   if cause is not :unwritten(_) { sizes.push(profile.recorded) }
-  for at in @telltales(cause) {
+  var gauges = @telltales(cause)
+  for at in 0..@uses.size {
+    if @is_out(at, remainder) { gauges.push(at) }
+  }
+
+  for at in gauges {
     milligrams = @change(cause, at)
     if milligrams == 0 { continue }
     whole = remainder[at] * 1000 / milligrams
