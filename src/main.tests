@@ -77,6 +77,15 @@ test "a slip that shows only in a light flavoring is found" with scenarios {
   })
 }
 
+test "nobody is said to have made Coffee if no coffee is missing" with scenarios {
+  with_example(() => {
+    write_light_flavors("Mon,Vanilla,2\nMon,Coffee,2", [22_500, 1000, 180, 75])
+    printed = run_command("recipes book stock").stdout
+    expect printed.contains("Best explanation\nA. 1 batch of Vanilla made but not written down")
+    expect not printed.contains("of Coffee made but not written down")
+  })
+}
+
 test "--top limits the explanations" with scenarios {
   with_example(() => {
     printed = run_command("recipes book stock --top 1").stdout
