@@ -279,6 +279,27 @@ fn check_finding(sentence: Sentence, position: Size, rows: [Row], cookbook: Cook
   }
 }
 
+// A flavor is never blamed while the count plainly says that an ingredient in its own recipe didn't
+// move, whether that's a main ingredient or not.
+fn check_not_refuted(sentence: Sentence, position: Size, rows: [Row], cookbook: Cookbook) {
+  own = match sentence.story {
+    :unwritten | :never_made => cookbook.ingredients_in(sentence.recipe)
+    :really(made) => {
+      cookbook.ingredients_in(made).filter(item => cookbook.grams_in(sentence.recipe, item) == 0.0)
+        + cookbook.ingredients_in(sentence.recipe)
+          .filter(item => cookbook.grams_in(made, item) == 0.0)
+    }
+    :base_gone | :made_with(_) => return
+  }
+
+  for row in rows {
+    grams = row.columns[position]
+    if not own.has(row.item) or grams.abs() <= row.allowance { continue }
+    overshoot = -row.remainder * grams.sign()
+    expect overshoot <= row.allowance or 2 * overshoot <= grams.abs()
+  }
+}
+
 // No more batches are corrected than there were, which for a base is rounded up to a hundredth.
 fn check_batches(sentences: [Sentence], week: Week) {
   var corrected = Map<Text, F64>()
@@ -340,7 +361,8 @@ test "whatever went wrong, the printed explanations keep the rules" (
   work: Work,
   slips: Slips,
 ) {
-  var week = honest_week(each(example(), invent(seed, :mixed)), work)
+  cookbook = each(example(), invent(seed, :mixed), invent(seed, :nearly_alike))
+  var week = honest_week(cookbook, work)
   for slip in slips { commit(slip, edit week) }
   tolerance = each(usual, strict)
   sections = sections_for(week, tolerance)
@@ -362,7 +384,11 @@ test "whatever went wrong, the printed explanations keep the rules" (
     sentences = sentences_of(section)
     expect 1 <= sentences.size <= 3
     rows = check_table(section, compared, tolerance)
-    for position, sentence in sentences { check_finding(sentence, position, rows, week.cookbook) }
+    for position, sentence in sentences {
+      check_finding(sentence, position, rows, week.cookbook)
+      check_not_refuted(sentence, position, rows, week.cookbook)
+    }
+
     check_batches(sentences, week)
     explanations.push(Printed { sentences, rows })
   }
