@@ -320,6 +320,33 @@ pub fn Evidence.supports(self, cause: Cause, batches: Batches, remainder: [Int])
   is_needed or @is_called_for(cause, batches, remainder)
 }
 
+// Returns the ingredients that one flavor's recipe names itself, and that the other has none of.
+fn only_in(a: Profile, b: Profile) -> List<Size> {
+  a.named.keys().filter(at => b.milligrams[at] == 0)
+}
+
+// Returns the ingredients that would tell this cause's flavor from others, main ones or not.
+fn Evidence.flavorings(self, cause: Cause) -> List<Size> {
+  match cause {
+    :unwritten(recipe) if @profiles[recipe].is_base => []
+    :unwritten(flavor) | :never_made(flavor) => @profiles[flavor].named.keys()
+    :wrong_flavor(written, made) => {
+      only_in(@profiles[written], @profiles[made]) + only_in(@profiles[made], @profiles[written])
+    }
+    :substitution(_) => []
+  }
+}
+
+// Whether a flavoring plainly didn't move as this finding says. `remainder` is what the
+// explanation's other findings leave. A pinch that the count can't show refutes nothing.
+pub fn Evidence.refutes(self, finding: Finding, remainder: [Int]) -> Bool {
+  @flavorings(finding.cause).any(at => {
+    grams = finding.grams[at]
+    is_plain = min(grams.abs(), (remainder[at] - grams).abs()) > @allowances[at]
+    is_plain and not shows(remainder[at], grams)
+  })
+}
+
 // Whether the cause has this many batches to correct, which `earlier` haven't corrected already.
 fn Evidence.has_room(self, cause: Cause, batches: Batches, earlier: [Finding]) -> Bool {
   claim if result and @is_within_book(earlier) {

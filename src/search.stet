@@ -59,8 +59,10 @@ fn leads(evidence: Evidence) -> List<Cause> {
 fn Explanation.is_lean(self, evidence: Evidence) -> Bool {
   @findings.all(finding => {
     others = @findings.filter(other => other.cause != finding.cause)
+    left = remainder(evidence, others)
     @cost < cost_of(evidence, others)
-      and evidence.supports(finding.cause, finding.batches, remainder(evidence, others))
+      and evidence.supports(finding.cause, finding.batches, left)
+      and not evidence.refutes(finding, left)
   })
 }
 
