@@ -77,6 +77,24 @@ test "two findings don't correct the same written batch" {
   }
 }
 
+test "a substitution isn't found in base that another finding says was never made" {
+  // Without two batches of pistachio, only 1.25 batches of the base were made.
+  found = explanations(Gaps {
+    milk: -8000,
+    sugar: -5400,
+    pistachio_paste: -1000,
+    lemon_juice: 4000,
+    salt: -20,
+  })
+
+  juice_for_sugar = Cause.substitution(Swap { recipe: base, left_out: 1, stand_in: 4, grams: 2000 })
+  expect not found.is_empty()
+  for findings in found {
+    expect not (findings.has((:never_made(pistachio), 200))
+      and findings.has((juice_for_sugar, 200)))
+  }
+}
+
 test "milk that an unwritten batch explains isn't also taken for a substitute" {
   found = explanations(Gaps {
     milk: 4000 + each(0, 300),
