@@ -123,14 +123,14 @@ pub fn Cookbook.ingredients(self) -> List<Text> {
   Set.of(@recipes.keys().flat_map(recipe => @ingredients_in(recipe))).keys()
 }
 
-// Returns the grams of an ingredient in one batch, by going down through each of its bases.
-pub fn Cookbook.grams_in(self, recipe: Str, ingredient: Str) -> F64 {
+// Returns the grams of an ingredient or a base in one batch, by going down through its bases.
+pub fn Cookbook.grams_in(self, recipe: Str, item: Str) -> F64 {
   var total = 0.0
   for part, grams in @recipes[recipe].parts {
-    if @yield_of(part) is some(batch_yield) {
-      total += @grams_in(part, ingredient) * F64(grams) / F64(batch_yield)
-    } else if part == ingredient {
+    if part == item {
       total += F64(grams)
+    } else if @yield_of(part) is some(batch_yield) {
+      total += @grams_in(part, item) * F64(grams) / F64(batch_yield)
     }
   }
 

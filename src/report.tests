@@ -321,6 +321,26 @@ fn check_batches(sentences: [Sentence], week: Week) {
   }
 }
 
+// If all of these sentences were true, each base with a substitute in it would have been made that
+// many times. What was made, and the change to it, are each rounded up to a hundredth.
+fn check_could_have_happened(sentences: [Sentence], week: Week) {
+  for base in week.cookbook.bases() {
+    batch_yield = F64(week.cookbook.yield_of(base) else panic("it's a base"))
+    var made = max(week.recorded_batches(base), 0.0), substituted = 0.0
+    for sentence in sentences {
+      if sentence.recipe != base {
+        made += meaning(sentence, base, week.cookbook) * sentence.batches / batch_yield
+      } else if sentence.story is :base_gone {
+        made += sentence.batches
+      } else {
+        substituted += sentence.batches
+      }
+    }
+
+    if substituted > 0.0 { expect substituted <= made + 0.02 + 0.5 / batch_yield }
+  }
+}
+
 // Returns the remainders in allowances, with the finding at `undone` taken back if there is one.
 fn misfit(rows: [Row], undone: Size? = none) -> F64 {
   var total = 0.0
@@ -390,6 +410,7 @@ test "whatever went wrong, the printed explanations keep the rules" (
     }
 
     check_batches(sentences, week)
+    check_could_have_happened(sentences, week)
     explanations.push(Printed { sentences, rows })
   }
 
