@@ -8,13 +8,12 @@ The spec is a short brief, so these are decisions that the owner may want to cha
 - **Should rule 2 bend when two mistakes cancel?** It doesn't. If a gelato was written down as a sugary sorbet, sugar may be over for the week, and then a real unwritten batch isn't proposed. Its grams stay in the remainder.
 - **Which is believed about a base, the book or the refrigerator?** The refrigerator. The amount made is worked out from the flavors and the two counts. A line in the book for a base is shown beside that amount, and charges nothing.
 - **What if more base left the refrigerator than the book accounts for?** Its ingredients count as short, since that's what an unwritten batch made from last week's base looks like. Their recorded use can then be below zero, and the report says why.
-- **Should one finding reduce the base that another may correct?** It doesn't. An explanation can say that most of a flavor was never made, and also that a whole batch of its base had a substitute, though less base than that would then have been made. The misfit shows in the remainder.
 
 ## Rules that must always hold
 1. For every ingredient, recorded use, the proposed explanations and the remainder add up to the counted use, to the gram.
 2. An unrecorded batch is proposed only if all of its main ingredients are short.
 3. Base made earlier is never charged twice.
-4. An explanation never corrects more batches of a flavor than the book has, or of a base than the report shows as made, rounded up to a hundredth.
+4. An explanation never corrects more batches of a flavor than the book has, or of a base than the report shows as made, rounded up to a hundredth. Nor does it find a substitute in base that its other findings say wasn't made.
 5. If the count agrees with the book, nobody is suspected of anything.
 6. A line that can't be understood stops the report. It's never skipped or guessed at.
 7. A finding's column is what its sentence describes.

@@ -2,7 +2,7 @@
 import ./amounts { Batches, Weight, one_batch }
 import ./profiles { Profile, are_profiles_of, profiles_of }
 import ./tolerance { Allowance, Tolerance }
-import ./usage { Grams, Usage, Use }
+import ./usage { Grams, Usage, Use, billion }
 import ./workshop { Workshop }
 
 // A recipe is a position in `profiles`, and an ingredient is a position in the other two lists.
@@ -368,6 +368,37 @@ fn Evidence.has_room(self, cause: Cause, batches: Batches, earlier: [Finding]) -
   })
 
   taken + batches <= @profiles[recipe].recorded
+}
+
+// Returns the billionths of a batch of a base that have to be made for one batch of a recipe.
+fn Evidence.base_in(self, recipe: Size, base: Size) -> Int {
+  if recipe == base { billion } else { @profiles[recipe].bases.get(base) else 0 }
+}
+
+// Returns the billionths of a batch by which one batch of this cause changes the base that's made.
+fn Evidence.base_change(self, cause: Cause, base: Size) -> Int {
+  match cause {
+    :unwritten(recipe) => @base_in(recipe, base)
+    :wrong_flavor(written, made) => @base_in(made, base) - @base_in(written, base)
+    :never_made(flavor) => -@base_in(flavor, base)
+    :substitution(_) => 0
+  }
+}
+
+// Whether the batches of a base that had a substitute would still have been made, if all of these
+// findings were true. What they add or take away is rounded up to a hundredth of a batch.
+pub fn Evidence.has_base_for(self, findings: [Finding]) -> Bool {
+  substitutions = findings.filter(finding => finding.cause is :substitution(_))
+  substitutions.all(finding => {
+    base = finding.cause.recipe()
+    if not @profiles[base].is_base { return true }
+    substituted = substitutions.sum(other => {
+      if other.cause.recipe() == base { Int(other.batches) } else { 0 }
+    })
+
+    change = findings.sum(other => i128(@base_change(other.cause, base)) * other.batches)
+    substituted <= @profiles[base].recorded + (change.div_round(billion, :ceiling) else never)
+  })
 }
 
 // Returns the numbers of batches that are worth trying: the sizes that the workshop makes, and the

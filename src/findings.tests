@@ -89,3 +89,24 @@ test "an unwritten batch may be proposed where another finding hides most of its
   evidence = evidence_with(Gaps { sugar: 100, lemon_juice: 1500 })
   expect evidence.supports(:unwritten(lemon), 100, [0, 1000, 0, 0, 1500, 0])
 }
+
+test "a base's substitute has to fit in what the other findings leave of it, or add to it" {
+  // The flavors drew 2.25 batches of the base, and each batch of pistachio takes half of one.
+  evidence = evidence_with(Gaps {})
+  swap = Cause.substitution(Swap { recipe: base, left_out: 1, stand_in: 0, grams: 2000 })
+  case: (List<Cause>, Int) = each(
+    ([], 225),
+    ([Cause.never_made(pistachio)], 175),
+    ([Cause.never_made(lemon)], 225),
+    ([Cause.wrong_flavor(pistachio, lemon)], 175),
+    ([Cause.wrong_flavor(pistachio, hazelnut)], 225),
+    ([Cause.never_made(pistachio), Cause.unwritten(hazelnut)], 225),
+    ([Cause.never_made(pistachio), Cause.unwritten(base)], 275),
+    ([swap], 125),
+  )
+  (others, most) = case
+  batches = each(most, most + 1)
+  findings = others.map(cause => Finding { cause, batches: 100, grams: [] })
+  expect evidence.has_base_for(findings + [Finding { cause: swap, batches, grams: [] }])
+    == (batches == most)
+}

@@ -1,6 +1,6 @@
 // What one batch of each recipe would do to the stock count.
 import ./amounts { Weight, one_batch }
-import ./usage { BaseFlow, Milligrams, Usage, expand_batch, is_expansion }
+import ./usage { BaseFlow, Billionths, Milligrams, Usage, base_shares, expand_batch, is_expansion }
 import ./workshop { Base, Recipe, Workshop }
 
 // An ingredient is a position in the workshop's list of them.
@@ -11,6 +11,8 @@ pub type Profile {
   pub readonly named: Map<Size, Weight>,      // the ingredients that the recipe names itself
   pub readonly milligrams: List<Milligrams>,  // each ingredient in one batch, with bases expanded
   pub readonly main: List<Size>,
+  // the bases in one batch, by their profiles' positions
+  pub readonly bases: Map<Size, Billionths>,
 }
   // The list that the search uses has the main ingredients, and no others.
   claim lists_main(@main, @milligrams, @named.keys())
@@ -65,6 +67,15 @@ spec fn Profile.is_of(self, shop: Workshop, recipe: Recipe) -> Bool {
     and is_expansion(@milligrams, shop, recipe)
 }
 
+fn bases_in(shop: Workshop, recipe: Recipe) -> Map<Size, Billionths> {
+  var bases = Map<Size, Billionths>()
+  for at, share in base_shares(shop, recipe) {
+    if share != 0 { bases[shop.flavors.size + at] = share }
+  }
+
+  bases
+}
+
 fn profile_of(shop: Workshop, recipe: Recipe, is_base: Bool, recorded: Size) -> Profile {
   claim if succeeds {
     result.is_of(shop, recipe) and result.is_base == is_base and result.recorded == recorded
@@ -77,7 +88,7 @@ fn profile_of(shop: Workshop, recipe: Recipe, is_base: Bool, recorded: Size) -> 
 
   milligrams = expand_batch(shop, recipe)
   main = main_ingredients(milligrams, named.keys())
-  Profile { recipe, is_base, recorded, named, milligrams, main }
+  Profile { recipe, is_base, recorded, named, milligrams, main, bases: bases_in(shop, recipe) }
 }
 
 // Whether so many hundredths of a batch are the fewest that yield the grams that were made.

@@ -109,7 +109,8 @@ fn shortlist(evidence: Evidence, take candidates: List<Explanation>) -> List<Exp
   for candidate in candidates {
     if best.size == beam_width { break }
     is_reordering = best.any(kept => candidate.findings.all(finding => kept.findings.has(finding)))
-    if not is_reordering and candidate.is_lean(evidence) { best.push(candidate) }
+    if is_reordering or not evidence.has_base_for(candidate.findings) { continue }
+    if candidate.is_lean(evidence) { best.push(candidate) }
   }
 
   best

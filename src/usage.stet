@@ -6,7 +6,7 @@ import ./amounts { Weight, one_batch }
 import ./input { NameKey }
 import ./workshop { Base, Recipe, Workshop }
 
-const billion = 1_000_000_000
+pub const billion = 1_000_000_000
 
 pub type Grams = Int where -1_000_000_000_000 <= it <= 1_000_000_000_000
 pub type Milligrams = Int where 0 <= it <= 1_000_000_000_000_000
@@ -14,7 +14,7 @@ pub type Milligrams = Int where 0 <= it <= 1_000_000_000_000_000
 // The recipes come to more than a billion batches of something, or a million tonnes.
 pub data TooLarge {}
 
-type Billionths = Int where -billion * billion <= it <= billion * billion
+pub type Billionths = Int where -billion * billion <= it <= billion * billion
 
 // So many batches of a recipe, whose parts are charged.
 data Charge { parts: Map<NameKey, Weight>, billionths: Billionths }
@@ -160,6 +160,11 @@ pub fn expand_batch(shop: Workshop, recipe: Recipe) -> List<Milligrams> {
     milligrams = draw(charges, item.key).div_round(1_000_000, :half_even) else never
     Milligrams.of(milligrams) else fail TooLarge {}
   })
+}
+
+// Returns the share of a batch of each base that goes into one batch of a recipe.
+pub fn base_shares(shop: Workshop, recipe: Recipe) -> List<Billionths> {
+  charge_batch(shop, recipe)[1..].map(charge => charge.billionths)
 }
 
 // One ingredient's use over the period.
