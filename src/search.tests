@@ -1,5 +1,9 @@
+import tasks
 import ./findings { Cause, Swap }
 import ./small_shop { Gaps, base, evidence_with, hazelnut, lemon, pistachio }
+import ./tolerance { Tolerance }
+import ./workshop
+import ./usage
 
 fn explanations(gaps: Gaps) -> List<List<(Cause, Int)>> {
   explain(evidence_with(gaps), 3).map(explanation => {
@@ -110,4 +114,20 @@ test "milk that an unwritten batch explains isn't also taken for a substitute" {
   for findings in found {
     expect not (findings.has((:unwritten(pistachio), 100)) and findings.has((milk_for_paste, 100)))
   }
+}
+
+test "a book of weighed batches, in many different sizes, is searched in little memory" {
+  var recipes = "", book = "date,recipe,batches\n", stock = "item,opening,delivered,closing\n"
+  for flavor in 0..20 {
+    recipes.add("flavor F{flavor}\n500 g Paste {flavor}\n")
+    for size in 1..100 { book.add(",F{flavor},0.{size.zero_pad(2)}\n") }
+
+    // The book comes to 24,750 g of each paste.
+    stock.add("Paste {flavor},{20_000 + 500 * flavor},,0\n")
+  }
+
+  shop = workshop.read(recipes, book, stock)
+  evidence = findings.gather(shop, usage.compare(shop), Tolerance { percent: 2, grams: 10 })
+  expect tasks.isolated(limits: tasks.Limits { memory: 40 << 20 }, () => explain(evidence, 3).size)
+    == 3
 }
