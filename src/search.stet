@@ -149,7 +149,9 @@ pub fn explain(evidence: Evidence, limit: Int) -> List<Explanation> {
   var found = List<Explanation>()
   var latest: List<Explanation> = [Explanation { findings: [], cost: cost_of(evidence, []) }]
   for _ in 0..max_findings {
-    latest = shortlist(evidence, latest.flat_map(start => extend(evidence, start, causes)))
+    // Only the best from each start can be among the best of all, so the rest needn't be held.
+    longer = latest.flat_map(start => shortlist(evidence, extend(evidence, start, causes)))
+    latest = shortlist(evidence, longer)
     found.extend(latest)
   }
 
