@@ -22,6 +22,7 @@ awk 'BEGIN {
 count() {
   awk -F, -v extra="$1" -v noise="$2" '
     function row(item, grams) { printf "%s,%.0f,,0\n", item, grams * (1 + noise * (2 * rand() - 1)) }
+    BEGIN { srand(1) }
     NR > 1 { made[substr($2, 8)] += $3 }
     END {
       made[7] += extra
