@@ -86,6 +86,19 @@ test "nobody is said to have made Coffee if no coffee is missing" with scenarios
   })
 }
 
+test "nor to have made Mint if none of the leaves in its syrup are missing" with scenarios {
+  with_example(() => {
+    write_small_workshop("", "Syrup,0,,0\nMilk,4500,,0\nSugar,250,,0\nLeaves,0,,0")
+    write_file(
+      "recipes",
+      "syrup Syrup yields 2 kg\n1 kg Sugar\n120 g Leaves\n"
+        + "flavor Mint\n4500 g Milk\n500 g Syrup\nflavor Plain\n4500 g Milk\n100 g Sugar",
+    )
+    printed = run_command("recipes book stock").stdout
+    expect printed.contains("of Plain made") and not printed.contains("of Mint made")
+  })
+}
+
 test "--top limits the explanations" with scenarios {
   with_example(() => {
     printed = run_command("recipes book stock --top 1").stdout
