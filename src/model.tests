@@ -58,7 +58,7 @@ fn invent_parts(edit rng: random.Rng, bases: [Text]) -> List<(Text, Int)> {
 pub type Flavors =
   | with_pastes   // each has a paste of its own, which is its heaviest part
   | mixed         // they may be hard to tell apart, and one may be nothing but base
-  | nearly_alike  // they differ only in a little essence
+  | nearly_alike  // they differ only in a little essence, which may come in a syrup
 
 // Returns recipes whose bases go into each other, and lose or gain weight.
 pub fn invent(seed: u64, flavors: Flavors) -> Cookbook {
@@ -70,17 +70,20 @@ pub fn invent(seed: u64, flavors: Flavors) -> Cookbook {
     bases.push("Base {number}")
   }
 
+  var common = List<(Text, Int)>()
   for number in 0..rng.between(2, 5) {
     var parts = invent_parts(edit rng, bases)
     if flavors is :with_pastes {
       parts.push(("Paste {number}", rng.between(5000, 6000)))
     } else if flavors is :nearly_alike {
-      if recipes.get("Flavor 0") is some(first) {
-        parts =
-          first.parts.map((item, grams) => (item, grams)).filter(part => part.0 != "Essence 0")
+      if number == 0 { common = parts }
+      essence = (Text("Essence {number}"), rng.between(5, 200))
+      if bases.size + number < max_bases and rng.chance(0.5) {
+        recipes["Syrup {number}"] = base(200, [essence])
+        parts = common + [("Syrup {number}", 200)]
+      } else {
+        parts = common + [essence]
       }
-
-      parts.push(("Essence {number}", rng.between(5, 200)))
     } else if not bases.is_empty() and rng.chance(0.2) {
       parts = [(bases[rng.below(bases.size)], 4500)]
     }
@@ -135,6 +138,14 @@ pub fn Cookbook.grams_in(self, recipe: Str, item: Str) -> F64 {
   }
 
   total
+}
+
+// Returns the ingredients that a flavor names itself, or that go into no other flavor.
+pub fn Cookbook.own_ingredients(self, flavor: Str) -> List<Text> {
+  @ingredients().filter(item => {
+    users = @flavors().filter(other => @grams_in(other, item) > 0.0)
+    @ingredients_in(flavor).has(item) or (users.size == 1 and users[0] == flavor)
+  })
 }
 
 pub fn Cookbook.main_ingredients(self, recipe: Str) -> List<Text> {

@@ -279,14 +279,14 @@ fn check_finding(sentence: Sentence, position: Size, rows: [Row], cookbook: Cook
   }
 }
 
-// A flavor is never blamed while the count plainly says that an ingredient in its own recipe didn't
+// A flavor is never blamed while the count plainly says that one of its own ingredients didn't
 // move, whether that's a main ingredient or not.
 fn check_not_refuted(sentence: Sentence, position: Size, rows: [Row], cookbook: Cookbook) {
   own = match sentence.story {
-    :unwritten | :never_made => cookbook.ingredients_in(sentence.recipe)
+    :unwritten | :never_made => cookbook.own_ingredients(sentence.recipe)
     :really(made) => {
-      cookbook.ingredients_in(made).filter(item => cookbook.grams_in(sentence.recipe, item) == 0.0)
-        + cookbook.ingredients_in(sentence.recipe)
+      cookbook.own_ingredients(made).filter(item => cookbook.grams_in(sentence.recipe, item) == 0.0)
+        + cookbook.own_ingredients(sentence.recipe)
           .filter(item => cookbook.grams_in(made, item) == 0.0)
     }
     :base_gone | :made_with(_) => return
