@@ -32,7 +32,7 @@ The spec is a short brief, so these are decisions that the owner may want to cha
 - An explanation has at most three findings. Each is a whole number of batches, a size that the book has for that recipe, or all of that recipe's recorded batches.
 - A finding has to account for a gap that's beyond its allowance. That may be in an ingredient that isn't a main one, if the finding moves it by more than its allowance.
 - A wrong flavor replaces the same number of batches. The main ingredients that tell the two flavors apart have to show it, where the difference is beyond their allowance.
-- No finding blames a flavor if an ingredient that its recipe names itself plainly didn't move: the finding would change it by more than its allowance, less than half of that shows, and the remainder would be beyond the allowance. For a wrong flavor, that's an ingredient that the other flavor has none of.
+- No finding blames a flavor if one of its own ingredients plainly didn't move: the finding would change it by more than its allowance, less than half of that shows, and the remainder would be beyond the allowance. Its own are those that its recipe names, and those that go into no other flavor. For a wrong flavor, only those count that the other flavor has none of.
 - A substitution replaces all of one ingredient in a batch of a flavor or a base, gram for gram. One has to be over and the other short, both beyond their allowances.
 - A batch that was never made is proposed only if all of its main ingredients are over.
 - An explanation's table leaves out an ingredient that it doesn't touch and whose gap is within its allowance.

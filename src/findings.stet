@@ -320,31 +320,33 @@ pub fn Evidence.supports(self, cause: Cause, batches: Batches, remainder: [Int])
   is_needed or @is_called_for(cause, batches, remainder)
 }
 
-// Returns the ingredients that one flavor's recipe names itself, and that the other has none of.
-fn only_in(a: Profile, b: Profile) -> List<Size> {
-  a.named.keys().filter(at => b.milligrams[at] == 0)
+// Whether a flavor names this ingredient itself, or gets it from a base and no other flavor does.
+fn Evidence.is_own(self, flavor: Size, ingredient: Size) -> Bool {
+  @profiles[flavor].named.has(ingredient) or every recipe, profile in @profiles {
+    profile.is_base or (profile.milligrams[ingredient] > 0) == (recipe == flavor)
+  }
 }
 
-// Returns the ingredients that would tell this cause's flavor from others, main ones or not.
-fn Evidence.flavorings(self, cause: Cause) -> List<Size> {
+// Whether this ingredient would tell the cause's flavor from others, be it a main one or not.
+fn Evidence.is_flavoring(self, cause: Cause, ingredient: Size) -> Bool {
   match cause {
-    :unwritten(recipe) if @profiles[recipe].is_base => []
-    :unwritten(flavor) | :never_made(flavor) => @profiles[flavor].named.keys()
+    :unwritten(recipe) if @profiles[recipe].is_base => false
+    :unwritten(flavor) | :never_made(flavor) => @is_own(flavor, ingredient)
     :wrong_flavor(written, made) => {
-      only_in(@profiles[written], @profiles[made]) + only_in(@profiles[made], @profiles[written])
+      (@is_own(written, ingredient) and @profiles[made].milligrams[ingredient] == 0)
+        or (@is_own(made, ingredient) and @profiles[written].milligrams[ingredient] == 0)
     }
-    :substitution(_) => []
+    :substitution(_) => false
   }
 }
 
 // Whether a flavoring plainly didn't move as this finding says. `remainder` is what the
 // explanation's other findings leave. A pinch that the count can't show refutes nothing.
 pub fn Evidence.refutes(self, finding: Finding, remainder: [Int]) -> Bool {
-  @flavorings(finding.cause).any(at => {
-    grams = finding.grams[at]
+  any at, grams in finding.grams {
     is_plain = min(grams.abs(), (remainder[at] - grams).abs()) > @allowances[at]
-    is_plain and not shows(remainder[at], grams)
-  })
+    is_plain and not shows(remainder[at], grams) and @is_flavoring(finding.cause, at)
+  }
 }
 
 // Whether the cause has this many batches to correct, which `earlier` haven't corrected already.
