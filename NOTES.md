@@ -3,11 +3,14 @@
 ## Open questions
 The spec is a short brief, so these are decisions that the owner may want to change.
 
-- **What is a main ingredient?** With the bases expanded, it's one that is at least 5% of a batch's ingredients by weight. The heaviest always counts, and so does the heaviest that the recipe names itself, so that coffee is a main ingredient of coffee gelato.
-- **How short is short?** More was counted as used than was recorded. Once the explanation's other findings are allowed for, at least half of what the proposed batches would take has to be missing too.
+- **What is a main ingredient?** With the bases expanded, it's one that is at least 5% of a batch's ingredients by weight. The heaviest always counts, and so does the heaviest that the recipe names itself. So 90 g of coffee isn't one if the recipe also names 200 g of cream. It still rules a finding out if it plainly didn't move (see below), unless it comes in a syrup that several flavors share. The alternative is to mark the main ingredients in the recipes.
+- **How short is short?** More was counted as used than was recorded, if only by a gram that the table doesn't mark as short. Once the explanation's other findings are allowed for, at least half of what the proposed batches would take has to be missing too.
 - **Should rule 2 bend when two mistakes cancel?** It doesn't. If a gelato was written down as a sugary sorbet, sugar may be over for the week, and then a real unwritten batch isn't proposed. Its grams stay in the remainder.
-- **Which is believed about a base, the book or the refrigerator?** The refrigerator. The amount made is worked out from the flavors and the two counts. A line in the book for a base is shown beside that amount, and charges nothing.
+- **Which is believed about a base, the book or the refrigerator?** The refrigerator. The amount made is worked out from the flavors and the two counts. A line in the book for a base is shown beside that amount, and charges nothing. So the report can say that the count agrees with the book, though the book has three batches of a base and none was made. The alternative is to flag a base of which the book has more than was made.
 - **What if more base left the refrigerator than the book accounts for?** Its ingredients count as short, since that's what an unwritten batch made from last week's base looks like. Their recorded use can then be below zero, and the report says why.
+- **Should the allowance cover base from an earlier week?** It doesn't, since it's a share of this week's counted or recorded use. If a week draws 45 kg of old base, makes none and leaves 1% in the tubs, its milk is marked short. The alternative is a share of all that went into the week's flavors.
+- **Should a substitute have to be beyond its allowance?** It has to be. So 500 g of milk in place of pistachio paste isn't proposed in a busy week, and a wrong flavor may be proposed in its place. Otherwise any ingredient that's a little short could be named as the substitute.
+- **Is `Mon,Lemon,1,5` one batch with the note "5"?** It's read so, if the book has a fourth column. It may have meant 1,5 batches, which needs quotation marks or semicolons. The alternative is to refuse a bare number in the column after an amount.
 
 ## Rules that must always hold
 1. For every ingredient, recorded use, the proposed explanations and the remainder add up to the counted use, to the gram.

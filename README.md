@@ -63,7 +63,7 @@ Both may be separated by semicolons, and may have other columns.
 Proved, for any workshop that has been read in:
 - For every ingredient, recorded use, the findings and the remainder add up to the counted use, to the gram.
 - A finding's column is the mistake that it names: what those batches really took, less what recorded use has for them. One batch is worked out to the milligram, and the column to the nearest gram. Only a flavor can be written down wrongly, and a substitution moves the recipe's own weight of one ingredient to another.
-- An unwritten batch is proposed only if all of its main ingredients are short. Those are each that's 5% or more of the batch with its bases expanded, the heaviest, and the heaviest that the recipe names itself.
+- An unwritten batch is proposed only if all of its main ingredients are short, by a gram or more. Those are each that's 5% or more of the batch with its bases expanded, the heaviest, and the heaviest that the recipe names itself.
 - A batch that was never made is proposed only if all of its main ingredients are over. A substitution is proposed only if one ingredient is over and the other short, both beyond their allowances.
 - No base is charged twice. What's charged for is what was drawn plus what's left, less what was already there or was delivered, to a billionth of a batch. An ingredient's recorded use is the sum of those charges and the flavors', to the nearest gram. A single batch is expanded in the same way, with an empty refrigerator.
 - An explanation never corrects more batches of a flavor than the book has. Nor does it correct more batches of a base than the report shows as made, rounded up to a hundredth of a batch.
@@ -77,6 +77,9 @@ Only tested:
 - Reading the files. That includes counting every line of the book, and stopping at one that can't be understood.
 - That the right explanation is found, and how they're ranked. The search isn't exhaustive, and can miss the best combination of several mistakes.
 - That the other findings leave at least half of a proposed batch to explain, and which gaps a wrong flavor needs.
+- That a flavor isn't blamed when a light ingredient of its own, such as its coffee, plainly didn't move.
+- That a base with a substitute in it would still have been made, if the explanation's other findings were true.
+- How much of a base is said to have left the refrigerator unexplained.
 - The printed report, and that each sentence names the recipe, ingredients and batches of its column.
 
 Many of those tests play whole weeks in a plain model of a workshop (src/model.tests), and read the printed report back. The weeks have the example's recipes or invented ones, fractions of a batch, deliveries, substitutions and the other mistakes.
