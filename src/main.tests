@@ -36,6 +36,33 @@ fn write_light_flavors(book: Str, used: [Int; 4]) {
   )
 }
 
+// Replaces the example with one flavor and its base. `book` and `stock` include their headers.
+fn write_pistachio_workshop(book: Str, stock: Str) {
+  write_file(
+    "recipes",
+    "base White base yields 10000 g\n  8000 g Milk\n  2000 g Sugar\n"
+      + "flavor Pistachio\n  4500 g White base\n  500 g Pistachio paste\n",
+  )
+  write_file("book", book)
+  write_file("stock", stock)
+}
+
+// What's left after one and a half batches of that flavor.
+const stock_after_one_and_a_half = """
+  item,opening,delivered,closing
+  White base,0,0,3250
+  Milk,12000,0,4000
+  Sugar,5000,0,3000
+  Pistachio paste,3500,0,2750
+  """
+
+// Checks that there's no report, and that the complaint is about this file and line.
+fn expect_refusal(place: Str, words: Str) {
+  ran = run_command("recipes book stock")
+  expect ran.exit_code == 1 and ran.stdout == ""
+  expect ran.stderr.starts_with("pistachios: {place}: ") and ran.stderr.contains(words)
+}
+
 test "prints the example's report" with scenarios {
   with_example(() => {
     expect run_command("recipes book stock")
@@ -157,6 +184,23 @@ test "a mistake in a file is reported with its line, and there's no report" with
     write_small_workshop("Mon,Plain,1\nTue,Plane,1", "Base,0,,0\nMilk,0,,0")
     expect run_command("recipes book stock")
       == CommandResult { exit_code: 1, stderr: "pistachios: book:3: there's no recipe for Plane\n" }
+  })
+}
+
+test "a decimal comma can't turn the end of an amount into a note" with scenarios {
+  with_example(() => {
+    write_pistachio_workshop(
+      "date,recipe,batches,note\nMon,Pistachio,1,5\n",
+      stock_after_one_and_a_half,
+    )
+    expect_refusal("book:2", "decimal comma")
+
+    write_pistachio_workshop(
+      "date,recipe,batches,note\nMon,Pistachio,1.5,5 tubs\n",
+      "item,opening,delivered,closing,Comments\nWhite base,0,,3250,\nMilk,12 kg,,4 kg,2 crates\n"
+        + "Sugar,5 kg,,3 kg,\nPistachio paste,3500,,2,75 kg\n",
+    )
+    expect_refusal("stock:5", "decimal comma")
   })
 }
 
