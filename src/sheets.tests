@@ -102,3 +102,47 @@ test "a note may run over several lines, or have many commas" {
 test "a heading may run over several lines too, and a note may be in any column" {
   expect parse_book("\"note\n(if any)\",date,recipe,batches\n\"soft,\nwet\",Mon,Lemon,1").size == 1
 }
+
+const note_headings: List<Text> = ["note", "Notes", " COMMENT ", "comments"]
+
+type Digits = Int where 0 <= it <= 999
+
+test "no amount is cut short at its decimal comma when a note's column follows it" (
+  whole: u16,
+  fraction: Digits,
+) {
+  heading = each(note_headings)
+  (last_heading, last_cell) = each(("", ""), (",who", ",Rosa"))
+  unit = each("", "g", " kg", "KG", "\u{a0}kg ")
+  amount = "{whole},{fraction.zero_pad(each(1, 3))}{unit}"
+  expect parse_book(
+    "date,recipe,batches,{heading}{last_heading}\nMon,Lemon,{amount}{last_cell}"
+  ) fails input.Mistake { line: 2, .. }
+  expect parse_stock(
+    "item,opening,delivered,closing,{heading}{last_heading}\nMilk,0,,{amount}{last_cell}"
+  ) fails input.Mistake { line: 2, .. }
+
+  // In an earlier column, it pushes the closing count into the note.
+  expect parse_stock(
+    "item,opening,delivered,closing,{heading}{last_heading}\nMilk,{amount},0,{whole}{last_cell}"
+  ) fails input.Mistake { line: 2, .. }
+}
+
+test "a note that's only a number is refused, wherever its column is" {
+  number = each("0", " 5 ", "2.5", ".5 g", "-5", "\"1,5 kg\"", "1.000", "99999999999999999999 Kg")
+  book = each(
+    "{each(note_headings)},date,recipe,batches\n{number},Mon,Lemon,1",
+    "date,recipe,batches,note,comment\nMon,Lemon,1,soft,{number}",
+  )
+  expect file_complaint(book).starts_with("2: ") and file_complaint(book).contains("decimal comma")
+}
+
+test "a note may have more than a number, and a number may be anywhere else" {
+  note = each("", "5 tubs", "tub 5", "kg", "g", "-", ".", "5 mg", "5 kg g", "4.1.2027", "2 3")
+  book = each(
+    "date,recipe,batches,note\nMon,Lemon,1,{note}",
+    "date,recipe,batches,{each("price", "note 2", "footnote", "")}\nMon,Lemon,1,5",
+    "date;recipe;batches;{each(note_headings)}\nMon;Lemon;1;5",
+  )
+  expect parse_book(book).map(entry => Int(entry.batches)) == [100]
+}
