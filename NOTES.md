@@ -10,7 +10,6 @@ The spec is a short brief, so these are decisions that the owner may want to cha
 - **What if more base left the refrigerator than the book accounts for?** Its ingredients count as short, since that's what an unwritten batch made from last week's base looks like. Their recorded use can then be below zero, and the report says why.
 - **Should the allowance cover base from an earlier week?** It doesn't, since it's a share of this week's counted or recorded use. If a week draws 45 kg of old base, makes none and leaves 1% in the tubs, its milk is marked short. The alternative is a share of all that went into the week's flavors.
 - **Should a substitute have to be beyond its allowance?** It has to be. So 500 g of milk in place of pistachio paste isn't proposed in a busy week, and a wrong flavor may be proposed in its place. Otherwise any ingredient that's a little short could be named as the substitute.
-- **Is `Mon,Lemon,1,5` one batch with the note "5"?** It's read so, if the book has a fourth column. It may have meant 1,5 batches, which needs quotation marks or semicolons. The alternative is to refuse a bare number in the column after an amount.
 
 ## Rules that must always hold
 1. For every ingredient, recorded use, the proposed explanations and the remainder add up to the counted use, to the gram.
@@ -27,6 +26,7 @@ The spec is a short brief, so these are decisions that the owner may want to cha
 - An ingredient's allowance is `--tolerance` of the larger of its counted and recorded use, or `--precision` if that's more.
 - Every line of the book is counted. Dates are only labels, in any form.
 - Ditto marks (") and other stray quotation marks in a CSV file are refused, since CSV would read two of them as one cell and lose a line. A quoted note may still run over several lines, unless two of those lines have as many separators as a row.
+- A note that's only a number is refused (see README.md) whatever its size or sign, and even in quotation marks. A number has at most one decimal point or comma, so a date such as 4.1.2027 is fine.
 - A line ends in LF or CR LF. In the recipes, any other line break, such as a lone CR or U+2028, is refused, even in a comment.
 - A blank delivery is zero. A blank count is refused, and so is "1.500" grams, which might mean 1,500.
 - A name that's missing from another file is refused, and so are a repeated recipe, part or stock row, and a base that goes into itself. A stock row that no recipe uses is compared with a recorded use of zero.

@@ -57,7 +57,7 @@ They're UTF-8, and names match whatever their case. A weight is in whole grams (
     Sugar,5 kg,,3 kg
     Pistachio paste,3500,,2500
 
-Both may be separated by semicolons, and may have other columns.
+Both may be separated by semicolons, and may have other columns. In a file that's separated by commas, `Mon,Pistachio,1,5` could pass for one batch with the note "5". So a row there is refused if its cell in a column named `note`, `notes`, `comment` or `comments` holds only a number, with or without g or kg. "5 tubs" is fine.
 
 ## What's proved, and what's tested
 Proved, for any workshop that has been read in:
@@ -74,7 +74,7 @@ The proofs cover each step from that workshop to the numbers in the tables. They
 Checked on every run: each base and ingredient is listed once, and each base is expanded after those that use it.
 
 Only tested:
-- Reading the files. That includes counting every line of the book, and stopping at one that can't be understood.
+- Reading the files. That includes counting every line of the book, and stopping at one that can't be understood or whose note is only a number.
 - That the right explanation is found, and how they're ranked. The search isn't exhaustive, and can miss the best combination of several mistakes.
 - That the other findings leave at least half of a proposed batch to explain, and which gaps a wrong flavor needs.
 - That a flavor isn't blamed when a light ingredient of its own, such as its coffee, plainly didn't move.

@@ -1,4 +1,5 @@
 // Weights and numbers of batches, as people write them.
+import unicode
 
 // The upper limits are far beyond any workshop. They keep the arithmetic exact.
 pub type Weight = Int where 0 <= it <= 1_000_000_000  // in grams
@@ -34,6 +35,16 @@ pub fn parse_count(text: Str) -> Weight? {
 }
 
 pub fn parse_batches(text: Str) -> Batches? { Batches.of(try parse_scaled(text, 2)) }
+
+// Whether this is only a number, with or without g or kg. It needn't be one that can be read.
+pub fn is_bare_amount(text: Str) -> Bool {
+  lower = text.lower_ascii()
+  signed = unicode.trim(lower.strip_suffix("kg") else lower.trim_suffix("g"))
+  number = (signed.strip_prefix("-") else signed.trim_prefix("+")).replace(",", ".")
+  (whole, fraction) = number.cut('.')
+  digits = "{whole}{fraction else ""}"
+  not digits.is_empty() and digits.bytes.all(byte => byte.is_digit())
+}
 
 // Returns "1 batch", "0.5 batches" and so on.
 pub fn batches_text(hundredths: Size) -> Text {

@@ -1,7 +1,7 @@
 // Reads the batch book and the stock count, which are CSV files with a header.
 import csv
 import unicode
-import ./amounts { Batches, Weight, parse_batches, parse_count }
+import ./amounts { Batches, Weight, is_bare_amount, parse_batches, parse_count }
 import ./input { NameKey, Source, is_line_break, key_of }
 
 pub data Entry { date: Text, recipe: Text, batches: Batches, line: Int }
@@ -22,6 +22,21 @@ fn joins_lines(cells: [Text], separator: csv.Separator, row_width: Size) -> Bool
 
 const joined = "a quotation mark joins this line to the next; write out any ditto marks"
 
+// Between commas, 1,5 is two cells. The row still fits its header if the 5 lands in a note.
+fn check_notes(reader: csv.Reader, source: Source) {
+  for at, name in reader.names {
+    if name is not "note" | "notes" | "comment" | "comments" { continue }
+    note = unicode.trim(reader.row[at])
+    if is_bare_amount(note) {
+      fail source.mistake(
+        reader.line,
+        "{name}: \"{note}\" is only a number, so a decimal comma may have split an amount; "
+          + "use a decimal point, or add a word to the note",
+      )
+    }
+  }
+}
+
 // Returns each row's cells in the order of `columns`. Other columns and empty rows are left out.
 fn read_rows(text: Str, source: Source, columns: [Str]) -> List<Row> {
   var rows = List<Row>()
@@ -41,6 +56,7 @@ fn read_rows(text: Str, source: Source, columns: [Str]) -> List<Row> {
         fail source.mistake(reader.line, joined)
       }
 
+      if separator == ',' { check_notes(reader, source) }
       cells = positions.map(position => Text(unicode.trim(reader.row[position])))
       rows.push(Row { line: reader.line, cells })
     }
