@@ -56,6 +56,12 @@ const stock_after_one_and_a_half = """
   Pistachio paste,3500,0,2750
   """
 
+const taken_off = "What was in it, including any other base, is taken off recorded use."
+
+fn expect_report(report: Str, options: Str = "") {
+  expect run_command("recipes book stock {options}") == CommandResult { stdout: "{report}\n" }
+}
+
 // Checks that there's no report, and that the complaint is about this file and line.
 fn expect_refusal(place: Str, words: Str) {
   ran = run_command("recipes book stock")
@@ -88,6 +94,59 @@ test "says so when there's nothing to explain, or nothing that explains it" with
     write_small_workshop("Mon,Plain,2", "Base,0,,0\nMilk,1000,,0\nCones,50,,0")
     expect run_command("recipes book stock").stdout
       .ends_with("short\n\nNo likely explanation fits, so all of the gap remains unexplained.\n")
+  })
+}
+
+test "what old base leaves in the tubs doesn't make its milk short" with scenarios {
+  with_example(() => {
+    write_pistachio_workshop(
+      "date,recipe,batches\nMon,Pistachio,10\n",
+      "item,opening,delivered,closing\nWhite base,50000,0,4100\nMilk,12000,0,12000\n"
+        + "Sugar,5000,0,5000\nPistachio paste,7500,0,2500\n",
+    )
+    expect_report("""
+      Base (grams)  Opening  Delivered  Made   Drawn  Closing
+      White base     50,000          0  -900  45,000    4,100
+      900 g more White base left the refrigerator than the book explains. {taken_off}
+
+      Ingredient (grams)  Counted  Recorded   Gap
+      Milk                      0      -720  +720
+      Sugar                     0      -180  +180
+      Pistachio paste       5,000     5,000     0
+
+      The count agrees with the book, within tolerance.
+      """)
+  })
+}
+
+test "an unwritten batch from old base is found, and the tubs' share is ordinary" with scenarios {
+  with_example(() => {
+    write_pistachio_workshop(
+      "date,recipe,batches\nMon,Pistachio,10\n",
+      "item,opening,delivered,closing\nWhite base,50000,0,50\nMilk,12000,0,12000\n"
+        + "Sugar,5000,0,5000\nPistachio paste,7500,0,2000\n",
+    )
+    expect_report(
+      """
+        Base (grams)  Opening  Delivered    Made   Drawn  Closing
+        White base     50,000          0  -4,950  45,000       50
+        4,950 g more White base left the refrigerator than the book explains. {taken_off}
+
+        Ingredient (grams)  Counted  Recorded     Gap
+        Milk                      0    -3,960  +3,960  short
+        Sugar                     0      -990    +990  short
+        Pistachio paste       5,500     5,000    +500  short
+
+        Best explanation
+        A. 1 batch of Pistachio made but not written down
+        Ingredient (grams)  Recorded       A  Remainder  Counted
+        Milk                  -3,960  +3,600       +360        0
+        Sugar                   -990    +900        +90        0
+        Pistachio paste        5,000    +500          0    5,500
+        What remains is within tolerance.
+        """,
+      "--top 1",
+    )
   })
 }
 
