@@ -251,6 +251,17 @@ pub fn Week.recorded_grams(self, item: Str) -> F64 {
   total
 }
 
+// Returns the grams of an ingredient in the book's flavors, whenever their bases were made.
+pub fn Week.grams_in_flavors(self, item: Str) -> Int {
+  var hundredths = 0.0
+  for line in @book {
+    if @cookbook.yield_of(line.recipe) is not none { continue }
+    hundredths += @cookbook.grams_in(line.recipe, item) * F64(line.portion.hundredths)
+  }
+
+  (hundredths / 100.0).round_half_even().to_int() else panic("it's small")
+}
+
 // Returns the grams of a base that the book's flavors needed, themselves or in the bases that had
 // to be made for them and for the closing count.
 pub fn Week.needed_grams(self, base: Str) -> F64 {

@@ -13,6 +13,12 @@ pub fn rows_of(section: Str) -> Map<Text, List<Int>> {
   rows
 }
 
+// Returns the ingredients that a section's table marks as short or over.
+pub fn marked_in(section: Str) -> List<Text> {
+  marked = section.lines().filter(line => line.ends_with("  short") or line.ends_with("  over"))
+  marked.map(line => Text(line.cut_text("  ").0))
+}
+
 // Returns the grams of each base that the section says left the refrigerator unexplained.
 pub fn missing_in(section: Str) -> Map<Text, Int> {
   var missing = Map<Text, Int>()

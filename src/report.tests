@@ -1,7 +1,7 @@
 // These tests play a week in the model's workshop, and read the report as it's printed.
 import ./amounts { Batches, Weight }
 import ./model { Cookbook, Flavors, Portion, StandIn, Week, example, invent, open_week }
-import ./reading { Sentence, missing_in, rows_of, sentences_of }
+import ./reading { Sentence, marked_in, missing_in, rows_of, sentences_of }
 import ./tolerance { Tolerance }
 
 const usual = Tolerance { percent: 2, grams: 10 }
@@ -100,6 +100,28 @@ test "an honest week has no gaps, whatever base it starts and ends with" (seed: 
   for item, numbers in rows_of(sections[0]) {
     expect numbers == [week.used(item), week.used(item), 0]
   }
+}
+
+test "1% left in the tubs makes nothing short, whenever the base was made or bought" (
+  seed: u64,
+  work: Work,
+) {
+  cookbook = each(example(), invent(seed, :mixed))
+  var week = open_week(cookbook, work.refrigerator), drawn = Map<Text, Int>()
+  bought = each(0, 500_000)
+  for base in cookbook.bases() { week.deliver(base, bought) }
+  for (choice, portion) in work.batches {
+    flavor = pick(cookbook.flavors(), choice)
+    week.make(flavor, portion)
+    week.write_down(flavor, portion)
+    for item, grams in cookbook.recipes[flavor].parts {
+      drawn.get_or_insert(item, 0) += grams * portion.hundredths / 100
+    }
+  }
+
+  for item, grams in drawn { week.spill(item, grams / 100) }
+  sections = sections_for(week, usual)
+  expect marked_in(sections[0]).is_empty() and sections.size == 2
 }
 
 test "one slip is the best explanation, and leaves no more than rounding" (
@@ -238,18 +260,24 @@ fn signs_of(sentence: Sentence, cookbook: Cookbook) -> (List<Text>, List<Text>) 
 data Row { item: Text, columns: List<Int>, remainder: Int, gap: Int, allowance: Int }
 
 // `numbers` is a row in the table of ingredients, which starts with counted and recorded use.
-fn allowance_of(numbers: [Int], tolerance: Tolerance) -> Int {
-  max(tolerance.grams, max(numbers[0].abs(), numbers[1].abs()) * tolerance.percent / 100)
+fn allowance_of(item: Str, numbers: [Int], week: Week, tolerance: Tolerance) -> Int {
+  largest = max(max(numbers[0].abs(), numbers[1].abs()), week.grams_in_flavors(item))
+  max(tolerance.grams, largest * tolerance.percent / 100)
 }
 
 // Checks that an explanation's table adds up and agrees with `compared`, the table of ingredients.
 // Returns a row for every ingredient, even one that isn't printed.
-fn check_table(section: Str, compared: Map<Text, List<Int>>, tolerance: Tolerance) -> List<Row> {
+fn check_table(
+  section: Str,
+  compared: Map<Text, List<Int>>,
+  week: Week,
+  tolerance: Tolerance,
+) -> List<Row> {
   printed = rows_of(section)
   findings = sentences_of(section).size
   compared.map((item, numbers) => {
     [counted, recorded, gap] = numbers else panic("a row has three numbers")
-    allowance = allowance_of(numbers, tolerance)
+    allowance = allowance_of(item, numbers, week, tolerance)
     if not printed.has(item) { expect gap.abs() <= allowance }
     row = printed.get(item) else ([recorded] + List.filled(findings, 0) + [gap, counted])
     expect row.size == findings + 3 and row[0] == recorded and row.last() == counted
@@ -394,6 +422,14 @@ test "whatever went wrong, the printed explanations keep the rules" (
     expect (F64(numbers[1]) - week.recorded_grams(item)).abs() <= 0.501
   }
 
+  // Just the gaps beyond their allowances are marked, and nothing is proposed if there are none.
+  beyond = compared.keys().filter(item => {
+    compared[item][2].abs() > allowance_of(item, compared[item], week, tolerance)
+  })
+
+  expect marked_in(sections[0]) == beyond
+  expect sections[1].starts_with("The count agrees") == beyond.is_empty()
+
   var explanations = List<Printed>()
   for section in sections[1..] {
     if section.starts_with("The count agrees") or section.starts_with("No likely") {
@@ -403,7 +439,7 @@ test "whatever went wrong, the printed explanations keep the rules" (
 
     sentences = sentences_of(section)
     expect 1 <= sentences.size <= 3
-    rows = check_table(section, compared, tolerance)
+    rows = check_table(section, compared, week, tolerance)
     for position, sentence in sentences {
       check_finding(sentence, position, rows, week.cookbook)
       check_not_refuted(sentence, position, rows, week.cookbook)
@@ -436,13 +472,13 @@ test "in any workshop, a slip that plainly shows is explained at least as well a
   commit(slip, edit week)
   sections = sections_for(week, tolerance)
   compared = rows_of(sections[0])
-  if compared.all((_, numbers) => numbers[2].abs() <= 2 * allowance_of(numbers, tolerance)) {
+  if compared.all((item, row) => row[2].abs() <= 2 * allowance_of(item, row, week, tolerance)) {
     return
   }
 
   // The truth is one finding, and leaves up to a gram of each ingredient.
   expect sections[1].starts_with("Best explanation")
-  rows = check_table(sections[1], compared, tolerance)
+  rows = check_table(sections[1], compared, week, tolerance)
   var truth = 1.0
   for row in rows { truth += 1.0 / F64(row.allowance) }
   expect Printed { sentences: sentences_of(sections[1]), rows }.cost() <= truth + 1e-9
