@@ -8,7 +8,6 @@ The spec is a short brief, so these are decisions that the owner may want to cha
 - **Should rule 2 bend when two mistakes cancel?** It doesn't. If a gelato was written down as a sugary sorbet, sugar may be over for the week, and then a real unwritten batch isn't proposed. Its grams stay in the remainder.
 - **Which is believed about a base, the book or the refrigerator?** The refrigerator. The amount made is worked out from the flavors and the two counts. A line in the book for a base is shown beside that amount, and charges nothing. So the report can say that the count agrees with the book, though the book has three batches of a base and none was made. The alternative is to flag a base of which the book has more than was made.
 - **What if more base left the refrigerator than the book accounts for?** Its ingredients count as short, since that's what an unwritten batch made from last week's base looks like. Their recorded use can then be below zero, and the report says why.
-- **Should the allowance cover base from an earlier week?** It doesn't, since it's a share of this week's counted or recorded use. If a week draws 45 kg of old base, makes none and leaves 1% in the tubs, its milk is marked short. The alternative is a share of all that went into the week's flavors.
 - **Should a substitute have to be beyond its allowance?** It has to be. So 500 g of milk in place of pistachio paste isn't proposed in a busy week, and a wrong flavor may be proposed in its place. Otherwise any ingredient that's a little short could be named as the substitute.
 
 ## Rules that must always hold
@@ -16,14 +15,14 @@ The spec is a short brief, so these are decisions that the owner may want to cha
 2. An unrecorded batch is proposed only if all of its main ingredients are short.
 3. Base made earlier is never charged twice.
 4. An explanation never corrects more batches of a flavor than the book has, or of a base than the report shows as made, rounded up to a hundredth. Nor does it find a substitute in base that its other findings say wasn't made.
-5. If the count agrees with the book, nobody is suspected of anything.
+5. Nothing is proposed if every gap is within its allowance.
 6. A line that can't be understood stops the report. It's never skipped or guessed at.
 7. A finding's column is what its sentence describes.
 
 ## Other rules
 - Counted use is the opening count, plus deliveries, less the closing count. If it's below zero by more than the allowance, the report asks whether a delivery is missing.
 - A base is reported as having left the refrigerator only if it did, and nothing in the book needed it. The syrup in a missing base is taken off the syrup's Drawn and Made, which may go below zero, but isn't reported missing itself.
-- An ingredient's allowance is `--tolerance` of the larger of its counted and recorded use, or `--precision` if that's more.
+- An ingredient's allowance is `--tolerance` of the largest of three amounts, rounded down, or `--precision` if that's more. They are its counted use, its recorded use, and the grams of it in the book's flavors, to the nearest gram, whenever their bases were made or bought. A use below zero counts by its size.
 - Every line of the book is counted. Dates are only labels, in any form.
 - Ditto marks (") and other stray quotation marks in a CSV file are refused, since CSV would read two of them as one cell and lose a line. A quoted note may still run over several lines, unless two of those lines have as many separators as a row.
 - A note that's only a number is refused (see README.md) whatever its size or sign, and even in quotation marks. A number has at most one decimal point or comma, so a date such as 4.1.2027 is fine.
@@ -39,4 +38,4 @@ The spec is a short brief, so these are decisions that the owner may want to cha
 - A substitution replaces all of one ingredient in a batch of a flavor or a base, gram for gram. One has to be over and the other short, both beyond their allowances.
 - A batch that was never made is proposed only if all of its main ingredients are over.
 - An explanation's table leaves out an ingredient that it doesn't touch and whose gap is within its allowance.
-- To keep the arithmetic exact, a weight is at most 1,000 tonnes, a line of the book at most a million batches, and a total at most a million tonnes or a billion batches. More is refused.
+- To keep the arithmetic exact, a weight is at most 1,000 tonnes, a line of the book at most a million batches, and a total at most a million tonnes or a billion batches. That includes what's in the book's flavors, with their bases expanded. More is refused.

@@ -26,7 +26,7 @@ Each row adds up to its last number. These are leads to ask about, since differe
 
 | Option | Default | |
 |-|-|-|
-| `--tolerance PERCENT` | 2 | A gap within this share of an ingredient's use is ordinary. |
+| `--tolerance PERCENT` | 2 | A gap within this share of an ingredient's use is ordinary. If there's more of it in the book's flavors, as when they're made from old base, it's a share of that. |
 | `--precision GRAMS` | 10 | So is a gap within this many grams. |
 | `--top N` | 3 | How many explanations to print, at most. |
 
@@ -67,7 +67,7 @@ Proved, for any workshop that has been read in:
 - A batch that was never made is proposed only if all of its main ingredients are over. A substitution is proposed only if one ingredient is over and the other short, both beyond their allowances.
 - No base is charged twice. What's charged for is what was drawn plus what's left, less what was already there or was delivered, to a billionth of a batch. An ingredient's recorded use is the sum of those charges and the flavors', to the nearest gram. A single batch is expanded in the same way, with an empty refrigerator.
 - An explanation never corrects more batches of a flavor than the book has. Nor does it correct more batches of a base than the report shows as made, rounded up to a hundredth of a batch.
-- Nothing is proposed if every gap is within its allowance, which is `--tolerance` of the larger of counted and recorded use, or `--precision` if that's more.
+- Nothing is proposed if every gap is within its allowance, which is `--tolerance` of the largest of counted use, recorded use and what's in the book's flavors with their bases expanded, or `--precision` if that's more.
 
 The proofs cover each step from that workshop to the numbers in the tables. They don't cover reading the files, the lines that pass each step's answer to the next, or the report's words and layout. They say what may be proposed, and not that anything will be, or that a run won't be refused as too large.
 

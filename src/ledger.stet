@@ -33,7 +33,10 @@ pub fn accounts(uses: [Use], findings: [Finding]) -> List<Account> {
 }
 
 test "the remainder is below zero where a finding explains too much" {
-  uses = [Use { counted: 1490, recorded: 1000 }, Use { counted: 70, recorded: 50 }]
+  uses = [
+    Use { counted: 1490, recorded: 1000, in_flavors: 1000 },
+    Use { counted: 70, recorded: 50, in_flavors: 50 },
+  ]
   finding = Finding { cause: :unwritten(0), batches: 100, grams: [500, 0] }
   expect accounts(uses, [finding]).map(account => account.remainder) == [-10, 20]
 }

@@ -142,7 +142,7 @@ pub fn explain(evidence: Evidence, limit: Int) -> List<Explanation> {
   // An explanation never corrects more batches than there were.
   claim every explanation in result { evidence.is_within_book(explanation.findings) }
 
-  // If the count agrees with the book, nobody is suspected of anything.
+  // Nothing is proposed if every gap is within its allowance.
   claim if not evidence.needs_explaining() { result.is_empty() }
 
   causes = leads(evidence)

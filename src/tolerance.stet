@@ -8,11 +8,12 @@ pub type Precision = Int where 1 <= it <= 1_000_000_000      // in grams
 // `percent` covers what sticks to the tubs, and `grams` covers the scales.
 pub data Tolerance { percent: Percent, grams: Precision }
 
-// Whether a gap of this many grams is within the precision, or within the share of either use.
+// Whether a gap of this many grams is within the precision, or within the share of any amount.
 spec fn Tolerance.is_ordinary(self, use: Use, gap: Int) -> Bool {
   gap <= @grams
     or gap * 100 <= use.counted.abs() * @percent
     or gap * 100 <= use.recorded.abs() * @percent
+    or gap * 100 <= use.in_flavors * @percent
 }
 
 // Whether this is the largest gap that's ordinary.
@@ -23,12 +24,14 @@ pub spec fn Tolerance.allows(self, use: Use, allowance: Int) -> Bool {
 pub fn Tolerance.allowance(self, use: Use) -> Allowance {
   claim @allows(use, result)
 
-  max(@grams, max(use.counted.abs(), use.recorded.abs()) * @percent / 100)
+  largest = max(max(use.counted.abs(), use.recorded.abs()), use.in_flavors)
+  max(@grams, largest * @percent / 100)
 }
 
-test "the allowance is a share of the larger use, but never less than the scales can show" {
+test "the allowance is a share of the largest amount, but never less than the scales can show" {
   tolerance = Tolerance { percent: 2, grams: 10 }
-  expect tolerance.allowance(Use { counted: 5000, recorded: 4000 }) == 100
-  expect tolerance.allowance(Use { counted: 0, recorded: -4000 }) == 80
-  expect tolerance.allowance(Use { counted: 40, recorded: 40 }) == 10
+  expect tolerance.allowance(Use { counted: 5000, recorded: 4000, in_flavors: 4000 }) == 100
+  expect tolerance.allowance(Use { counted: 0, recorded: -4000, in_flavors: 0 }) == 80
+  expect tolerance.allowance(Use { counted: 0, recorded: -720, in_flavors: 36_049 }) == 720
+  expect tolerance.allowance(Use { counted: 40, recorded: 40, in_flavors: 40 }) == 10
 }

@@ -38,7 +38,8 @@ fn draw(charges: [Charge], key: NameKey) -> i128 {
   })
 }
 
-// The period is charged with the refrigerator's counts. A single batch is made from scratch.
+// Recorded use is charged with the refrigerator's counts. To find what's in a batch, or in all of
+// the book's flavors, they're made from scratch.
 type Refrigerator = counted | ignored
 
 // Charges for as much of a base as was drawn, less the grams of it that came out of stock.
@@ -107,9 +108,11 @@ fn charge_bases(shop: Workshop, made: [Charge], refrigerator: Refrigerator) -> L
 
 // Returns a charge for each flavor, and then one for each base. The book's lines for bases play no
 // part: a base is already charged through the flavors that drew it and what's left of it.
-fn charge_period(shop: Workshop) -> List<Charge> {
+fn charge_period(shop: Workshop, refrigerator: Refrigerator) -> List<Charge> {
   // Base made earlier is never charged twice.
-  claim if succeeds { pays_for(result, shop.flavors.size, shop.bases, :counted) }
+  claim if succeeds {
+    pays_for(result, shop.flavors.size, shop.bases, refrigerator)
+  }
 
   claim if succeeds {
     every at, flavor in shop.flavors {
@@ -123,7 +126,7 @@ fn charge_period(shop: Workshop) -> List<Charge> {
     flavors.push(charge_for(flavor, i128(flavor.written()) * (billion / one_batch)))
   }
 
-  charge_bases(shop, flavors, :counted)
+  charge_bases(shop, flavors, refrigerator)
 }
 
 // Returns a charge for one batch of a recipe, and then one for its share of each base.
@@ -167,8 +170,9 @@ pub fn base_shares(shop: Workshop, recipe: Recipe) -> List<Billionths> {
   charge_batch(shop, recipe)[1..].map(charge => charge.billionths)
 }
 
-// One ingredient's use over the period.
-pub data Use { counted: Grams, recorded: Grams }
+// One ingredient's use over the period. `in_flavors` is how much of it is in the book's flavors,
+// whenever their bases were made or bought.
+pub data Use { counted: Grams, recorded: Grams, in_flavors: Grams }
 
 // This is above zero if the ingredient is short: more of it is gone than the book explains.
 pub fn Use.gap(self) -> Int { @counted - @recorded }
@@ -197,9 +201,11 @@ pub fn compare(shop: Workshop) -> Usage {
   claim if succeeds {
     result.ingredients.size == shop.ingredients.size and every at, item in shop.ingredients {
       use = result.ingredients[at]
-      charged = exact_draw(charge_period(shop), item.key)
+      charged = exact_draw(charge_period(shop, :counted), item.key)
+      in_flavors = exact_draw(charge_period(shop, :ignored), item.key)
       use.counted == item.count.opening + item.count.delivered - item.count.closing
         and -billion <= 2 * (use.recorded * billion - charged) <= billion
+        and -billion <= 2 * (use.in_flavors * billion - in_flavors) <= billion
     }
   }
 
@@ -207,13 +213,13 @@ pub fn compare(shop: Workshop) -> Usage {
     result.bases.size == shop.bases.size and every at, base in shop.bases {
       flow = result.bases[at]
       count = base.item.count
-      drawn = exact_draw(charge_period(shop), base.item.key)
+      drawn = exact_draw(charge_period(shop, :counted), base.item.key)
       -billion <= 2 * (flow.drawn * billion - drawn) <= billion
         and count.opening + count.delivered + flow.made == flow.drawn + count.closing
     }
   }
 
-  charges = charge_period(shop)
+  charges = charge_period(shop, :counted)
   missing = missing_bases(shop, charges[..shop.flavors.size])
   bases = List.filled_by(shop.bases.size, at => {
     item = shop.bases[at].item
@@ -222,8 +228,11 @@ pub fn compare(shop: Workshop) -> Usage {
     BaseFlow { drawn, made, missing: missing[at] }
   })
 
-  ingredients = shop.ingredients.map(item => {
-    Use { counted: item.count.used(), recorded: to_grams(draw(charges, item.key)) }
+  from_scratch = charge_period(shop, :ignored)
+  ingredients = shop.ingredients.map(item => Use {
+    counted: item.count.used(),
+    recorded: to_grams(draw(charges, item.key)),
+    in_flavors: to_grams(draw(from_scratch, item.key)),
   })
 
   Usage { bases, ingredients }

@@ -45,6 +45,18 @@ test "base that vanished from the refrigerator leaves its ingredients short" {
   expect recorded("", "4500,,0") == [-4000, -750, 0]
 }
 
+test "what's in the flavors is rounded once, and has nothing to do with the refrigerator" {
+  shop = workshop.read(
+    recipes,
+    "date,recipe,batches\nMon,White base,3\nMon,Pistachio,0.01\nMon,Sorbet,0.01",
+    "item,opening,delivered,closing\nMilk,0,,0\nSugar,0,,0\nPaste,0,,0\nSyrup,0,,0\n"
+      + "White base,{each("0,,0", "9000,,0", "0,4500,0", "0,,9000")}",
+  )
+
+  // Each of the two has 7.5 g of sugar.
+  expect compare(shop).ingredients.map(use => Int(use.in_flavors)) == [40, 15, 5]
+}
+
 type Few = Int where 1 <= it <= 9
 
 test "two weeks are charged what the fortnight is, whatever was left between them" (
