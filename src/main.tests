@@ -150,6 +150,28 @@ test "an unwritten batch from old base is found, and the tubs' share is ordinary
   })
 }
 
+test "the count doesn't agree with a book that has base which nobody made" with scenarios {
+  with_example(() => {
+    write_pistachio_workshop(
+      "date,recipe,batches\nMon,White base,3\nMon,Pistachio,2\n",
+      "item,opening,delivered,closing\nWhite base,9000,0,0\nMilk,12000,0,12000\n"
+        + "Sugar,5000,0,5000\nPistachio paste,3500,0,2500\n",
+    )
+    expect_report("""
+      Base (grams)  Opening  Delivered  Made  Drawn  Closing
+      White base      9,000          0     0  9,000        0  3 batches in the book
+      The book has 30,000 g more White base than the flavors and the refrigerator account for.
+
+      Ingredient (grams)  Counted  Recorded  Gap
+      Milk                      0         0    0
+      Sugar                     0         0    0
+      Pistachio paste       1,000     1,000    0
+
+      The ingredients agree with the book, within tolerance, but its lines for bases don't.
+      """)
+  })
+}
+
 test "a slip that shows only in a light flavoring is found" with scenarios {
   with_example(() => {
     write_light_flavors("Mon,Vanilla,2\nMon,Coffee,2", [18_000, 800, 270, 25])
