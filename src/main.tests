@@ -172,6 +172,53 @@ test "the count doesn't agree with a book that has base which nobody made" with 
   })
 }
 
+test "unmade base has to be beyond half a batch, and beyond the tolerance" with scenarios {
+  (batches, made, percent, unmade) = each(
+    ("1", 500, 2, none),
+    ("1", 499, 2, some("501")),
+    ("1", 3000, 2, none),
+    ("100", 98_000, 2, none),
+    ("100", 97_999, 2, some("2,001")),
+    ("100", 97_999, 3, none),
+    ("100", 0, 100, none),
+  )
+  with_example(() => {
+    write_small_workshop("Mon,Base,{batches}", "Base,0,,{made}\nMilk,{made},,0")
+    printed = run_command("recipes book stock --tolerance {percent} --precision 9000").stdout
+    expect printed.contains("The count agrees") == (unmade is none)
+    if unmade is some(grams) {
+      expect printed.contains("The book has {grams} g more Base than")
+    }
+  })
+}
+
+test "each base's lines come together, and a Made below zero counts as zero" with scenarios {
+  with_example(() => {
+    write_small_workshop("Mon,Syrup,0.75\nMon,Base,1", "Syrup,70,,0\nBase,300,,0\nSugar,0,,0")
+    write_file(
+      "recipes",
+      "syrup Syrup yields 1001 g\n1 kg Sugar\nbase Base yields 1 kg\n1 kg Syrup",
+    )
+    printed = run_command("recipes book stock").stdout
+    expect printed.lines()[3..7] == [
+      "300 g more Base left the refrigerator than the book explains. {taken_off}",
+      "The book has 1,000 g more Base than the flavors and the refrigerator account for.",
+      "70 g more Syrup left the refrigerator than the book explains. {taken_off}",
+      "The book has 751 g more Syrup than the flavors and the refrigerator account for.",
+    ]
+    expect not printed.contains("agree")
+  })
+}
+
+test "no amount of base in the book is too large to question" with scenarios {
+  with_example(() => {
+    write_small_workshop("Mon,Base,1000000\n".repeat(10_000), "Base,0,,0\nMilk,0,,0")
+    write_file("recipes", "base Base yields 1000000 kg\n1 kg Milk")
+    expect run_command("recipes book stock").stdout
+      .contains("The book has 10,000,000,000,000,000,000 g more Base than")
+  })
+}
+
 test "a slip that shows only in a light flavoring is found" with scenarios {
   with_example(() => {
     write_light_flavors("Mon,Vanilla,2\nMon,Coffee,2", [18_000, 800, 270, 25])

@@ -251,6 +251,13 @@ pub fn Week.recorded_grams(self, item: Str) -> F64 {
   total
 }
 
+// Returns the grams of a base that the book's own lines for it would have yielded.
+pub fn Week.written_grams(self, base: Str) -> Int {
+  batch_yield = @cookbook.yield_of(base) else panic("it's a base")
+  hundredths = @book.filter(line => line.recipe == base).sum(line => line.portion.hundredths)
+  hundredths.mul_div(batch_yield, 100, :half_even) else panic("it's small")
+}
+
 // Returns the grams of an ingredient in the book's flavors, whenever their bases were made.
 pub fn Week.grams_in_flavors(self, item: Str) -> Int {
   var hundredths = 0.0

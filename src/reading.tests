@@ -19,16 +19,26 @@ pub fn marked_in(section: Str) -> List<Text> {
   marked.map(line => Text(line.cut_text("  ").0))
 }
 
-// Returns the grams of each base that the section says left the refrigerator unexplained.
-pub fn missing_in(section: Str) -> Map<Text, Int> {
-  var missing = Map<Text, Int>()
+// Returns the grams of each base in the lines that read "{opening}N g more BASE{closing}".
+fn grams_by_base(section: Str, opening: Str, closing: Str) -> Map<Text, Int> {
+  var by_base = Map<Text, Int>()
   for line in section.lines() {
-    (grams, some(rest)) = line.cut_text(" g more ") else continue
-    name = rest.cut_text(" left the refrigerator").0
-    missing[name] = grams.replace(",", "").to_int() else panic("the note starts with a number")
+    (start, some(_)) = line.cut_text(closing) else continue
+    (grams, some(name)) = start.trim_prefix(opening).cut_text(" g more ") else continue
+    by_base[name] = grams.replace(",", "").to_int() else panic("the note has a number")
   }
 
-  missing
+  by_base
+}
+
+// Returns the grams of each base that the section says left the refrigerator unexplained.
+pub fn missing_in(section: Str) -> Map<Text, Int> {
+  grams_by_base(section, "", " left the refrigerator")
+}
+
+// Returns the grams of each base that the section says are only in the book.
+pub fn unmade_in(section: Str) -> Map<Text, Int> {
+  grams_by_base(section, "The book has ", " than the flavors and the refrigerator account for.")
 }
 
 pub type Story = unwritten | base_gone | never_made | really(made: Text) | made_with(StandIn)

@@ -1,13 +1,18 @@
 // These tests play a week in the model's workshop, and read the report as it's printed.
 import ./amounts { Batches, Weight }
 import ./model { Cookbook, Flavors, Portion, StandIn, Week, example, invent, open_week }
-import ./reading { Sentence, marked_in, missing_in, rows_of, sentences_of }
+import ./reading { Sentence, marked_in, missing_in, rows_of, sentences_of, unmade_in }
 import ./tolerance { Tolerance }
 
 const usual = Tolerance { percent: 2, grams: 10 }
 
 // With this, a small slip shows even in a busy week.
 const strict = Tolerance { percent: 0, grams: 10 }
+
+const agrees = "The count agrees with the book, within tolerance.\n"
+
+const only_ingredients_agree =
+  "The ingredients agree with the book, within tolerance, but its lines for bases don't.\n"
 
 // A choice from a list of any size.
 type Pick = u8
@@ -24,6 +29,7 @@ type Slip =
   | unwritten(Pick, Portion)
   | miswritten(made: Pick, written: Pick, Portion)
   | never_made(Pick, Portion)
+  | base_never_made(Pick, Portion)
   | substituted(recipe: Pick, left_out: Pick, stand_in: Pick, Portion)
   | spilled(item: Pick, grams: i16)
 
@@ -51,6 +57,9 @@ fn commit(slip: Slip, edit week: Week) {
       week.write_down(pick(flavors, written), portion)
     }
     :never_made(flavor, portion) => week.write_down(pick(flavors, flavor), portion)
+    :base_never_made(base, portion) => {
+      if not cookbook.bases().is_empty() { week.write_down(pick(cookbook.bases(), base), portion) }
+    }
     :substituted(choice, left_out, stand_in, portion) => {
       recipe = pick(cookbook.recipes.keys(), choice)
       own = cookbook.ingredients_in(recipe)
@@ -64,7 +73,7 @@ fn commit(slip: Slip, edit week: Week) {
   }
 }
 
-fn check_bases(section: Str, week: Week) {
+fn check_bases(section: Str, week: Week, tolerance: Tolerance) {
   rows = rows_of(section)
   expect rows.keys().sorted() == week.cookbook.bases().sorted()
   for name, numbers in rows {
@@ -76,6 +85,13 @@ fn check_bases(section: Str, week: Week) {
     missing = missing_in(section).get(name) else 0
     expect missing <= max(opening + delivered - closing, 0)
     expect (F64(missing) - max(F64(week.used(name)) - week.needed_grams(name), 0.0)).abs() <= 0.501
+
+    // The book's lines for a base are questioned just when they have plainly more than was made.
+    written = week.written_grams(name)
+    unmade = written - max(made, 0)
+    is_plain = 2 * unmade > (week.cookbook.yield_of(name) else panic("it's a base"))
+      and 100 * unmade > tolerance.percent * written
+    expect unmade_in(section).get(name) == if is_plain { some(unmade) } else { none }
   }
 }
 
@@ -88,18 +104,33 @@ fn sections_for(week: Week, tolerance: Tolerance) -> List<Text> {
   sections = printed.split_text("\n\n").map(section => Text(section))
   expect sections[0].starts_with("Base (grams)") == not week.cookbook.bases().is_empty()
   if week.cookbook.bases().is_empty() { return sections }
-  check_bases(sections[0], week)
+  check_bases(sections[0], week, tolerance)
+  is_questioned = not unmade_in(sections[0]).is_empty()
+  expect not printed.contains(if is_questioned { "The count agrees" } else { "lines for bases" })
   sections[1..]
 }
 
 test "an honest week has no gaps, whatever base it starts and ends with" (seed: u64, work: Work) {
   week = honest_week(each(example(), invent(seed, :mixed)), work)
   sections = sections_for(week, usual)
-  expect sections[1..] == ["The count agrees with the book, within tolerance.\n"]
+  expect sections[1..] == [agrees]
   expect rows_of(sections[0]).keys() == week.cookbook.ingredients()
   for item, numbers in rows_of(sections[0]) {
     expect numbers == [week.used(item), week.used(item), 0]
   }
+}
+
+test "a batch of base that nobody made is questioned, and charges nothing" (
+  seed: u64,
+  work: Work,
+  choice: Pick,
+) {
+  cookbook = each(example(), invent(seed, :mixed))
+  if cookbook.bases().is_empty() { return }
+  var week = honest_week(cookbook, work)
+  honest = sections_for(week, strict)
+  commit(:base_never_made(choice, each(Portion.whole, Portion.uneven, Portion.triple)), edit week)
+  expect sections_for(week, strict) == [honest[0], only_ingredients_agree]
 }
 
 test "1% left in the tubs makes nothing short, whenever the base was made or bought" (
@@ -428,11 +459,12 @@ test "whatever went wrong, the printed explanations keep the rules" (
   })
 
   expect marked_in(sections[0]) == beyond
-  expect sections[1].starts_with("The count agrees") == beyond.is_empty()
+  is_in_order = sections[1] == agrees or sections[1] == only_ingredients_agree
+  expect is_in_order == beyond.is_empty()
 
   var explanations = List<Printed>()
   for section in sections[1..] {
-    if section.starts_with("The count agrees") or section.starts_with("No likely") {
+    if is_in_order or section.starts_with("No likely") {
       expect sections.size == 2
       continue
     }
