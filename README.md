@@ -44,7 +44,7 @@ They're UTF-8, and names match whatever their case. A weight is in whole grams (
       4500 g White base
       500 g Pistachio paste
 
-**The batch book** is a CSV file of what was made between the two counts. Batches may be fractions, such as 0.5. Lines for bases are optional.
+**The batch book** is a CSV file of what was made between the two counts. Batches may be fractions, such as 0.5. Lines for bases are optional, and charge nothing. The report questions them if they come to more than the flavors and the refrigerator account for, by over half a batch and over `--tolerance`.
 
     date,recipe,batches
     2027-01-04,Pistachio,2
@@ -80,6 +80,7 @@ Only tested:
 - That a flavor isn't blamed when a light ingredient of its own, such as its coffee, plainly didn't move.
 - That a base with a substitute in it would still have been made, if the explanation's other findings were true.
 - How much of a base is said to have left the refrigerator unexplained.
+- When the book's lines for a base are questioned, and that the report then never says that the count agrees with the book.
 - The printed report, and that each sentence names the recipe, ingredients and batches of its column.
 
 Many of those tests play whole weeks in a plain model of a workshop (src/model.tests), and read the printed report back. The weeks have the example's recipes or invented ones, fractions of a batch, deliveries, substitutions and the other mistakes.

@@ -25,7 +25,7 @@ fn remark(gap: Int, allowance: Int) -> Text {
   if gap > allowance { "short" } else if gap < -allowance { "over" } else { "" }
 }
 
-fn bases_section(shop: Workshop, usage: Usage) -> Text {
+fn bases_section(shop: Workshop, usage: Usage, evidence: Evidence) -> Text {
   var rows = List<List<Text>>(), notes = ""
   for at, base in shop.bases {
     count = base.item.count
@@ -39,6 +39,15 @@ fn bases_section(shop: Workshop, usage: Usage) -> Text {
         sentence(
           "{flow.missing.with_commas()} g more {base.recipe.name} left the refrigerator than the "
             + "book explains. What was in it, including any other base, is taken off recorded use."
+        )
+      )
+    }
+
+    if evidence.unmade[at] is some(grams) {
+      notes.add(
+        sentence(
+          "The book has {grams.text().with_commas()} g more {base.recipe.name} than the flavors "
+            + "and the refrigerator account for."
         )
       )
     }
@@ -137,7 +146,7 @@ pub fn write(
   explanations: [Explanation],
 ) -> Text {
   var sections = List<Text>()
-  if not shop.bases.is_empty() { sections.push(bases_section(shop, usage)) }
+  if not shop.bases.is_empty() { sections.push(bases_section(shop, usage, evidence)) }
   sections.push(ingredients_section(shop, evidence))
   for rank, explanation in explanations {
     title = if rank == 0 { "Best explanation" } else { "Explanation {rank + 1}" }
@@ -145,7 +154,13 @@ pub fn write(
   }
 
   if is_in_order(evidence) {
-    sections.push("The count agrees with the book, within tolerance.\n")
+    sections.push(
+      if evidence.unmade.all(grams => grams is none) {
+        "The count agrees with the book, within tolerance.\n"
+      } else {
+        "The ingredients agree with the book, within tolerance, but its lines for bases don't.\n"
+      }
+    )
   } else if explanations.is_empty() {
     sections.push("No likely explanation fits, so all of the gap remains unexplained.\n")
   }

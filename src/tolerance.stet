@@ -1,5 +1,7 @@
 // How far a count may be from the book before that needs explaining.
-import ./usage { Use }
+import ./amounts { one_batch }
+import ./usage { BaseFlow, Use }
+import ./workshop { Base }
 
 pub type Percent = Int where 0 <= it <= 100
 pub type Allowance = Int where 1 <= it <= 1_000_000_000_000  // in grams
@@ -26,6 +28,15 @@ pub fn Tolerance.allowance(self, use: Use) -> Allowance {
 
   largest = max(max(use.counted.abs(), use.recorded.abs()), use.in_flavors)
   max(@grams, largest * @percent / 100)
+}
+
+// Returns how many more grams of a base the book has than were made, or none if that's ordinary.
+// The book's lines for bases charge nothing, so no limit keeps their total within an Int.
+pub fn Tolerance.unmade(self, base: Base, flow: BaseFlow) -> i128? {
+  hundredths = i128(base.recipe.written()) * base.batch_yield
+  in_book = hundredths.div_round(one_batch, :half_even) else never
+  excess = in_book - max(flow.made, 0)
+  if 2 * excess > base.batch_yield and excess * 100 > in_book * @percent { excess } else { none }
 }
 
 test "the allowance is a share of the largest amount, but never less than the scales can show" {
