@@ -254,6 +254,54 @@ test "nor to have made Mint if none of the leaves in its syrup are missing" with
   })
 }
 
+// Replaces the example with a week in which milk and sugar are short, but no mint is. Two flavors
+// share the Mint syrup, whose heading starts with `kind`.
+fn write_mint_workshop(kind: Str) {
+  write_file(
+    "recipes",
+    "base White base yields 10000 g\n8000 g Milk\n2000 g Sugar\n"
+      + "{kind} Mint syrup yields 2000 g\n1000 g Sugar\n100 g Mint leaves\n"
+      + "flavor Mint\n4500 g White base\n500 g Mint syrup\n"
+      + "flavor Mint chip\n4200 g White base\n500 g Mint syrup\n300 g Chocolate\n"
+      + "flavor Pistachio\n4500 g White base\n500 g Pistachio paste\n",
+  )
+  write_file("book", "date,recipe,batches\nMon,Pistachio,2\n")
+  write_file(
+    "stock",
+    "item,opening,delivered,closing\nWhite base,0,0,0\nMint syrup,0,0,0\nMilk,20000,0,9200\n"
+      + "Sugar,5000,0,2050\nPistachio paste,3500,0,2500\nChocolate,1000,0,1000\n"
+      + "Mint leaves,100,0,100\n",
+  )
+}
+
+test "nor if another flavor shares that syrup" with scenarios {
+  with_example(() => {
+    write_mint_workshop(each("syrup", "SYRUP"))
+    expect_report("""
+      Base (grams)  Opening  Delivered   Made  Drawn  Closing
+      White base          0          0  9,000  9,000        0
+      Mint syrup          0          0      0      0        0
+
+      Ingredient (grams)  Counted  Recorded     Gap
+      Milk                 10,800     7,200  +3,600  short
+      Sugar                 2,950     1,800  +1,150  short
+      Pistachio paste       1,000     1,000       0
+      Chocolate                 0         0       0
+      Mint leaves               0         0       0
+
+      No likely explanation fits, so all of the gap remains unexplained.
+      """)
+  })
+}
+
+test "a light flavoring in a shared base rules nothing out" with scenarios {
+  with_example(() => {
+    write_mint_workshop("base")
+    expect run_command("recipes book stock").stdout
+      .contains("A. 1 batch of Mint made but not written down")
+  })
+}
+
 test "--top limits the explanations" with scenarios {
   with_example(() => {
     printed = run_command("recipes book stock --top 1").stdout
