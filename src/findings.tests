@@ -85,6 +85,20 @@ test "two flavors are told apart by the main ingredients that they don't share, 
   expect telling_apart(profiles[lemon], profiles[lemon]).has(1)
 }
 
+test "a flavor's own ingredients are all that's in its syrups, but not a syrup in its base" {
+  shop = workshop.read(
+    "flavor A\n1 kg Base\n1 kg Syrup\nflavor B\n1 kg Base\n1 kg Syrup\n"
+      + "base Base yields 1 kg\n1 kg Milk\n1 g Glucose\nsyrup Glucose yields 1 g\n1 g Dextrose\n"
+      + "syrup Syrup yields 1 kg\n1 kg Sugar\n1 g Infusion\nbase Infusion yields 1 g\n1 g Leaves",
+    "date,recipe,batches\n",
+    "item,opening,delivered,closing\nMilk,0,,0\nDextrose,0,,0\nSugar,0,,0\nLeaves,0,,0\n"
+      + "Base,0,,0\nGlucose,0,,0\nSyrup,0,,0\nInfusion,0,,0",
+  )
+  evidence = gather(shop, usage.compare(shop), Tolerance { percent: 2, grams: 10 })
+  flavor = each(0, 1)
+  expect List.filled_by(4, at => evidence.is_own(flavor, at)) == [false, false, true, true]
+}
+
 test "an unwritten batch may be proposed where another finding hides most of its shortage" {
   evidence = evidence_with(Gaps { sugar: 100, lemon_juice: 1500 })
   expect evidence.supports(:unwritten(lemon), 100, [0, 1000, 0, 0, 1500, 0])

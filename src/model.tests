@@ -3,7 +3,7 @@
 import random
 
 // A flavor has no yield.
-pub data Recipe { parts: Map<Text, Int>, batch_yield: Int? = none }
+pub data Recipe { parts: Map<Text, Int>, batch_yield: Int? = none, is_syrup: Bool = false }
 
 // `text` is the recipes file that the program is given.
 pub data Cookbook { recipes: Map<Text, Recipe>, text: Text }
@@ -12,7 +12,7 @@ const example_text: [u8] = embed "../example/recipes.txt"
 
 pub fn example() -> Cookbook {
   var recipes = Map<Text, Recipe>()
-  recipes["Sugar syrup"] = base(5800, [("Sugar", 3000), ("Dextrose", 600)])
+  recipes["Sugar syrup"] = base(5800, [("Sugar", 3000), ("Dextrose", 600)], is_syrup: true)
   recipes["White base"] = base(19400, [
     ("Milk", 13400),
     ("Cream", 2400),
@@ -31,8 +31,8 @@ pub fn example() -> Cookbook {
 
 fn flavor(parts: [(Text, Int)]) -> Recipe { Recipe { parts: Map.of_pairs(parts) } }
 
-fn base(batch_yield: Int, parts: [(Text, Int)]) -> Recipe {
-  Recipe { parts: Map.of_pairs(parts), batch_yield }
+fn base(batch_yield: Int, parts: [(Text, Int)], is_syrup: Bool = false) -> Recipe {
+  Recipe { parts: Map.of_pairs(parts), batch_yield, is_syrup }
 }
 
 pub const max_bases = 4
@@ -66,7 +66,7 @@ pub fn invent(seed: u64, flavors: Flavors) -> Cookbook {
   for number in 0..rng.between(0, max_bases) {
     parts = invent_parts(edit rng, bases)
     grams = parts.sum(part => part.1) * rng.between(50, 200) / 100
-    recipes["Base {number}"] = base((grams + 1).round_up(50), parts)
+    recipes["Base {number}"] = base((grams + 1).round_up(50), parts, is_syrup: rng.chance(0.5))
     bases.push("Base {number}")
   }
 
@@ -79,7 +79,7 @@ pub fn invent(seed: u64, flavors: Flavors) -> Cookbook {
       if number == 0 { common = parts }
       essence = (Text("Essence {number}"), rng.between(5, 200))
       if bases.size + number < max_bases and rng.chance(0.5) {
-        recipes["Syrup {number}"] = base(200, [essence])
+        recipes["Syrup {number}"] = base(200, [essence], is_syrup: rng.chance(0.5))
         parts = common + [("Syrup {number}", 200)]
       } else {
         parts = common + [essence]
@@ -99,7 +99,7 @@ pub fn invent(seed: u64, flavors: Flavors) -> Cookbook {
 
 fn Recipe.paragraph(self, name: Str) -> Text {
   heading = if @batch_yield is some(grams) {
-    "base {name} yields {grams} g"
+    "{if @is_syrup { "syrup" } else { "base" }} {name} yields {grams} g"
   } else {
     "flavor {name}"
   }
@@ -140,11 +140,15 @@ pub fn Cookbook.grams_in(self, recipe: Str, item: Str) -> F64 {
   total
 }
 
-// Returns the ingredients that a flavor names itself, or that go into no other flavor.
+// Returns the ingredients that a flavor names itself, that are in a syrup which it names itself, or
+// that go into no other flavor.
 pub fn Cookbook.own_ingredients(self, flavor: Str) -> List<Text> {
+  syrups = @bases().filter(name => @recipes[name].is_syrup and @recipes[flavor].parts.has(name))
   @ingredients().filter(item => {
     users = @flavors().filter(other => @grams_in(other, item) > 0.0)
-    @ingredients_in(flavor).has(item) or (users.size == 1 and users[0] == flavor)
+    @ingredients_in(flavor).has(item)
+      or syrups.any(syrup => @grams_in(syrup, item) > 0.0)
+      or (users.size == 1 and users[0] == flavor)
   })
 }
 

@@ -485,6 +485,31 @@ test "whatever went wrong, the printed explanations keep the rules" (
   check_ranking(explanations)
 }
 
+test "a flavor isn't blamed if all of a batch's ingredients moved but one of its own" (
+  seed: u64,
+  a: Pick,
+  b: Pick,
+) {
+  cookbook = invent(seed, :mixed)
+  flavor = pick(cookbook.flavors(), a)
+  slip = each(Slip.unwritten(a, :triple), :miswritten(a, b, :triple), :never_made(a, :triple))
+  var week = open_week(cookbook, [0; model.max_bases])
+  commit(slip, edit week)
+  gaps = rows_of(sections_for(week, strict)[0])
+  for item in cookbook.own_ingredients(flavor) {
+    var unmoved = copy week
+    unmoved.spill(item, -gaps[item][2])
+    sections = sections_for(unmoved, strict)
+    for section in sections[1..] {
+      if sentences_of(section).is_empty() { continue }
+      rows = check_table(section, rows_of(sections[0]), unmoved, strict)
+      for position, sentence in sentences_of(section) {
+        check_not_refuted(sentence, position, rows, cookbook)
+      }
+    }
+  }
+}
+
 test "in any workshop, a slip that plainly shows is explained at least as well as by the truth" (
   seed: u64,
   work: Work,
