@@ -3,7 +3,7 @@
 ## Open questions
 The spec is a short brief, so these are decisions that the owner may want to change.
 
-- **What is a main ingredient?** With the bases expanded, it's one that is at least 5% of a batch's ingredients by weight. The heaviest always counts, and so does the heaviest that the recipe names itself. So 90 g of coffee isn't one if the recipe also names 200 g of cream. It still rules a finding out if it plainly didn't move (see below), unless it comes in a syrup that several flavors share. The alternative is to mark the main ingredients in the recipes.
+- **What is a main ingredient?** With the bases expanded, it's one that is at least 5% of a batch's ingredients by weight. The heaviest always counts, and so does the heaviest that the recipe names itself. So 90 g of coffee isn't one if the recipe also names 200 g of cream. It still rules a finding out if it plainly didn't move (see below), unless it comes in a `base` that several flavors share. The alternative is to mark the main ingredients in the recipes.
 - **How short is short?** More was counted as used than was recorded, if only by a gram that the table doesn't mark as short. Once the explanation's other findings are allowed for, at least half of what the proposed batches would take has to be missing too.
 - **Should rule 2 bend when two mistakes cancel?** It doesn't. If a gelato was written down as a sugary sorbet, sugar may be over for the week, and then a real unwritten batch isn't proposed. Its grams stay in the remainder.
 - **What if more base left the refrigerator than the book accounts for?** Its ingredients count as short, since that's what an unwritten batch made from last week's base looks like. Their recorded use can then be below zero, and the report says why.
@@ -37,7 +37,7 @@ The spec is a short brief, so these are decisions that the owner may want to cha
 - An explanation has at most three findings. Each is a whole number of batches, a size that the book has for that recipe, or all of that recipe's recorded batches.
 - A finding has to account for a gap that's beyond its allowance. That may be in an ingredient that isn't a main one, if the finding moves it by more than its allowance.
 - A wrong flavor replaces the same number of batches. The main ingredients that tell the two flavors apart have to show it, where the difference is beyond their allowance.
-- No finding blames a flavor if one of its own ingredients plainly didn't move: the finding would change it by more than its allowance, less than half of that shows, and the remainder would be beyond the allowance. Its own are those that its recipe names, and those that go into no other flavor. For a wrong flavor, only those count that the other flavor has none of.
+- No finding blames a flavor if one of its own ingredients plainly didn't move: the finding would change it by more than its allowance, less than half of that shows, and the remainder would be beyond the allowance. Its own are those that its recipe names, everything in a `syrup` that its recipe names, with that syrup's bases expanded, and those that go into no other flavor. A `base` doesn't count as a `syrup` does, and nor does a syrup inside it. For a wrong flavor, only those count that the other flavor has none of.
 - A substitution replaces all of one ingredient in a batch of a flavor or a base, gram for gram. One has to be over and the other short, both beyond their allowances.
 - A batch that was never made is proposed only if all of its main ingredients are over.
 - An explanation's table leaves out an ingredient that it doesn't touch and whose gap is within its allowance.

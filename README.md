@@ -35,7 +35,7 @@ It exits with 0 after any report, 1 for a mistake in a file, 2 for a wrong optio
 ## The three files
 They're UTF-8, and names match whatever their case. A weight is in whole grams (`500 g`) or in kilograms (`4.4 kg` or `4,4 kg`).
 
-**The recipes** say what goes into one batch. A `base` or a `syrup` also says how much comes out, and may use other bases. Every weight needs its unit. Leave out what you don't count, such as water. A line that starts with `#` is a comment.
+**The recipes** say what goes into one batch. A `base` or a `syrup` also says how much comes out, and may use other bases. The two differ in one way: everything in a `syrup` that a flavor names counts among that flavor's own ingredients, so Mint isn't blamed if the leaves in its syrup plainly didn't move. Every weight needs its unit. Leave out what you don't count, such as water. A line that starts with `#` is a comment.
 
     base White base yields 9.7 kg
       8 kg Milk
@@ -77,7 +77,7 @@ Only tested:
 - Reading the files. That includes counting every line of the book, and stopping at one that can't be understood or whose note is only a number.
 - That the right explanation is found, and how they're ranked. The search isn't exhaustive, and can miss the best combination of several mistakes.
 - That the other findings leave at least half of a proposed batch to explain, and which gaps a wrong flavor needs.
-- That a flavor isn't blamed when a light ingredient of its own, such as its coffee, plainly didn't move.
+- That a flavor isn't blamed when a light ingredient of its own, such as its coffee or the mint in its syrup, plainly didn't move.
 - That a base with a substitute in it would still have been made, if the explanation's other findings were true.
 - How much of a base is said to have left the refrigerator unexplained.
 - When the book's lines for a base are questioned, and that the report then never says that the count agrees with the book.

@@ -329,11 +329,14 @@ pub fn Evidence.supports(self, cause: Cause, batches: Batches, remainder: [Int])
   is_needed or @is_called_for(cause, batches, remainder)
 }
 
-// Whether a flavor names this ingredient itself, or gets it from a base and no other flavor does.
+// Whether a flavor names this ingredient itself, or names a syrup that has it, or gets it from a
+// base and no other flavor does.
 fn Evidence.is_own(self, flavor: Size, ingredient: Size) -> Bool {
-  @profiles[flavor].named.has(ingredient) or every recipe, profile in @profiles {
-    profile.is_base or (profile.milligrams[ingredient] > 0) == (recipe == flavor)
-  }
+  @profiles[flavor].named.has(ingredient)
+    or @profiles[flavor].syrups.any(syrup => @profiles[syrup].milligrams[ingredient] > 0)
+    or every recipe, profile in @profiles {
+      profile.is_base or (profile.milligrams[ingredient] > 0) == (recipe == flavor)
+    }
 }
 
 // Whether this ingredient would tell the cause's flavor from others, be it a main one or not.

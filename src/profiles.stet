@@ -13,6 +13,8 @@ pub type Profile {
   pub readonly main: List<Size>,
   // the bases in one batch, by their profiles' positions
   pub readonly bases: Map<Size, Billionths>,
+  // the syrups that the recipe names itself, likewise
+  pub readonly syrups: List<Size>,
 }
   // The list that the search uses has the main ingredients, and no others.
   claim lists_main(@main, @milligrams, @named.keys())
@@ -76,6 +78,15 @@ fn bases_in(shop: Workshop, recipe: Recipe) -> Map<Size, Billionths> {
   bases
 }
 
+fn syrups_in(shop: Workshop, recipe: Recipe) -> List<Size> {
+  var syrups = List<Size>()
+  for at, base in shop.bases {
+    if base.is_syrup and recipe.parts.has(base.item.key) { syrups.push(shop.flavors.size + at) }
+  }
+
+  syrups
+}
+
 fn profile_of(shop: Workshop, recipe: Recipe, is_base: Bool, recorded: Size) -> Profile {
   claim if succeeds {
     result.is_of(shop, recipe) and result.is_base == is_base and result.recorded == recorded
@@ -88,7 +99,9 @@ fn profile_of(shop: Workshop, recipe: Recipe, is_base: Bool, recorded: Size) -> 
 
   milligrams = expand_batch(shop, recipe)
   main = main_ingredients(milligrams, named.keys())
-  Profile { recipe, is_base, recorded, named, milligrams, main, bases: bases_in(shop, recipe) }
+  bases = bases_in(shop, recipe)
+  syrups = syrups_in(shop, recipe)
+  Profile { recipe, is_base, recorded, named, milligrams, main, bases, syrups }
 }
 
 // Whether so many hundredths of a batch are the fewest that yield the grams that were made.

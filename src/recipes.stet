@@ -9,7 +9,7 @@ import ./amounts { Weight, parse_weight }
 import ./input { Mistake, NameKey, Source, is_line_break, key_of }
 
 pub type Yield = Weight where it > 0
-pub type Kind = flavor | base(Yield)
+pub type Kind = flavor | base(Yield) | syrup(Yield)
 
 pub data Part { name: Text, grams: Weight, line: Int }
 pub data Recipe { name: Text, kind: Kind, parts: Map<NameKey, Part>, line: Int }
@@ -35,7 +35,9 @@ fn parse_heading(text: Str, line: Int) -> Recipe {
       grams = parse_weight(weight.trim())
         else fail mistake(line, "\"{weight}\" isn't a weight in g or kg")
       batch_yield = Yield.of(grams) else fail mistake(line, "a yield has to be above zero")
-      Recipe { name: unicode.trim(name), kind: :base(batch_yield), parts: Map(), line }
+      is_syrup = keyword.equals_no_case_ascii("syrup")
+      kind: Kind = if is_syrup { :syrup(batch_yield) } else { :base(batch_yield) }
+      Recipe { name: unicode.trim(name), kind, parts: Map(), line }
     }
     else => fail mistake(line, "expected \"flavor NAME\", \"base NAME yields WEIGHT\" or a weight")
   }

@@ -11,7 +11,7 @@ test "reads bases, syrups and flavors" {
       + "Flavor Caffè nero\n\t900 g\tsciroppo\n80 G Coffee beans\n"
   )
   expect recipes.values().map(recipe => (recipe.name, recipe.kind))
-    == [("Sciroppo", :base(2900)), ("Caffè nero", :flavor)]
+    == [("Sciroppo", :syrup(2900)), ("Caffè nero", :flavor)]
   expect recipes.get(key_of("CAFFÈ NERO")) is some(coffee)
     and coffee.parts.values() == [
       Part { name: "sciroppo", grams: 900, line: 6 },

@@ -11,7 +11,8 @@ pub data Item { key: NameKey, count: Count }
 // `parts` is what goes into one batch, and `entries` are the book's lines for this recipe.
 pub data Recipe { name: Text, parts: Map<NameKey, Weight>, entries: List<Entry> }
 
-pub data Base { recipe: Recipe, batch_yield: Yield, item: Item }
+// A syrup is a base too, and is expanded and charged like any other.
+pub data Base { recipe: Recipe, batch_yield: Yield, item: Item, is_syrup: Bool }
 
 // A base comes after all the bases that it goes into, so one pass can expand them.
 pub data Workshop { flavors: List<Recipe>, bases: List<Base>, ingredients: List<Item> }
@@ -33,7 +34,7 @@ type Cookbook = Map<NameKey, recipes.Recipe>
 
 // A part never refers to a flavor, so the flavor Ricotta may use the ingredient Ricotta.
 fn is_base(cookbook: Cookbook, key: NameKey) -> Bool {
-  cookbook.get(key) is some(recipe) and recipe.kind is :base(_)
+  cookbook.get(key) is some(recipe) and recipe.kind is not :flavor
 }
 
 fn order_bases(cookbook: Cookbook) -> List<NameKey> {
@@ -88,10 +89,11 @@ pub fn read(recipes_text: Str, book_text: Str, stock_text: Str) -> Workshop {
 
   bases = order_bases(cookbook).map(key => {
     recipe = cookbook[key]
-    :base(batch_yield) = recipe.kind else panic("only bases were ordered")
+    :base(batch_yield) | :syrup(batch_yield) = recipe.kind else panic("only bases were ordered")
     count = stock.get(key)
       else fail Source.recipes.mistake(recipe.line, "{recipe.name} has no row in the stock count")
-    Base { recipe: link(recipe, entries[key]), batch_yield, item: Item { key, count } }
+    is_syrup = recipe.kind is :syrup(_)
+    Base { recipe: link(recipe, entries[key]), batch_yield, item: Item { key, count }, is_syrup }
   })
 
   items = stock.map((key, count) => Item { key, count })
