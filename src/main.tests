@@ -380,6 +380,28 @@ test "a decimal comma can't turn the end of an amount into a note" with scenario
   })
 }
 
+test "a semicolon file may have commas in a heading, and numbers in its notes" with scenarios {
+  with_example(() => {
+    write_pistachio_workshop(
+      "date;recipe;batches;note;who, when, why, how, where, what for\n"
+        + "Mon;White base;1,5;;\nMon;Pistachio;1,5;5;\n",
+      "item,opening,delivered,closing,price\nWhite base,0,,3250,\nMilk,12 kg,,4 kg,1\n"
+        + "Sugar,5 kg,,3 kg,2\nPistachio paste,3500,,2750,75\n",
+    )
+    expect_report("""
+      Base (grams)  Opening  Delivered    Made  Drawn  Closing
+      White base          0          0  10,000  6,750    3,250  1.5 batches in the book
+
+      Ingredient (grams)  Counted  Recorded  Gap
+      Milk                  8,000     8,000    0
+      Sugar                 2,000     2,000    0
+      Pistachio paste         750       750    0
+
+      The count agrees with the book, within tolerance.
+      """)
+  })
+}
+
 test "any line of the example stops the report if it's garbled" with scenarios {
   (name, contents) =
     each(("recipes", example_recipes), ("book", example_book), ("stock", example_stock))
