@@ -30,6 +30,27 @@ test "reads what an Italian spreadsheet saves" {
   expect stock.values()[0].used() == 600
 }
 
+test "a file is read by the separator that gives its columns, however often the other is typed" {
+  (separator, other) = each((";", ", "), (",", "; "))
+  quote = each("", "\"")
+  heading = "{quote}{"who{other}".repeat(each(0, 1, 4, 9))}why{quote}"
+  cell = "Rosa{other}".repeat(each(0, 1, 4, 9))
+  start = each("", "\u{feff}\r\n\n")
+  rows = each(0..=2)
+  book = "{start}Date| recipe |BATCHES|{heading}\n" + "Mon|Lemon|1|{cell}\n".repeat(rows)
+  expect parse_book(book.replace("|", separator)).map(entry => Int(entry.batches))
+    == List.filled(rows, 100)
+
+  stock = "{start}{heading}|item|opening|delivered|closing\n{cell}|Milk|900||200\n"
+  expect parse_stock(stock.replace("|", separator)).map((_, count) => count.used()) == [700]
+}
+
+test "a header that neither commas nor semicolons complete is read by the likeliest separator" {
+  expect parse_book("date\trecipe\tbatches\nMon\tLemon\t1,5").map(entry => Int(entry.batches))
+    == [150]
+  expect file_complaint("date;recipe\nMon;Lemon") == "1: the header has no column named batches"
+}
+
 test "a bad book is refused" {
   expect parse_book(each("", "date,flavour,batches\n")) fails input.Mistake { line: 1, .. }
   expect book_complaint("Mon,,1") == "2: the recipe is blank"
