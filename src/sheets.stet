@@ -22,6 +22,21 @@ fn joins_lines(cells: [Text], separator: csv.Separator, row_width: Size) -> Bool
 
 const joined = "a quotation mark joins this line to the next; write out any ditto marks"
 
+fn has_columns(text: Str, separator: csv.Separator, columns: [Str]) -> Bool {
+  var reader = csv.reader(text, separator)
+  _ = reader.next() catch csv.ParseError(_) { return false }
+  columns.all(column => reader.row.any(name => unicode.name_key(name) == column))
+}
+
+// The guess goes by counting, so a heading that's full of the other separator can mislead it.
+fn separator_of(text: Str, columns: [Str]) -> csv.Separator {
+  match (has_columns(text, ',', columns), has_columns(text, ';', columns)) {
+    (true, false) => ','
+    (false, true) => ';'
+    else => csv.guess_separator(text)
+  }
+}
+
 // Between commas, 1,5 is two cells. The row still fits its header if the 5 lands in a note.
 fn check_notes(reader: csv.Reader, source: Source) {
   for at, name in reader.names {
@@ -41,7 +56,7 @@ fn check_notes(reader: csv.Reader, source: Source) {
 fn read_rows(text: Str, source: Source, columns: [Str]) -> List<Row> {
   var rows = List<Row>()
   {
-    separator = csv.guess_separator(text)
+    separator = separator_of(text, columns)
     var reader = csv.named_reader(text, separator)
     if joins_lines(reader.names, separator, columns.size) { fail source.mistake(1, joined) }
     reader.rename_columns(name => unicode.name_key(name))
