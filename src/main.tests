@@ -402,6 +402,13 @@ test "a semicolon file may have commas in a heading, and numbers in its notes" w
   })
 }
 
+test "a missing column is reported at the header's line, after blank lines" with scenarios {
+  with_example(() => {
+    write_pistachio_workshop("\n\ndate,recipe\nMon,Pistachio\n", stock_after_one_and_a_half)
+    expect_refusal("book:3", "the header has no column named batches")
+  })
+}
+
 test "any line of the example stops the report if it's garbled" with scenarios {
   (name, contents) =
     each(("recipes", example_recipes), ("book", example_book), ("stock", example_stock))
