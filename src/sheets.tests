@@ -59,6 +59,23 @@ test "a bad book is refused" {
   expect book_complaint(each("Mon,Lemon,0,5", "Mon,Lemon", "Mon,\"Lemon,1")).starts_with("2: ")
 }
 
+test "any complaint about a header gives the line on which it starts" {
+  blank_lines = each(0, 1, 5)
+  start = each("", "\u{feff}") + each("\n", "\r\n").repeat(blank_lines)
+  rest = each(
+    "",
+    ",\"note\n(if any)\"",
+    ",batches,closing,who,who",
+    ",batches,closing,who,WHO",
+    ",batches,closing,pan 12\"",
+    ",batches,closing,\"who",
+    ",batches,closing,\"\nMon,Lemon,1,2,3,4,5,\"",
+  )
+  text = "{start}date,recipe,item,opening,delivered{rest}\n".replace(",", each(",", ";"))
+  expect file_complaint(text).starts_with("{blank_lines + 1}: ")
+  expect parse_stock(text) fails input.Mistake { line, .. } and line == blank_lines + 1
+}
+
 test "a bad stock count is refused" {
   expect stock_complaint(",1,1,1") == "2: the item is blank"
   expect stock_complaint("Milk,1,1,1\nMILK,2,2,2") == "3: MILK is counted twice"
