@@ -27,6 +27,7 @@ The spec is a short brief, so these are decisions that the owner may want to cha
 - A base is reported as having left the refrigerator only if it did, and nothing in the book needed it. The syrup in a missing base is taken off the syrup's Drawn and Made, which may go below zero, but isn't reported missing itself.
 - An ingredient's allowance is `--tolerance` of the largest of three amounts, rounded down, or `--precision` if that's more. They are its counted use, its recorded use, and the grams of it in the book's flavors, to the nearest gram, whenever their bases were made or bought. A use below zero counts by its size.
 - Every line of the book is counted. Dates are only labels, in any form.
+- A CSV file's header is its first line that isn't empty. A complaint about it gives the line on which it starts.
 - A CSV file is read by semicolons if they give its header all of the needed columns and commas don't, and the other way round. Otherwise its separator is guessed from its first rows.
 - Ditto marks (") and other stray quotation marks in a CSV file are refused, since CSV would read two of them as one cell and lose a line. A quoted note may still run over several lines, unless two of those lines have as many separators as a row.
 - A note that's only a number is refused (see README.md) whatever its size or sign, and even in quotation marks. A number has at most one decimal point or comma, so a date such as 4.1.2027 is fine.

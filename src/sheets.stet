@@ -58,11 +58,14 @@ fn read_rows(text: Str, source: Source, columns: [Str]) -> List<Row> {
   {
     separator = separator_of(text, columns)
     var reader = csv.named_reader(text, separator)
-    if joins_lines(reader.names, separator, columns.size) { fail source.mistake(1, joined) }
+    if joins_lines(reader.names, separator, columns.size) {
+      fail source.mistake(reader.line, joined)
+    }
+
     reader.rename_columns(name => unicode.name_key(name))
     positions = columns.map(column => {
       reader.names.find_where(name => name == column)
-        else fail source.mistake(1, "the header has no column named {column}")
+        else fail source.mistake(reader.line, "the header has no column named {column}")
     })
 
     while reader.next() {
