@@ -1,13 +1,7 @@
 # Notes
 
 ## Open questions
-The spec is a short brief, so these are decisions that the owner may want to change.
-
-- **What is a main ingredient?** With the bases expanded, it's one that is at least 5% of a batch's ingredients by weight. The heaviest always counts, and so does the heaviest that the recipe names itself. So 90 g of coffee isn't one if the recipe also names 200 g of cream. It still rules a finding out if it plainly didn't move (see below), unless it comes in a `base` that several flavors share. The alternative is to mark the main ingredients in the recipes.
-- **How short is short?** More was counted as used than was recorded, if only by a gram that the table doesn't mark as short. Once the explanation's other findings are allowed for, at least half of what the proposed batches would take has to be missing too.
-- **Should rule 2 bend when two mistakes cancel?** It doesn't. If a gelato was written down as a sugary sorbet, sugar may be over for the week, and then a real unwritten batch isn't proposed. Its grams stay in the remainder.
-- **What if more base left the refrigerator than the book accounts for?** Its ingredients count as short, since that's what an unwritten batch made from last week's base looks like. Their recorded use can then be below zero, and the report says why.
-- **Should a substitute have to be beyond its allowance?** It has to be. So 500 g of milk in place of pistachio paste isn't proposed in a busy week, and a wrong flavor may be proposed in its place. Otherwise any ingredient that's a little short could be named as the substitute.
+- **Is a line of spaces, or of separators alone, blank if it comes before a header?** It isn't. It's taken for the header, so the file is refused at that line for a missing column. The alternative is to skip it, as an empty line is skipped.
 
 ## Rules that must always hold
 1. For every ingredient, recorded use, the proposed explanations and the remainder add up to the counted use, to the gram.
@@ -20,10 +14,13 @@ The spec is a short brief, so these are decisions that the owner may want to cha
 8. The report never says that the count agrees with the book while it questions the book's lines for a base.
 
 ## Other rules
+- A main ingredient is one that's at least 5% of a batch's ingredients by weight, with the bases expanded. The heaviest always counts, and so does the heaviest that the recipe names itself. So 90 g of coffee isn't one if the recipe also names 200 g of cream.
+- For rule 2, short means that more was counted as used than was recorded, if only by a gram that the table doesn't mark as short. Once the explanation's other findings are allowed for, at least half of what the proposed batches would take has to be missing too.
+- Rule 2 doesn't bend when two mistakes cancel. The grams of a real unwritten batch then stay in the remainder.
 - Counted use is the opening count, plus deliveries, less the closing count. If it's below zero by more than the allowance, the report asks whether a delivery is missing.
 - The refrigerator settles what's charged for a base. Made is worked out from the flavors and the two counts. The book's lines for a base are shown beside it, and charge nothing.
 - Those lines are questioned if their batches times the yield, to the nearest gram, exceed Made by more than half a batch, and by more than `--tolerance` of the book's grams. A Made below zero counts as zero. That's said under the table of bases, in its order and after any other line about that base. If every gap is within its allowance, the last line then says that only the ingredients agree, and nothing is proposed.
-- Half a gram is rounded to the even gram.
+- If more base left the refrigerator than the book accounts for, its ingredients count as short. Their recorded use can then be below zero, and the report says why.
 - A base is reported as having left the refrigerator only if it did, and nothing in the book needed it. The syrup in a missing base is taken off the syrup's Drawn and Made, which may go below zero, but isn't reported missing itself.
 - An ingredient's allowance is `--tolerance` of the largest of three amounts, rounded down, or `--precision` if that's more. They are its counted use, its recorded use, and the grams of it in the book's flavors, to the nearest gram, whenever their bases were made or bought. A use below zero counts by its size.
 - Every line of the book is counted. Dates are only labels, in any form.
@@ -43,4 +40,5 @@ The spec is a short brief, so these are decisions that the owner may want to cha
 - A substitution replaces all of one ingredient in a batch of a flavor or a base, gram for gram. One has to be over and the other short, both beyond their allowances.
 - A batch that was never made is proposed only if all of its main ingredients are over.
 - An explanation's table leaves out an ingredient that it doesn't touch and whose gap is within its allowance.
+- Half a gram is rounded to the even gram.
 - To keep the arithmetic exact, a weight is at most 1,000 tonnes, a line of the book at most a million batches, and a total at most a million tonnes or a billion batches. That includes what's in the book's flavors, with their bases expanded. More is refused.

@@ -59,6 +59,12 @@ They're UTF-8, and names match whatever their case. A weight is in whole grams (
 
 Both may be separated by semicolons, and may have other columns. In a file that's separated by commas, `Mon,Pistachio,1,5` could pass for one batch with the note "5". So a row there is refused if its cell in a column named `note`, `notes`, `comment` or `comments` holds only a number, with or without g or kg. "5 tubs" is fine.
 
+## What it can't see
+- Two mistakes can cancel. If a gelato was written down as a sugary sorbet, sugar may be over for the week, and then a real unwritten batch isn't proposed.
+- A little milk as a substitute can't be seen in a busy week, since a substitute has to be beyond its allowance. A wrong flavor may be proposed in its place.
+- A light flavoring in a `base` that several flavors share can't rule a batch out. One in a `syrup` that they name can.
+- A decimal comma is only caught in the four columns `note`, `notes`, `comment` and `comments`. Under the header `date,recipe,batches,who`, `Mon,Pistachio,1,5` is one batch.
+
 ## What's proved, and what's tested
 Proved, for any workshop that has been read in:
 - For every ingredient, recorded use, the findings and the remainder add up to the counted use, to the gram.
@@ -67,7 +73,7 @@ Proved, for any workshop that has been read in:
 - A batch that was never made is proposed only if all of its main ingredients are over. A substitution is proposed only if one ingredient is over and the other short, both beyond their allowances.
 - No base is charged twice. What's charged for is what was drawn plus what's left, less what was already there or was delivered, to a billionth of a batch. An ingredient's recorded use is the sum of those charges and the flavors', to the nearest gram. A single batch is expanded in the same way, with an empty refrigerator.
 - An explanation never corrects more batches of a flavor than the book has. Nor does it correct more batches of a base than the report shows as made, rounded up to a hundredth of a batch.
-- Nothing is proposed if every gap is within its allowance, which is `--tolerance` of the largest of counted use, recorded use and what's in the book's flavors with their bases expanded, or `--precision` if that's more.
+- Nothing is proposed if every gap is within its allowance, which is `--tolerance` of the largest of counted use, recorded use and what's in the book's flavors with their bases expanded, or `--precision` if that's more. That third amount is worked out as recorded use is, but with an empty refrigerator.
 
 The proofs cover each step from that workshop to the numbers in the tables. They don't cover reading the files, the lines that pass each step's answer to the next, or the report's words and layout. They say what may be proposed, and not that anything will be, or that a run won't be refused as too large.
 
