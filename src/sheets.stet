@@ -37,6 +37,23 @@ fn separator_of(text: Str, columns: [Str]) -> csv.Separator {
   }
 }
 
+fn is_filler(c: Char) -> Bool {
+  c is ',' | ';' | '|' or (c.is_space() and not is_line_break(c))
+}
+
+// A spreadsheet saves an empty top row as separators alone. Such lines are emptied, and not
+// removed, so that the others keep their numbers.
+fn empty_top_rows(text: Str) -> Text {
+  var rest = text.trim_prefix("\u{feff}"), emptied = ""
+  while rest.cut('\n') is (line, some(below)) {
+    if not line.trim_suffix("\r").chars.all(c => is_filler(c)) { break }
+    emptied.add("\n")
+    rest = below
+  }
+
+  emptied + rest
+}
+
 // Between commas, 1,5 is two cells. The row still fits its header if the 5 lands in a note.
 fn check_notes(reader: csv.Reader, source: Source) {
   for at, name in reader.names {
@@ -53,7 +70,8 @@ fn check_notes(reader: csv.Reader, source: Source) {
 }
 
 // Returns each row's cells in the order of `columns`. Other columns and empty rows are left out.
-fn read_rows(text: Str, source: Source, columns: [Str]) -> List<Row> {
+fn read_rows(saved: Str, source: Source, columns: [Str]) -> List<Row> {
+  text = empty_top_rows(saved)
   var rows = List<Row>()
   {
     separator = separator_of(text, columns)

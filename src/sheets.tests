@@ -61,7 +61,7 @@ test "a bad book is refused" {
 
 test "any complaint about a header gives the line on which it starts" {
   blank_lines = each(0, 1, 5)
-  start = each("", "\u{feff}") + each("\n", "\r\n").repeat(blank_lines)
+  start = each("", "\u{feff}") + (each("", " ,,") + each("\n", "\r\n")).repeat(blank_lines)
   rest = each(
     "",
     ",\"note\n(if any)\"",
@@ -74,6 +74,24 @@ test "any complaint about a header gives the line on which it starts" {
   text = "{start}date,recipe,item,opening,delivered{rest}\n".replace(",", each(",", ";"))
   expect file_complaint(text).starts_with("{blank_lines + 1}: ")
   expect parse_stock(text) fails input.Mistake { line, .. } and line == blank_lines + 1
+}
+
+test "lines of spaces or separators before the header are skipped, and still counted" {
+  top = each(" ", ",,", ";;;;;;", "\t\t", "||", " ,\u{a0}; ") + each("\n", "\r\n")
+  count = each(1, 25)
+  start = each("", "\u{feff}") + top.repeat(count)
+  separator = each(",", ";", "\t", "|")
+  expect parse_book(start + "date,recipe,batches\nMon,Lemon,1".replace(",", separator))
+    == [Entry { date: "Mon", recipe: "Lemon", batches: 100, line: count + 2 }]
+
+  stock = start + "item,opening,delivered,closing\nMilk,1,,".replace(",", separator)
+  expect parse_stock(stock) fails input.Mistake { line, .. } and line == count + 2
+}
+
+test "a line with anything else on it is the header, even if it starts with separators" {
+  expect parse_book(",,\n,date,recipe,batches\n,Mon,Lemon,1").size == 1
+  top = each(",Week 1,", ",\r,", ",\u{2028},")
+  expect file_complaint(",,\n{top}\ndate,recipe,batches\nMon,Lemon,1").starts_with("2: ")
 }
 
 test "a bad stock count is refused" {
