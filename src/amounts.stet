@@ -29,7 +29,7 @@ pub fn parse_weight(text: Str) -> Weight? {
   Weight.of(try parse_scaled(grams.trim(), 0))
 }
 
-// In the stock count alone, a bare number is in grams.
+// In the stock count and the waste log, a bare number is in grams.
 pub fn parse_count(text: Str) -> Weight? {
   parse_weight(text) else Weight.of(try parse_scaled(text, 0))
 }

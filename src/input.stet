@@ -1,7 +1,7 @@
-// What the readers of the three files have in common.
+// What the readers of the files have in common.
 import unicode
 
-pub type Source = recipes | book | stock
+pub type Source = recipes | book | stock | waste
 
 pub data Mistake { source: Source, line: Int, message: Text }
 

@@ -36,6 +36,7 @@ fn Options.file_name(self, source: Source) -> Str {
     :recipes => @recipes.text()
     :book => @book.text()
     :stock => @stock.text()
+    :waste => panic("no waste log was read")
   }
 }
 

@@ -1,4 +1,4 @@
-// Reads the batch book and the stock count, which are CSV files with a header.
+// Reads the batch book, the stock count and the waste log, which are CSV files with a header.
 import csv
 import unicode
 import ./amounts { Batches, Weight, is_bare_amount, parse_batches, parse_count }
@@ -6,11 +6,12 @@ import ./input { NameKey, Source, is_line_break, key_of }
 
 pub data Entry { date: Text, recipe: Text, batches: Batches, line: Int }
 pub data Count { name: Text, opening: Weight, delivered: Weight, closing: Weight }
+pub data WriteOff { item: Text, grams: Weight, reason: Text, line: Int }
 
 // This is below zero if more is there at the close than the opening count and deliveries explain.
 pub fn Count.used(self) -> Int { @opening + @delivered - @closing }
 
-data Row { line: Int, cells: List<Text> }
+data Row { line: Int, cells: List<Text>, note: Text }
 
 // Two stray quotation marks, such as ditto marks, read as one cell that holds the lines between
 // them. A note may run over several lines too, but then only one of them is as wide as a row.
@@ -55,9 +56,9 @@ fn empty_top_rows(text: Str) -> Text {
 }
 
 // Between commas, 1,5 is two cells. The row still fits its header if the 5 lands in a note.
-fn check_notes(reader: csv.Reader, source: Source) {
+fn check_notes(reader: csv.Reader, source: Source, own_note: Str?) {
   for at, name in reader.names {
-    if name is not "note" | "notes" | "comment" | "comments" { continue }
+    if name is not "note" | "notes" | "comment" | "comments" and name != own_note { continue }
     note = unicode.trim(reader.row[at])
     if is_bare_amount(note) {
       fail source.mistake(
@@ -69,8 +70,9 @@ fn check_notes(reader: csv.Reader, source: Source) {
   }
 }
 
-// Returns each row's cells in the order of `columns`. Other columns and empty rows are left out.
-fn read_rows(saved: Str, source: Source, columns: [Str]) -> List<Row> {
+// Returns each row's cells in the order of `columns`, and its cell in the column `own_note`, which
+// the file needn't have. Other columns and empty rows are left out.
+fn read_rows(saved: Str, source: Source, columns: [Str], own_note: Str? = none) -> List<Row> {
   text = empty_top_rows(saved)
   var rows = List<Row>()
   {
@@ -92,9 +94,10 @@ fn read_rows(saved: Str, source: Source, columns: [Str]) -> List<Row> {
         fail source.mistake(reader.line, joined)
       }
 
-      if separator == ',' { check_notes(reader, source) }
+      if separator == ',' { check_notes(reader, source, own_note) }
       cells = positions.map(position => Text(unicode.trim(reader.row[position])))
-      rows.push(Row { line: reader.line, cells })
+      note = if own_note is some(name) { reader.get(name) else "" } else { "" }
+      rows.push(Row { line: reader.line, cells, note: unicode.trim(note) })
     }
   } catch csv.ParseError(e) {
     fail source.mistake(e.line, "{e.kind.message()}")
@@ -116,11 +119,9 @@ pub fn parse_book(text: Str) -> List<Entry> {
   })
 }
 
-fn weight_in(cell: Str, column: Str, line: Int) -> Weight {
-  parse_count(cell) else fail Source.stock.mistake(
-    line,
-    "{column}: \"{cell}\" isn't a weight, such as 500 or 4.4 kg",
-  )
+fn weight_in(cell: Str, column: Str, source: Source, line: Int) -> Weight {
+  parse_count(cell)
+    else fail source.mistake(line, "{column}: \"{cell}\" isn't a weight, such as 500 or 4.4 kg")
 }
 
 pub fn parse_stock(text: Str) -> Map<NameKey, Count> {
@@ -136,11 +137,24 @@ pub fn parse_stock(text: Str) -> Map<NameKey, Count> {
     // A blank count is refused, since taking it for zero would make a whole tub look used.
     stock[key] = Count {
       name,
-      opening: weight_in(opening, "opening", row.line),
-      delivered: if delivered.is_empty() { 0 } else { weight_in(delivered, "delivered", row.line) },
-      closing: weight_in(closing, "closing", row.line),
+      opening: weight_in(opening, "opening", :stock, row.line),
+      delivered: if delivered.is_empty() {
+        0
+      } else {
+        weight_in(delivered, "delivered", :stock, row.line)
+      },
+      closing: weight_in(closing, "closing", :stock, row.line),
     }
   }
 
   stock
+}
+
+pub fn parse_waste(text: Str) -> List<WriteOff> {
+  read_rows(text, :waste, ["date", "item", "amount"], own_note: "reason").map(row => {
+    [_, item, amount] = row.cells else panic("a row has a cell for each column")
+    if item.is_empty() { fail Source.waste.mistake(row.line, "the item is blank") }
+    grams = weight_in(amount, "amount", :waste, row.line)
+    WriteOff { item, grams, reason: row.note, line: row.line }
+  })
 }

@@ -202,3 +202,38 @@ test "a note may have more than a number, and a number may be anywhere else" {
   )
   expect parse_book(book).map(entry => Int(entry.batches)) == [100]
 }
+
+fn waste_complaint(text: Str) -> Text {
+  _ = parse_waste(text) catch e { return "{e.source} {e.line}: {e.message}" }
+  "accepted"
+}
+
+test "the waste log has weights as the stock count does, and may have reasons" {
+  expect parse_waste(" Reason ,amount,who,item,date\n sour ,6 kg,Nino,Base,Mon\n,,,,\n,0,,Milk,")
+    == [
+      WriteOff { item: "Base", grams: 6000, reason: "sour", line: 2 },
+      WriteOff { item: "Milk", grams: 0, reason: "", line: 4 },
+    ]
+  expect parse_waste(";;\n  \nItem;Amount;Date\nBase;4,5 kg;Mon\n")
+    == [WriteOff { item: "Base", grams: 4500, reason: "", line: 4 }]
+}
+
+test "a bad waste log is refused" {
+  (row, message) = each(
+    ("Mon,,500", "the item is blank"),
+    ("Mon,Milk,", `amount: "" isn't a weight, such as 500 or 4.4 kg`),
+    ("Mon,Milk,-5", `amount: "-5" isn't a weight, such as 500 or 4.4 kg`),
+    ("Mon,Milk,1.500", `amount: "1.500" isn't a weight, such as 500 or 4.4 kg`),
+    ("\",Milk,5\n\",Milk,5", joined),
+  )
+  expect waste_complaint("date,item,amount\n{row}") == "waste 2: {message}"
+  expect waste_complaint("item,amount\nMilk,5") == "waste 1: the header has no column named date"
+}
+
+test "a reason is checked for a decimal comma, but only in a waste log that has commas" {
+  heading = each("reason", " REASON", "note")
+  complaint = waste_complaint("date,item,amount,{heading}\nMon,Base,4,5 kg")
+  expect complaint.starts_with("waste 2: ") and complaint.contains("decimal comma")
+  expect waste_complaint("date;item;amount;{heading}\nMon;Base;4;5 kg") == "accepted"
+  expect file_complaint("date,recipe,batches,reason\nMon,Lemon,1,5") == "accepted"
+}
