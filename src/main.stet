@@ -15,6 +15,7 @@ data Options {
   recipes: cli.File,          // what goes into each base and flavor
   book: cli.File,             // CSV with the columns date, recipe and batches
   stock: cli.File,            // CSV with the columns item, opening, delivered and closing
+  waste: cli.File?,           // CSV with the columns date, item, amount and optionally reason
   tolerance: Percent = 2,     // a gap within this share of an ingredient's use is ordinary
   precision: Precision = 10,  // and so is a gap within this many grams
   top: Top = 3,               // print up to this many explanations
@@ -26,6 +27,7 @@ Options is cli.Cli {
   recipes as "RECIPES"
   book as "BOOK"
   stock as "STOCK"
+  waste as "--waste FILE"
   tolerance as "--tolerance PERCENT"
   precision as "--precision GRAMS"
   top as "--top N"
@@ -36,7 +38,7 @@ fn Options.file_name(self, source: Source) -> Str {
     :recipes => @recipes.text()
     :book => @book.text()
     :stock => @stock.text()
-    :waste => panic("no waste log was read")
+    :waste => @waste?.text() else panic("only a file that was read has mistakes")
   }
 }
 
@@ -45,6 +47,7 @@ fn investigate(options: Options) -> Text {
     io.read_text(options.recipes.path()),
     io.read_text(options.book.path()),
     io.read_text(options.stock.path()),
+    options.waste.map(file => io.read_text(file.path())),
   )
   tolerance = Tolerance { percent: options.tolerance, grams: options.precision }
   compared = usage.compare(shop)

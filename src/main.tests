@@ -63,8 +63,8 @@ fn expect_report(report: Str, options: Str = "") {
 }
 
 // Checks that there's no report, and that the complaint is about this file and line.
-fn expect_refusal(place: Str, words: Str) {
-  ran = run_command("recipes book stock")
+fn expect_refusal(place: Str, words: Str, options: Str = "") {
+  ran = run_command("recipes book stock {options}")
   expect ran.exit_code == 1 and ran.stdout == ""
   expect ran.stderr.starts_with("pistachios: {place}: ") and ran.stderr.contains(words)
 }
@@ -441,6 +441,55 @@ test "a missing file or a wrong option exits with 2" with scenarios {
   with_example(() => {
     expect run_command("recipes book x")
       == CommandResult { exit_code: 2, stderr: "pistachios: x: no such file or folder\n" }
+    expect run_command("recipes book stock --waste x")
+      == CommandResult { exit_code: 2, stderr: "pistachios: x: no such file or folder\n" }
     expect run_command(each("recipes book", "recipes book stock --tolerance 101")).exit_code == 2
+  })
+}
+
+// Replaces the example with two batches of that one flavor, and a waste log that has reasons.
+fn write_waste_week(stock: Str, waste: Str) {
+  write_pistachio_workshop(
+    "date,recipe,batches\nMon,Pistachio,2\n",
+    "item,opening,delivered,closing\n{stock}",
+  )
+  write_file("waste", "date,item,amount,reason\n{waste}")
+}
+
+test "a mistake in the waste log stops the report" with scenarios {
+  (waste, place, words) = each(
+    ("Mon,Milk,500,bar\nTue,Pistachio,2 kg,melted\n", "waste:3", "finished gelato isn't counted"),
+    ("Mon,Mlik,500,bar\n", "waste:2", "Mlik has no row in the stock count"),
+    ("Mon,White base,4,5 kg\n", "waste:2", "decimal comma"),
+  )
+  with_example(() => {
+    write_waste_week(
+      "White base,0,0,1000\nMilk,12000,0,4000\nSugar,5000,0,3000\nPistachio paste,3500,0,2500\n",
+      waste,
+    )
+    expect_refusal(place, words, "--waste waste")
+  })
+}
+
+test "only the base that wasn't written off is said to have left the refrigerator" with scenarios {
+  with_example(() => {
+    write_small_workshop("", "Base,900,,0\nMilk,0,,0")
+    write_file("waste", "date,item,amount\nMon,Base,600")
+    expect run_command("recipes book stock --waste waste").stdout.lines()[..3] == [
+      "Base (grams)  Opening  Delivered  Made  Drawn  Waste  Closing",
+      "Base              900          0  -300      0    600        0",
+      "300 g more Base left the refrigerator than the book explains. {taken_off}",
+    ]
+  })
+}
+
+test "an item's write-offs may come to a million tonnes, and no more" with scenarios {
+  (item, lines) = (each("Base", "Milk"), each(1000, 1001))
+  with_example(() => {
+    write_small_workshop("", "Base,0,,0\nMilk,0,,1000000 kg")
+    write_file("waste", "date,item,amount\n" + "Mon,{item},1000000 kg\n".repeat(lines))
+    ran = run_command("recipes book stock --waste waste --tolerance 100")
+    expect ran.exit_code == if lines == 1000 { 0 } else { 1 }
+    expect ran.stderr.contains("too large") == (lines > 1000)
   })
 }

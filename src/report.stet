@@ -31,7 +31,9 @@ fn bases_section(shop: Workshop, usage: Usage, evidence: Evidence) -> Text {
     count = base.item.count
     flow = usage.bases[at]
     written = base.recipe.written()
-    amounts: List<Int> = [count.opening, count.delivered, flow.made, flow.drawn, count.closing]
+    var amounts: List<Int> = [count.opening, count.delivered, flow.made, flow.drawn]
+    if shop.has_waste_log { amounts.push(flow.waste) }
+    amounts.push(count.closing)
     in_book = if written == 0 { "" } else { "{batches_text(written)} in the book" }
     rows.push([base.recipe.name] + amounts.map(grams => grams.with_commas()) + [in_book])
     if flow.missing > 0 {
@@ -53,7 +55,9 @@ fn bases_section(shop: Workshop, usage: Usage, evidence: Evidence) -> Text {
     }
   }
 
-  format_table(["Base (grams)", "Opening", "Delivered", "Made", "Drawn", "Closing"], rows) + notes
+  var header: List<Text> = ["Base (grams)", "Opening", "Delivered", "Made", "Drawn"]
+  if shop.has_waste_log { header.push("Waste") }
+  format_table(header + ["Closing"], rows) + notes
 }
 
 fn ingredients_section(shop: Workshop, evidence: Evidence) -> Text {

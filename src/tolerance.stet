@@ -4,7 +4,7 @@ import ./usage { BaseFlow, Use }
 import ./workshop { Base }
 
 pub type Percent = Int where 0 <= it <= 100
-pub type Allowance = Int where 1 <= it <= 1_000_000_000_000  // in grams
+pub type Allowance = Int where 1 <= it <= 2_000_000_000_000  // in grams
 pub type Precision = Int where 1 <= it <= 1_000_000_000      // in grams
 
 // `percent` covers what sticks to the tubs, and `grams` covers the scales.
@@ -13,8 +13,8 @@ pub data Tolerance { percent: Percent, grams: Precision }
 // Whether a gap of this many grams is within the precision, or within the share of any amount.
 spec fn Tolerance.is_ordinary(self, use: Use, gap: Int) -> Bool {
   gap <= @grams
-    or gap * 100 <= use.counted.abs() * @percent
-    or gap * 100 <= use.recorded.abs() * @percent
+    or gap * 100 <= (use.counted - use.written_off).abs() * @percent
+    or gap * 100 <= (use.recorded - use.written_off).abs() * @percent
     or gap * 100 <= use.in_flavors * @percent
 }
 
@@ -26,7 +26,10 @@ pub spec fn Tolerance.allows(self, use: Use, allowance: Int) -> Bool {
 pub fn Tolerance.allowance(self, use: Use) -> Allowance {
   claim @allows(use, result)
 
-  largest = max(max(use.counted.abs(), use.recorded.abs()), use.in_flavors)
+  // Write-offs are taken off both, so that they can't loosen the count.
+  counted = use.counted - use.written_off
+  recorded = use.recorded - use.written_off
+  largest = max(max(counted.abs(), recorded.abs()), use.in_flavors)
   max(@grams, largest * @percent / 100)
 }
 
@@ -45,4 +48,9 @@ test "the allowance is a share of the largest amount, but never less than the sc
   expect tolerance.allowance(Use { counted: 0, recorded: -4000, in_flavors: 0 }) == 80
   expect tolerance.allowance(Use { counted: 0, recorded: -720, in_flavors: 36_049 }) == 720
   expect tolerance.allowance(Use { counted: 40, recorded: 40, in_flavors: 40 }) == 10
+}
+
+test "what's written off is left out of the allowance" {
+  use = Use { counted: 5060, recorded: 4500, in_flavors: 1000, written_off: 3500 }
+  expect Tolerance { percent: 2, grams: 10 }.allowance(use) == 31
 }

@@ -11,7 +11,7 @@ pub const billion = 1_000_000_000
 pub type Grams = Int where -1_000_000_000_000 <= it <= 1_000_000_000_000
 pub type Milligrams = Int where 0 <= it <= 1_000_000_000_000_000
 
-// The recipes come to more than a billion batches of something, or a million tonnes.
+// The files come to more than a billion batches of something, or a million tonnes.
 pub data TooLarge {}
 
 pub type Billionths = Int where -billion * billion <= it <= billion * billion
@@ -42,19 +42,21 @@ fn draw(charges: [Charge], key: NameKey) -> i128 {
 // the book's flavors, they're made from scratch.
 type Refrigerator = counted | ignored
 
-// Charges for as much of a base as was drawn, less the grams of it that came out of stock.
+// Charges for as much of a base as was drawn, less the grams of it that came out of stock and
+// weren't written off.
 fn charge_base(base: Base, charges: [Charge], refrigerator: Refrigerator) -> Charge {
-  from_stock = if refrigerator is :counted { base.item.count.used() } else { 0 }
+  from_stock = if refrigerator is :counted { base.item.used_less_waste() } else { 0 }
   nanograms = draw(charges, base.item.key) - i128(from_stock) * billion
   charge_for(base.recipe, nanograms.div_round(base.batch_yield, :half_even) else never)
 }
 
 // Whether the base that's charged for, and the base that was already there or was delivered, come
-// to what was drawn and what's left. The only slack is half a billionth of a batch.
+// to what was drawn, what was written off and what's left. The only slack is half a billionth of a
+// batch.
 spec fn is_balanced(base: Base, charged: Int, drawn: Int, refrigerator: Refrigerator) -> Bool {
   count = base.item.count
   (before, after) = match refrigerator {
-    :counted => (count.opening + count.delivered, count.closing)
+    :counted => (count.opening + count.delivered, base.item.written_off() + count.closing)
     :ignored => (0, 0)
   }
 
@@ -109,7 +111,7 @@ fn charge_bases(shop: Workshop, made: [Charge], refrigerator: Refrigerator) -> L
 // Returns a charge for each flavor, and then one for each base. The book's lines for bases play no
 // part: a base is already charged through the flavors that drew it and what's left of it.
 fn charge_period(shop: Workshop, refrigerator: Refrigerator) -> List<Charge> {
-  // Base made earlier is never charged twice.
+  // Base made earlier is never charged twice, even if it's thrown away.
   claim if succeeds {
     pays_for(result, shop.flavors.size, shop.bases, refrigerator)
   }
@@ -140,8 +142,10 @@ fn charge_batch(shop: Workshop, recipe: Recipe) -> List<Charge> {
   charge_bases(shop, [charge_for(recipe, billion)], :ignored)
 }
 
+fn checked_grams(grams: i128) -> Grams { Grams.of(grams) else fail TooLarge {} }
+
 fn to_grams(nanograms: i128) -> Grams {
-  Grams.of(nanograms.div_round(billion, :half_even) else never) else fail TooLarge {}
+  checked_grams(nanograms.div_round(billion, :half_even) else never)
 }
 
 // Whether these are what one batch is charged for each ingredient, to the nearest milligram.
@@ -171,19 +175,20 @@ pub fn base_shares(shop: Workshop, recipe: Recipe) -> List<Billionths> {
 }
 
 // One ingredient's use over the period. `in_flavors` is how much of it is in the book's flavors,
-// whenever their bases were made or bought.
-pub data Use { counted: Grams, recorded: Grams, in_flavors: Grams }
+// whenever their bases were made or bought. Both `counted` and `recorded` include `written_off`.
+pub data Use { counted: Grams, recorded: Grams, in_flavors: Grams, written_off: Grams = 0 }
 
 // This is above zero if the ingredient is short: more of it is gone than the book explains.
 pub fn Use.gap(self) -> Int { @counted - @recorded }
 
 // Returns the grams of each base that left the refrigerator, though nothing in the book needed
-// them. The bases in a missing base went into it earlier, so they aren't missing on its account.
+// them and they weren't written off. The bases in a missing base went into it earlier, so they
+// aren't missing on its account.
 fn missing_bases(shop: Workshop, flavors: [Charge]) -> List<Grams> {
   var charges = copy flavors, missing = List<Grams>()
   for base in shop.bases {
     needed = to_grams(draw(charges, base.item.key))
-    missing.push(max(base.item.count.used() - needed, 0))
+    missing.push(max(base.item.used_less_waste() - needed, 0))
     next = charge_base(base, charges, :counted)
     if next.billionths > 0 { charges.push(next) }
   }
@@ -192,7 +197,7 @@ fn missing_bases(shop: Workshop, flavors: [Charge]) -> List<Grams> {
 }
 
 // `made` can be below zero if this base is missing, or if one that it goes into is.
-pub data BaseFlow { drawn: Grams, made: Grams, missing: Grams }
+pub data BaseFlow { drawn: Grams, waste: Grams, made: Grams, missing: Grams }
 
 // These lists are in the order of the workshop's.
 pub data Usage { bases: List<BaseFlow>, ingredients: List<Use> }
@@ -204,7 +209,8 @@ pub fn compare(shop: Workshop) -> Usage {
       charged = exact_draw(charge_period(shop, :counted), item.key)
       in_flavors = exact_draw(charge_period(shop, :ignored), item.key)
       use.counted == item.count.opening + item.count.delivered - item.count.closing
-        and -billion <= 2 * (use.recorded * billion - charged) <= billion
+        and use.written_off == item.write_offs.sum(write_off => write_off.grams)
+        and -billion <= 2 * ((use.recorded - use.written_off) * billion - charged) <= billion
         and -billion <= 2 * (use.in_flavors * billion - in_flavors) <= billion
     }
   }
@@ -215,7 +221,8 @@ pub fn compare(shop: Workshop) -> Usage {
       count = base.item.count
       drawn = exact_draw(charge_period(shop, :counted), base.item.key)
       -billion <= 2 * (flow.drawn * billion - drawn) <= billion
-        and count.opening + count.delivered + flow.made == flow.drawn + count.closing
+        and flow.waste == base.item.write_offs.sum(write_off => write_off.grams)
+        and count.opening + count.delivered + flow.made == flow.drawn + flow.waste + count.closing
     }
   }
 
@@ -224,15 +231,16 @@ pub fn compare(shop: Workshop) -> Usage {
   bases = List.filled_by(shop.bases.size, at => {
     item = shop.bases[at].item
     drawn = to_grams(draw(charges, item.key))
-    made = Grams.of(drawn - item.count.used()) else fail TooLarge {}
-    BaseFlow { drawn, made, missing: missing[at] }
+    made = checked_grams(drawn - item.used_less_waste())
+    BaseFlow { drawn, waste: checked_grams(item.written_off()), made, missing: missing[at] }
   })
 
   from_scratch = charge_period(shop, :ignored)
   ingredients = shop.ingredients.map(item => Use {
     counted: item.count.used(),
-    recorded: to_grams(draw(charges, item.key)),
+    recorded: checked_grams(to_grams(draw(charges, item.key)) + item.written_off()),
     in_flavors: to_grams(draw(from_scratch, item.key)),
+    written_off: checked_grams(item.written_off()),
   })
 
   Usage { bases, ingredients }

@@ -14,12 +14,13 @@ const recipes = """
 
 // Returns the recorded use of milk, sugar and paste. `white_base` is its opening, delivered and
 // closing cells.
-fn recorded(book: Str, white_base: Str) -> List<Int> {
+fn recorded(book: Str, white_base: Str, waste: Str = "") -> List<Int> {
   shop = workshop.read(
     recipes,
     "date,recipe,batches\n{book}",
     "item,opening,delivered,closing\nMilk,0,,0\nSugar,0,,0\nPaste,0,,0\nSyrup,0,,0\n"
       + "White base,{white_base}",
+    "date,item,amount\n{waste}",
   )
   compare(shop).ingredients.map(use => Int(use.recorded))
 }
@@ -43,6 +44,17 @@ test "a base that's in the book isn't charged again through its flavors" {
 
 test "base that vanished from the refrigerator leaves its ingredients short" {
   expect recorded("", "4500,,0") == [-4000, -750, 0]
+}
+
+test "base that's thrown away is charged only if it was made in this period" {
+  waste = "Tue,White base,4500"
+  expect recorded("", "0,,0", waste) == [4000, 750, 0]
+  expect recorded("", each("4500,,0", "0,4500,0", "9000,,4500"), waste) == [0, 0, 0]
+}
+
+test "an ingredient's write-offs are added to its recorded use" {
+  expect recorded("Mon,Pistachio,2", "0,,0", "Mon,Paste,300\nTue,Milk,2 kg\nWed,Paste,50")
+    == [10_000, 1500, 1350]
 }
 
 test "what's in the flavors is rounded once, and has nothing to do with the refrigerator" {

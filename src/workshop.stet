@@ -1,12 +1,12 @@
-// Joins the three files by name, and checks that they fit together.
+// Joins the files by name, and checks that they fit together.
 import graph
 import ./amounts { Weight }
 import ./input { NameKey, Source, key_of }
 import ./recipes { Yield }
-import ./sheets { Count, Entry }
+import ./sheets { Count, Entry, WriteOff }
 
-// A row of the stock count: an ingredient or a base.
-pub data Item { key: NameKey, count: Count }
+// A row of the stock count: an ingredient or a base. `write_offs` are the waste log's lines for it.
+pub data Item { key: NameKey, count: Count, write_offs: List<WriteOff> }
 
 // `parts` is what goes into one batch, and `entries` are the book's lines for this recipe.
 pub data Recipe { name: Text, parts: Map<NameKey, Weight>, entries: List<Entry> }
@@ -15,7 +15,12 @@ pub data Recipe { name: Text, parts: Map<NameKey, Weight>, entries: List<Entry> 
 pub data Base { recipe: Recipe, batch_yield: Yield, item: Item, is_syrup: Bool }
 
 // A base comes after all the bases that it goes into, so one pass can expand them.
-pub data Workshop { flavors: List<Recipe>, bases: List<Base>, ingredients: List<Item> }
+pub data Workshop {
+  flavors: List<Recipe>,
+  bases: List<Base>,
+  ingredients: List<Item>,
+  has_waste_log: Bool,
+}
   where are_distinct(bases, ingredients),
     every used in 0..bases.size {
       every user in used..bases.size { not bases[user].recipe.parts.has(bases[used].item.key) }
@@ -29,6 +34,11 @@ fn are_distinct(bases: [Base], ingredients: [Item]) -> Bool {
 
 // Returns the hundredths of a batch that the book has.
 pub fn Recipe.written(self) -> Size { @entries.sum(entry => Int(entry.batches)) }
+
+pub fn Item.written_off(self) -> Size { @write_offs.sum(write_off => Int(write_off.grams)) }
+
+// Returns the grams that are gone from stock, and that the waste log doesn't account for.
+pub fn Item.used_less_waste(self) -> Int { @count.used() - @written_off() }
 
 type Cookbook = Map<NameKey, recipes.Recipe>
 
@@ -69,10 +79,41 @@ fn link(recipe: recipes.Recipe, entries: [Entry]) -> Recipe {
   Recipe { name: recipe.name, parts, entries }
 }
 
-pub fn read(recipes_text: Str, book_text: Str, stock_text: Str) -> Workshop {
+// The stock count comes first, so Ricotta is the ingredient even if there's a flavor of that name.
+fn items_of(
+  stock: Map<NameKey, Count>,
+  waste: [WriteOff],
+  cookbook: Cookbook,
+) -> Map<NameKey, Item> {
+  var items = Map.of_pairs(stock.map((key, count) => (key, Item { key, count, write_offs: [] })))
+  for write_off in waste {
+    key = key_of(write_off.item)
+    edit item = items.get(key) else {
+      reason = if cookbook.get(key) is some(recipe) and recipe.kind is :flavor {
+        "is a flavor, and finished gelato isn't counted"
+      } else {
+        "has no row in the stock count"
+      }
+
+      fail Source.waste.mistake(write_off.line, "{write_off.item} {reason}")
+    }
+
+    item.write_offs.push(write_off)
+  }
+
+  items
+}
+
+pub fn read(
+  recipes_text: Str,
+  book_text: Str,
+  stock_text: Str,
+  waste_text: Str? = none,
+) -> Workshop {
   cookbook = recipes.parse(recipes_text)
   book = sheets.parse_book(book_text)
   stock = sheets.parse_stock(stock_text)
+  waste = if waste_text is some(text) { sheets.parse_waste(text) } else { [] }
 
   var entries = Map.of(cookbook.keys(), key => (key, List<Entry>()))
   for entry in book {
@@ -87,15 +128,16 @@ pub fn read(recipes_text: Str, book_text: Str, stock_text: Str) -> Workshop {
     if recipe.kind is :flavor { flavors.push(link(recipe, entries[key])) }
   }
 
+  items = items_of(stock, waste, cookbook)
   bases = order_bases(cookbook).map(key => {
     recipe = cookbook[key]
     :base(batch_yield) | :syrup(batch_yield) = recipe.kind else panic("only bases were ordered")
-    count = stock.get(key)
+    item = items.get(key)
       else fail Source.recipes.mistake(recipe.line, "{recipe.name} has no row in the stock count")
     is_syrup = recipe.kind is :syrup(_)
-    Base { recipe: link(recipe, entries[key]), batch_yield, item: Item { key, count }, is_syrup }
+    Base { recipe: link(recipe, entries[key]), batch_yield, item, is_syrup }
   })
 
-  items = stock.map((key, count) => Item { key, count })
-  Workshop { flavors, bases, ingredients: items.filter(item => not is_base(cookbook, item.key)) }
+  ingredients = items.values().filter(item => not is_base(cookbook, item.key))
+  Workshop { flavors, bases, ingredients, has_waste_log: waste_text is not none }
 }

@@ -38,6 +38,17 @@ test "a name that's missing from another file is refused" {
     == "recipes 1: B has no row in the stock count"
 }
 
+test "the waste log may name any row of the stock count, and its lines for one add up" {
+  shop = read(
+    "base B yields 1 g\n1 g Milk\nflavor Ricotta\n900 g Ricotta",
+    book_header,
+    stock_header + "B,0,,0\nMilk,0,,0\nRicotta,0,,0\nCones,0,,0",
+    "date,item,amount\nMon,ricotta,1 kg\nMon,b,7\nTue,Cones,20\nTue,RICOTTA,5",
+  )
+  expect shop.bases.map(base => base.item.written_off()) == [7]
+  expect shop.ingredients.map(item => item.written_off()) == [0, 1005, 20]
+}
+
 test "a base that goes into itself is refused" {
   expect complaint("base A yields 1 g\n1 g A", "", "A,0,,0") == "recipes 1: A goes into A"
   expect complaint("base A yields 1 g\n1 g B\nbase B yields 1 g\n1 g A", "", "A,0,,0\nB,0,,0")
