@@ -6,7 +6,7 @@ import ./findings { Evidence, Finding }
 import ./ledger
 import ./search { Explanation }
 import ./usage { Usage }
-import ./workshop { Recipe, Workshop }
+import ./workshop { Item, Recipe, Workshop }
 
 // Names come from the files, so they may hold control characters.
 fn sentence(text: Str) -> Text { "{printf.replace_control_chars(text)}\n" }
@@ -78,6 +78,52 @@ fn ingredients_section(shop: Workshop, evidence: Evidence) -> Text {
   }
 
   format_table(["Ingredient (grams)", "Counted", "Recorded", "Gap"], rows) + notes
+}
+
+// Returns the reasons that the waste log gives for an item, once each and in order.
+fn reasons_for(item: Item) -> Text {
+  reasons = item.write_offs.map(write_off => write_off.reason)
+  Set.of(reasons.filter(reason => not reason.is_blank())).keys().join(", ")
+}
+
+// An item in the waste log. If too much of it was written off, its `telltales` are over.
+data Wasted { name: Str, item: read Item, telltales: List<Size> }
+
+// Returns the waste log's items, in order of first mention.
+fn wasted_items(shop: Workshop, evidence: Evidence) -> List<Wasted> {
+  var items = List<Wasted>()
+  for at, base in shop.bases {
+    telltales = evidence.profiles[shop.flavors.size + at].main
+    items.push(Wasted { name: base.recipe.name, item: base.item, telltales })
+  }
+
+  for at, item in shop.ingredients {
+    items.push(Wasted { name: item.count.name, item, telltales: [at] })
+  }
+
+  items.retain(wasted => not wasted.item.write_offs.is_empty())
+  items.sort_by(wasted => wasted.item.write_offs[0].line)
+  items
+}
+
+fn is_marked_over(evidence: Evidence, ingredient: Size) -> Bool {
+  evidence.uses[ingredient].gap() < -evidence.allowances[ingredient]
+}
+
+fn waste_section(items: [Wasted], evidence: Evidence) -> Text {
+  var rows = List<List<Text>>(), notes = ""
+  for Wasted { name, item, telltales } in items {
+    rows.push([name, item.written_off().with_commas(), reasons_for(item)])
+    if not telltales.is_empty() and telltales.all(at => is_marked_over(evidence, at)) {
+      notes.add(
+        sentence(
+          "Less {name} is gone than the book and the waste log say. Was too much written off?"
+        )
+      )
+    }
+  }
+
+  format_table(["Written off (grams)", "Amount"], rows) + notes
 }
 
 // Returns the dates on which the book has this recipe, to show where to look.
@@ -152,6 +198,8 @@ pub fn write(
   var sections = List<Text>()
   if not shop.bases.is_empty() { sections.push(bases_section(shop, usage, evidence)) }
   sections.push(ingredients_section(shop, evidence))
+  wasted = wasted_items(shop, evidence)
+  if not wasted.is_empty() { sections.push(waste_section(wasted, evidence)) }
   for rank, explanation in explanations {
     title = if rank == 0 { "Best explanation" } else { "Explanation {rank + 1}" }
     sections.push("{title}\n" + explanation_section(shop, evidence, explanation.findings))
