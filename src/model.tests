@@ -177,14 +177,16 @@ pub table Portion | hundredths: Int | written: Str {
 
 pub data Line { recipe: Text, portion: Portion }
 
-// `taken` is in hundredths of a gram, and goes down when a base is made.
-data Shelf { opening: Int, delivered: Int = 0, taken: Int = 0 }
+// `taken` is in hundredths of a gram, and goes down when a base is made. `binned` is in whole
+// grams, and is kept apart so that it can't change which way half a gram is rounded.
+data Shelf { opening: Int, delivered: Int = 0, taken: Int = 0, binned: Int = 0 }
 
-fn Shelf.left(self) -> Int { (@opening + @delivered) * 100 - @taken }
+fn Shelf.left(self) -> Int { (@opening + @delivered - @binned) * 100 - @taken }
 
 pub type Week {
   pub readonly cookbook: Cookbook,
   pub readonly book: List<Line> = [],
+  pub readonly waste_log: List<(Text, Int)> = [],
   shelves: Map<Text, Shelf>,
 }
 
@@ -209,13 +211,35 @@ pub fn Week.spill(edit self, item: Str, grams: Int) {
 }
 
 // When a base runs out, another batch of it is made and written down.
-fn Week.fetch(edit self, item: Str, hundredths_of_gram: Int) {
+fn Week.restock(edit self, item: Str, hundredths_of_gram: Int) {
   while @cookbook.yield_of(item) is not none and @shelves[item].left() < hundredths_of_gram {
     @make(item, :whole)
     @write_down(item, :whole)
   }
+}
 
+fn Week.fetch(edit self, item: Str, hundredths_of_gram: Int) {
+  @restock(item, hundredths_of_gram)
   @shelves[item].taken += hundredths_of_gram
+}
+
+// This only adds a line to the waste log, and takes nothing off the shelves.
+pub fn Week.write_off(edit self, item: Str, grams: Int) { @waste_log.push((item, grams)) }
+
+pub fn Week.throw_away(edit self, item: Str, grams: Int) {
+  @restock(item, grams * 100)
+  @shelves[item].binned += grams
+}
+
+pub fn Week.written_off(self, item: Str) -> Int {
+  @waste_log.filter(line => line.0 == item).sum(line => line.1)
+}
+
+// Returns this week with no waste log, and all that it had back on the shelves.
+pub fn Week.with_waste_in_stock(self) -> Week {
+  var shelves = copy @shelves
+  for (item, grams) in @waste_log { shelves[item].binned -= grams }
+  Week { cookbook: @cookbook, book: @book, shelves }
 }
 
 pub data StandIn { item: Text, in_place_of: Text }
@@ -233,10 +257,12 @@ pub fn Week.make(edit self, name: Str, portion: Portion, stand_in: StandIn? = no
 
 // The scales show whole grams.
 pub fn Week.used(self, item: Str) -> Int {
-  @shelves[item].taken.mul_div(1, 100, :half_even) else panic("it's small")
+  shelf = @shelves[item]
+  (shelf.taken.mul_div(1, 100, :half_even) else panic("it's small")) + shelf.binned
 }
 
-// Returns the batches of a recipe that there were, if the book's flavors and the counts are true.
+// Returns the batches of a recipe that there were, if the book's flavors, the waste log and the
+// counts are true.
 pub fn Week.recorded_batches(self, recipe: Str) -> F64 {
   if @cookbook.yield_of(recipe) is some(batch_yield) {
     return (@recorded_grams(recipe) - F64(@used(recipe))) / F64(batch_yield)
@@ -245,9 +271,9 @@ pub fn Week.recorded_batches(self, recipe: Str) -> F64 {
   F64(@book.filter(line => line.recipe == recipe).sum(line => line.portion.hundredths)) / 100.0
 }
 
-// Returns the grams of an ingredient or a base that those batches took.
+// Returns the grams of an ingredient or a base that those batches took, or that were written off.
 pub fn Week.recorded_grams(self, item: Str) -> F64 {
-  var total = 0.0
+  var total = F64(@written_off(item))
   for name, recipe in @cookbook.recipes {
     if recipe.parts.get(item) is some(grams) { total += @recorded_batches(name) * F64(grams) }
   }
@@ -273,10 +299,10 @@ pub fn Week.grams_in_flavors(self, item: Str) -> Int {
   (hundredths / 100.0).round_half_even().to_int() else panic("it's small")
 }
 
-// Returns the grams of a base that the book's flavors needed, themselves or in the bases that had
-// to be made for them and for the closing count.
+// Returns the grams of a base that the book's flavors and the waste log needed, themselves or in
+// the bases that had to be made for them and for the closing count.
 pub fn Week.needed_grams(self, base: Str) -> F64 {
-  var total = 0.0
+  var total = F64(@written_off(base))
   for name, recipe in @cookbook.recipes {
     grams = recipe.parts.get(base) else continue
     batches = if recipe.batch_yield is some(batch_yield) {
@@ -293,6 +319,12 @@ pub fn Week.needed_grams(self, base: Str) -> F64 {
 
 pub fn Week.book_csv(self) -> Text {
   "date,recipe,batches\n" + @book.map(line => ",{line.recipe},{line.portion.written}\n").join("")
+}
+
+// Returns none if nothing was written off.
+pub fn Week.waste_csv(self) -> Text? {
+  if @waste_log.is_empty() { return none }
+  "date,item,amount\n" + @waste_log.map(((item, grams)) => ",{item},{grams}\n").join("")
 }
 
 pub fn Week.stock_csv(self) -> Text {

@@ -41,6 +41,13 @@ pub fn unmade_in(section: Str) -> Map<Text, Int> {
   grams_by_base(section, "The book has ", " than the flavors and the refrigerator account for.")
 }
 
+// Returns the items of which the section asks whether too much was written off.
+pub fn doubted_in(section: Str) -> List<Text> {
+  question = " is gone than the book and the waste log say. Was too much written off?"
+  section.lines()
+    .filter_map(line => Text(try (try line.strip_prefix("Less ")).strip_suffix(question)))
+}
+
 pub type Story = unwritten | base_gone | never_made | really(made: Text) | made_with(StandIn)
 
 // What a finding says happened to some batches of a recipe.

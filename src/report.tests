@@ -1,7 +1,7 @@
 // These tests play a week in the model's workshop, and read the report as it's printed.
 import ./amounts { Batches, Weight }
 import ./model { Cookbook, Flavors, Portion, StandIn, Week, example, invent, open_week }
-import ./reading { Sentence, marked_in, missing_in, rows_of, sentences_of, unmade_in }
+import ./reading { Sentence, doubted_in, marked_in, missing_in, rows_of, sentences_of, unmade_in }
 import ./tolerance { Tolerance }
 
 const usual = Tolerance { percent: 2, grams: 10 }
@@ -20,10 +20,15 @@ type Pick = u8
 fn pick(names: [Text], choice: Pick) -> Text { names[Int(choice) % names.size] }
 
 type Batchwork = List<(Pick, Portion)> where it.size <= 12
-type Deliveries = List<(Pick, u16)> where it.size <= 4
+type Amounts = List<(Pick, u16)> where it.size <= 4
 
-// A batch may be of a base, and so may a delivery.
-data Work { refrigerator: [u16; model.max_bases], deliveries: Deliveries, batches: Batchwork }
+// A batch may be of a base, and so may a delivery or what's thrown away and written off.
+data Work {
+  refrigerator: [u16; model.max_bases],
+  deliveries: Amounts,
+  batches: Batchwork,
+  waste: Amounts,
+}
 
 type Slip =
   | unwritten(Pick, Portion)
@@ -32,6 +37,7 @@ type Slip =
   | base_never_made(Pick, Portion)
   | substituted(recipe: Pick, left_out: Pick, stand_in: Pick, Portion)
   | spilled(item: Pick, grams: i16)
+  | never_wasted(item: Pick, grams: u16)
 
 type Slips = List<Slip> where it.size <= 6
 
@@ -42,6 +48,12 @@ fn honest_week(cookbook: Cookbook, work: Work) -> Week {
     recipe = pick(cookbook.recipes.keys(), choice)
     week.make(recipe, portion)
     week.write_down(recipe, portion)
+  }
+
+  for (choice, grams) in work.waste {
+    item = pick(week.items(), choice)
+    week.throw_away(item, grams)
+    week.write_off(item, grams)
   }
 
   week
@@ -70,6 +82,7 @@ fn commit(slip: Slip, edit week: Week) {
       week.write_down(recipe, portion)
     }
     :spilled(item, grams) => week.spill(pick(week.items(), item), grams)
+    :never_wasted(item, grams) => week.write_off(pick(week.items(), item), grams)
   }
 }
 
@@ -77,13 +90,20 @@ fn check_bases(section: Str, week: Week, tolerance: Tolerance) {
   rows = rows_of(section)
   expect rows.keys().sorted() == week.cookbook.bases().sorted()
   for name, numbers in rows {
-    [opening, delivered, made, drawn, closing, ..] = numbers else panic("a row has five amounts")
-    expect opening + delivered - closing == week.used(name) and drawn - made == week.used(name)
-    expect (F64(drawn) - week.recorded_grams(name)).abs() <= 0.501
+    [opening, delivered, made, drawn, ..] = numbers else panic("a row has five or six amounts")
+    (waste, closing) = if week.waste_log.is_empty() {
+      (0, numbers[4])
+    } else {
+      (numbers[4], numbers[5])
+    }
+
+    expect opening + delivered - closing == week.used(name) and waste == week.written_off(name)
+    expect opening + delivered + made == drawn + waste + closing
+    expect (F64(drawn + waste) - week.recorded_grams(name)).abs() <= 0.501
 
     // What's reported missing really left the refrigerator, and nothing in the book needed it.
     missing = missing_in(section).get(name) else 0
-    expect missing <= max(opening + delivered - closing, 0)
+    expect missing <= max(opening + delivered - waste - closing, 0)
     expect (F64(missing) - max(F64(week.used(name)) - week.needed_grams(name), 0.0)).abs() <= 0.501
 
     // The book's lines for a base are questioned just when they have plainly more than was made.
@@ -95,13 +115,37 @@ fn check_bases(section: Str, week: Week, tolerance: Tolerance) {
   }
 }
 
-// Checks the report's table of bases, and returns its sections from the table of ingredients on.
-fn sections_for(week: Week, tolerance: Tolerance) -> List<Text> {
-  shop = workshop.read(week.cookbook.text, week.book_csv(), week.stock_csv())
+// `ingredients` is the section before it, with the table of ingredients.
+fn check_waste(section: Str, ingredients: Str, week: Week) {
+  items = Set.of(week.waste_log.map(line => line.0)).keys()
+  expect rows_of(section).keys() == items
+  for item, numbers in rows_of(section) { expect numbers == [week.written_off(item)] }
+
+  over = marked_in(ingredients).filter(item => rows_of(ingredients)[item][2] < 0)
+  expect doubted_in(section) == items.filter(item => {
+    if week.cookbook.yield_of(item) is none { return over.has(item) }
+    week.cookbook.main_ingredients(item).all(main => over.has(main))
+  })
+}
+
+fn report_for(week: Week, tolerance: Tolerance) -> Text {
+  shop = workshop.read(week.cookbook.text, week.book_csv(), week.stock_csv(), week.waste_csv())
   compared = usage.compare(shop)
   evidence = findings.gather(shop, compared, tolerance)
-  printed = write(shop, compared, evidence, search.explain(evidence, 5))
-  sections = printed.split_text("\n\n").map(section => Text(section))
+  write(shop, compared, evidence, search.explain(evidence, 5))
+}
+
+// Checks the report's tables of bases and of write-offs, and returns its other sections.
+fn sections_for(week: Week, tolerance: Tolerance) -> List<Text> {
+  printed = report_for(week, tolerance)
+  var sections = printed.split_text("\n\n").map(section => Text(section))
+  expect printed.contains("Written off (grams)") == not week.waste_log.is_empty()
+  if not week.waste_log.is_empty() {
+    ingredients = if week.cookbook.bases().is_empty() { 0 } else { 1 }
+    waste = sections.remove(ingredients + 1)
+    check_waste(waste, sections[ingredients], week)
+  }
+
   expect sections[0].starts_with("Base (grams)") == not week.cookbook.bases().is_empty()
   if week.cookbook.bases().is_empty() { return sections }
   check_bases(sections[0], week, tolerance)
@@ -110,7 +154,10 @@ fn sections_for(week: Week, tolerance: Tolerance) -> List<Text> {
   sections[1..]
 }
 
-test "an honest week has no gaps, whatever base it starts and ends with" (seed: u64, work: Work) {
+test "an honest week has no gaps, whatever base it starts and ends with or writes off" (
+  seed: u64,
+  work: Work,
+) {
   week = honest_week(each(example(), invent(seed, :mixed)), work)
   sections = sections_for(week, usual)
   expect sections[1..] == [agrees]
@@ -292,7 +339,9 @@ data Row { item: Text, columns: List<Int>, remainder: Int, gap: Int, allowance: 
 
 // `numbers` is a row in the table of ingredients, which starts with counted and recorded use.
 fn allowance_of(item: Str, numbers: [Int], week: Week, tolerance: Tolerance) -> Int {
-  largest = max(max(numbers[0].abs(), numbers[1].abs()), week.grams_in_flavors(item))
+  waste = week.written_off(item)
+  uses = max((numbers[0] - waste).abs(), (numbers[1] - waste).abs())
+  largest = max(uses, week.grams_in_flavors(item))
   max(tolerance.grams, largest * tolerance.percent / 100)
 }
 
@@ -485,6 +534,36 @@ test "whatever went wrong, the printed explanations keep the rules" (
   check_ranking(explanations)
 }
 
+// Returns a section without its columns Recorded and Counted, which hold the write-offs.
+fn without_uses(section: Str) -> List<List<Text>> {
+  section.lines().map(line => {
+    var cells =
+      line.split_text("  ").map(cell => Text(cell.trim())).filter(cell => not cell.is_empty())
+    if cells.size == 1 { return cells }
+    counted = if section.starts_with("Ingredient") { 2 } else { sentences_of(section).size + 3 }
+    cells.remove(counted)
+    cells.remove(1)
+    cells
+  })
+}
+
+test "gaps, allowances and findings are as if what's written off were still in stock" (
+  seed: u64,
+  work: Work,
+  slips: Slips,
+) {
+  var week = honest_week(each(example(), invent(seed, :mixed)), work)
+  for slip in slips { commit(slip, edit week) }
+  logged = sections_for(week, usual)
+  in_stock = sections_for(week.with_waste_in_stock(), usual)
+
+  // The questions about deliveries come after the table, and go by the count itself.
+  rows = 1 + week.cookbook.ingredients().size
+  expect without_uses(logged[0])[..rows] == without_uses(in_stock[0])[..rows]
+  expect logged[1..].map(section => without_uses(section))
+    == in_stock[1..].map(section => without_uses(section))
+}
+
 test "a flavor isn't blamed if all of a batch's ingredients moved but one of its own" (
   seed: u64,
   a: Pick,
@@ -545,7 +624,7 @@ type Extreme = Int where 1 <= it <= 1_000_000_000
 
 test "any amounts that the files allow give a report, or are refused as too large" (
   weights: [Extreme; 6],
-  counts: [Weight; 6],
+  counts: [Weight; 8],
   batches: Batches,
 ) {
   shop = workshop.read(
@@ -554,6 +633,7 @@ test "any amounts that the files allow give a report, or are refused as too larg
     "date,recipe,batches\nMon,F,{batches_text(batches).cut(' ').0}\nMon,B,1",
     "item,opening,delivered,closing\nB,{counts[0]},,{counts[1]}\n"
       + "Milk,{counts[2]},,{counts[3]}\nPaste,{counts[4]},,{counts[5]}",
+    each("date,item,amount", "date,item,amount\nMon,B,{counts[6]}\nMon,Milk,{counts[7]}"),
   )
   compared = usage.compare(shop) catch usage.TooLarge(_) { return }
   tolerance = Tolerance { percent: each(0, 2), grams: 1 }
