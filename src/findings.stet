@@ -49,6 +49,11 @@ pub fn Cause.recipe(self) -> Size {
   }
 }
 
+// Whether this cause is that a base or a syrup is gone, but not into any written flavor.
+pub fn Evidence.is_lost_base(self, cause: Cause) -> Bool {
+  cause is :unwritten(recipe) and @profiles[recipe].is_base
+}
+
 // `grams` is how much of each ingredient's use this would explain.
 pub data Finding { cause: Cause, batches: Batches, grams: List<Grams> }
 

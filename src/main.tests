@@ -675,3 +675,17 @@ test "a reason can't break its table or send commands to the terminal" with scen
       .contains("  5  a\u{fffd}\u{fffd}b\n")
   })
 }
+
+test "lost base gives its weight, and is lettered after the other findings" with scenarios {
+  with_example(() => {
+    write_pistachio_workshop(
+      "date,recipe,batches\nMon,Pistachio,2\n",
+      "item,opening,delivered,closing\nWhite base,0,,0\nMilk,90800,,0\nSugar,22700,,0\n"
+        + "Pistachio paste,1500,,0\n",
+    )
+    expect run_command("recipes book stock --tolerance 0").stdout.contains(
+      "Best explanation\nA. 1 batch of Pistachio made but not written down\n"
+        + "B. 10 batches of White base (100,000 g) gone, but not into any written flavor\n"
+    )
+  })
+}

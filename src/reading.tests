@@ -50,8 +50,8 @@ pub fn doubted_in(section: Str) -> List<Text> {
 
 pub type Story = unwritten | base_gone | never_made | really(made: Text) | made_with(StandIn)
 
-// What a finding says happened to some batches of a recipe.
-pub data Sentence { batches: F64, recipe: Text, story: Story }
+// What a finding says happened to some batches of a recipe. Only lost base has a weight.
+pub data Sentence { batches: F64, recipe: Text, story: Story, grams: Int? = none }
 
 // Reads a line such as "A. 2 batches of Lemon made but not written down".
 fn read_sentence(line: Str) -> Sentence? {
@@ -62,8 +62,10 @@ fn read_sentence(line: Str) -> Sentence? {
     return Sentence { batches, recipe, story: :unwritten }
   }
 
-  if what.strip_suffix(" gone, but not into any written flavor") is some(recipe) {
-    return Sentence { batches, recipe, story: :base_gone }
+  if what.strip_suffix(" g) gone, but not into any written flavor") is some(weighed) {
+    (recipe, weight) = weighed.cut_text(" (")
+    grams = try (try weight).replace(",", "").to_int()
+    return Sentence { batches, recipe, story: :base_gone, grams }
   }
 
   if what.strip_suffix(" written down but never made") is some(recipe) {

@@ -138,7 +138,10 @@ fn describe(finding: Finding, shop: Workshop, evidence: Evidence) -> Text {
   name = profile.recipe.name
   dates = dates_of(profile.recipe)
   match finding.cause {
-    :unwritten(_) if profile.is_base => "{amount} of {name} gone, but not into any written flavor"
+    :unwritten(recipe) if profile.is_base => {
+      grams = shop.bases[recipe - shop.flavors.size].weight_of(finding.batches)
+      "{amount} of {name} ({grams.text().with_commas()} g) gone, but not into any written flavor"
+    }
     :unwritten(_) => "{amount} of {name} made but not written down"
     :wrong_flavor(_, made) => {
       "{amount} of {evidence.profiles[made].recipe.name} written down as {name}{dates}"
@@ -202,7 +205,8 @@ pub fn write(
   if not wasted.is_empty() { sections.push(waste_section(wasted, evidence)) }
   for rank, explanation in explanations {
     title = if rank == 0 { "Best explanation" } else { "Explanation {rank + 1}" }
-    sections.push("{title}\n" + explanation_section(shop, evidence, explanation.findings))
+    lost_base_last = explanation.findings.sorted_by(finding => evidence.is_lost_base(finding.cause))
+    sections.push("{title}\n" + explanation_section(shop, evidence, lost_base_last))
   }
 
   if is_in_order(evidence) {

@@ -449,6 +449,17 @@ fn check_could_have_happened(sentences: [Sentence], week: Week) {
   }
 }
 
+// Lost base comes after the other findings, and weighs its batches times the yield.
+fn check_lost_base(sentences: [Sentence], cookbook: Cookbook) {
+  expect sentences.map(sentence => sentence.story is :base_gone).is_sorted()
+  for sentence in sentences {
+    grams = sentence.grams else continue
+    batch_yield = cookbook.yield_of(sentence.recipe) else panic("it's a base")
+    expect F64(grams)
+      == ((sentence.batches * 100.0).round() * F64(batch_yield) / 100.0).round_half_even()
+  }
+}
+
 // Returns the remainders in allowances, with the finding at `undone` taken back if there is one.
 fn misfit(rows: [Row], undone: Size? = none) -> F64 {
   var total = 0.0
@@ -527,6 +538,7 @@ test "whatever went wrong, the printed explanations keep the rules" (
     }
 
     check_batches(sentences, week)
+    check_lost_base(sentences, week.cookbook)
     check_could_have_happened(sentences, week)
     explanations.push(Printed { sentences, rows })
   }

@@ -1,5 +1,4 @@
 // How far a count may be from the book before that needs explaining.
-import ./amounts { one_batch }
 import ./usage { BaseFlow, Use }
 import ./workshop { Base }
 
@@ -36,8 +35,7 @@ pub fn Tolerance.allowance(self, use: Use) -> Allowance {
 // Returns how many more grams of a base the book has than were made, or none if that's ordinary.
 // The book's lines for bases charge nothing, so no limit keeps their total within an Int.
 pub fn Tolerance.unmade(self, base: Base, flow: BaseFlow) -> i128? {
-  hundredths = i128(base.recipe.written()) * base.batch_yield
-  in_book = hundredths.div_round(one_batch, :half_even) else never
+  in_book = base.weight_of(base.recipe.written())
   excess = in_book - max(flow.made, 0)
   if 2 * excess > base.batch_yield and excess * 100 > in_book * @percent { excess } else { none }
 }

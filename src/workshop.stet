@@ -1,6 +1,6 @@
 // Joins the files by name, and checks that they fit together.
 import graph
-import ./amounts { Weight }
+import ./amounts { Weight, one_batch }
 import ./input { NameKey, Source, key_of }
 import ./recipes { Yield }
 import ./sheets { Count, Entry, WriteOff }
@@ -34,6 +34,11 @@ fn are_distinct(bases: [Base], ingredients: [Item]) -> Bool {
 
 // Returns the hundredths of a batch that the book has.
 pub fn Recipe.written(self) -> Size { @entries.sum(entry => Int(entry.batches)) }
+
+// Returns what so many hundredths of a batch yield, to the nearest gram.
+pub fn Base.weight_of(self, hundredths: Size) -> i128 {
+  (i128(hundredths) * @batch_yield).div_round(one_batch, :half_even) else never
+}
 
 pub fn Item.written_off(self) -> Size { @write_offs.sum(write_off => Int(write_off.grams)) }
 
