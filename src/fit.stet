@@ -1,0 +1,98 @@
+// Finds how many hundredths of a batch leave the least of a count unexplained.
+//
+// If grams weren't rounded, the misfit would fall until a weighted median and then rise. Rounding
+// can favor an amount beside that, so those that it could favor are all tried.
+import ./amounts { Batches, one_batch }
+import ./tolerance { Allowance }
+
+// An ingredient of which a batch has `milligrams`, and of which `grams` are left to explain.
+pub data Part { milligrams: Int, grams: Int, allowance: Allowance } where milligrams > 0
+
+// The amounts from `first` to `last`.
+pub data Span { first: Batches, last: Batches } where first <= last
+
+// Milligrams in a batch times hundredths of a batch come to this for each gram.
+const per_gram = 1000 * one_batch
+
+// Rounding to the even gram repeats after this many hundredths, so the best amount is never
+// further than that from the median.
+pub const full_reach = 2 * per_gram
+
+// Sums that differ by less than this share of themselves are equal but for floating point.
+const tie = 1e-13
+
+// Returns the most hundredths of a batch that take no more than `grams`, to the nearest gram.
+pub fn most_within(grams: Int, milligrams: Int) -> Int {
+  require milligrams > 0
+
+  // Half a gram more is rounded down only to an even number.
+  (grams * per_gram + per_gram / 2 - grams.floor_mod(2)).floor_div(milligrams)
+}
+
+// Returns the remainders in allowances, as the search ranks them.
+fn misfit(parts: [Part], batches: Batches) -> F64 {
+  parts.sum(part => {
+    taken =
+      part.milligrams.mul_div(batches, per_gram, :half_even) else panic("a span fits the gaps")
+    F64((part.grams - taken).abs()) / F64(part.allowance)
+  })
+}
+
+// Returns the least that the misfit could be, if every rounding were in its favor.
+fn least_misfit(parts: [Part], batches: Batches) -> F64 {
+  parts.sum(part => {
+    unrounded = (part.grams * per_gram - part.milligrams * batches).abs()
+    F64(unrounded - per_gram / 2) / F64(part.allowance * per_gram)
+  })
+}
+
+fn Part.weight(self) -> F64 { F64(@milligrams) / F64(@allowance) }
+
+// Returns the fewest hundredths of a batch that take all of this ingredient's grams.
+fn Part.enough(self) -> Int { (@grams * per_gram).ceil_div(@milligrams) }
+
+// Returns the fewest hundredths of a batch beyond which more would fit no better, unrounded.
+fn median(parts: [Part]) -> Int {
+  half = parts.sum(part => part.weight()) / 2.0
+  var passed = 0.0
+  for part in parts.sorted_by(part => part.enough()) {
+    passed += part.weight()
+    if passed >= half * (1.0 - tie) { return part.enough() }
+  }
+
+  panic("a batch has a part, and all of its parts weigh more than half of them")
+}
+
+// Returns the amounts in a span that may fit best, up to `reach` on either side of the median.
+fn contenders(parts: [Part], span: Span, reach: Size) -> Span {
+  start = median(parts).clamp(span.first, span.last)
+  to_beat = misfit(parts, start) * (1.0 + tie)
+  var first = start, last = start
+  while first > max(span.first, start - reach) and least_misfit(parts, first - 1) <= to_beat {
+    first -= 1
+  }
+
+  while last < min(span.last, start + reach) and least_misfit(parts, last + 1) <= to_beat {
+    last += 1
+  }
+
+  Span { first, last }
+}
+
+// Returns the amount in these spans that fits best, the smaller on a tie.
+pub fn best(parts: [Part], spans: [Span], reach: Size) -> Batches? {
+  var chosen: Batches? = none, least = F64.infinity()
+
+  // An amount that's tried after a larger one has been tried before, so a tie keeps the smaller.
+  for span in spans.map(span => contenders(parts, span, reach)).sorted_by(span => span.first) {
+    for batches in span.first..=span.last {
+      cost = misfit(parts, batches)
+      if cost < least * (1.0 - tie) {
+        chosen = batches
+        least = cost
+      }
+    }
+  }
+
+  chosen
+}
