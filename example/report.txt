@@ -47,15 +47,16 @@ Cocoa                  1,050     0       0        +45    1,095  short
 Still unexplained: Pistachio paste 65 g short, Cocoa 45 g short.
 
 Explanation 3
-A. 1 batch of Hazelnut made with Cream in place of Hazelnut paste (see 2027-01-05, 2027-01-07)
-Ingredient (grams)  Recorded     A  Remainder  Counted
-Milk                  37,092     0     +3,208   40,300  short
-Cream                  6,643  +450       +127    7,220
-Sugar                  8,892     0       +428    9,320  short
-Dextrose               1,718     0        +82    1,800  short
-Milk powder            1,993     0       +172    2,165  short
-Carob flour              261     0        +21      282  short
-Pistachio paste        1,500     0     +1,015    2,515  short
-Hazelnut paste           900  -450         +2      452
-Cocoa                  1,050     0        +45    1,095  short
-Still unexplained: Milk 3,208 g short, Sugar 428 g short, Dextrose 82 g short, Milk powder 172 g short, Carob flour 21 g short, Pistachio paste 1,015 g short, Cocoa 45 g short.
+A. 1 batch of Pistachio written down as Hazelnut (see 2027-01-05, 2027-01-07)
+B. 0.24 batches of White base (4,656 g) gone, but not into any written flavor
+Ingredient (grams)  Recorded     A       B  Remainder  Counted
+Milk                  37,092   -35  +3,216        +27   40,300
+Cream                  6,643    -6    +576         +7    7,220
+Sugar                  8,892    -5    +422        +11    9,320
+Dextrose               1,718    -1     +84         -1    1,800
+Milk powder            1,993    -2    +173         +1    2,165
+Carob flour              261     0     +19         +2      282
+Pistachio paste        1,500  +500       0       +515    2,515  short
+Hazelnut paste           900  -450       0         +2      452
+Cocoa                  1,050     0       0        +45    1,095  short
+Still unexplained: Pistachio paste 515 g short, Cocoa 45 g short.

@@ -1,9 +1,11 @@
 // Weights and numbers of batches, as people write them.
 import unicode
 
+pub const max_batches = 100_000_000  // in hundredths of a batch
+
 // The upper limits are far beyond any workshop. They keep the arithmetic exact.
 pub type Weight = Int where 0 <= it <= 1_000_000_000  // in grams
-pub type Batches = Int where 1 <= it <= 100_000_000   // in hundredths of a batch
+pub type Batches = Int where 1 <= it <= max_batches   // in hundredths of a batch
 
 pub const one_batch = 100
 

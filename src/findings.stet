@@ -1,5 +1,6 @@
 // The things that may have happened, and the rules for when one of them may be proposed.
-import ./amounts { Batches, Weight, one_batch }
+import ./amounts { Batches, Weight, max_batches, one_batch }
+import ./fit { Part, Span, most_within }
 import ./profiles { Profile, are_profiles_of, profiles_of }
 import ./tolerance { Allowance, Tolerance }
 import ./usage { Grams, Usage, Use, billion }
@@ -443,6 +444,46 @@ fn Evidence.sizes(self, cause: Cause, remainder: [Int]) -> List<Batches> {
   sizes.filter_map(size => Batches.of(size))
 }
 
+// Returns the amounts of a lost base that `supports` allows. Each main ingredient has to give a
+// gram and to show half, and some ingredient that's out has to call for it.
+fn Evidence.lost_spans(self, base: Size, remainder: [Int]) -> List<Span> {
+  profile = @profiles[base]
+  var first = 1, last = max_batches
+  for at in profile.main {
+    if @uses[at].gap() <= 0 { return [] }
+    first = max(first, most_within(0, profile.milligrams[at]) + 1)
+    last = min(last, most_within(2 * remainder[at], profile.milligrams[at]))
+  }
+
+  if profile.main.any(at => @is_out(at, remainder)) { return fit.span(first, last) }
+  var spans = List<Span>()
+  for at, milligrams in profile.milligrams {
+    if milligrams == 0 or @uses[at].gap() <= 0 or not @is_out(at, remainder) { continue }
+    plain = most_within(@allowances[at], milligrams) + 1
+    spans.extend(fit.span(max(first, plain), min(last, most_within(2 * remainder[at], milligrams))))
+  }
+
+  spans
+}
+
+// Returns the amounts of a lost base that are worth trying, starting with the one that fits best.
+fn Evidence.lost_sizes(self, base: Size, is_alone: Bool, remainder: [Int]) -> List<Batches> {
+  spans = @lost_spans(base, remainder)
+  if spans.is_empty() { return [] }
+  var parts = List<Part>()
+  for at, milligrams in @profiles[base].milligrams {
+    if milligrams == 0 { continue }
+    parts.push(Part { milligrams, grams: remainder[at], allowance: @allowances[at] })
+  }
+
+  // Beside other findings it's fitted many times, so it doesn't look far for what rounding gains.
+  reach = if is_alone { fit.full_reach } else { one_batch }
+  best = fit.best(parts, spans, reach) else panic("a span has an amount")
+
+  // The best fit may leave another finding too little to explain, where a usual size wouldn't.
+  if is_alone { [best] } else { [best] + @sizes(:unwritten(base), remainder) }
+}
+
 fn Evidence.finding(self, cause: Cause, batches: Batches) -> Finding? {
   claim if result is some(finding) { finding.cause == cause and finding.batches == batches }
   claim if result is some(finding) and @is_possible(cause) { @is_as_described(finding) }
@@ -463,7 +504,13 @@ pub fn Evidence.propose(self, cause: Cause, earlier: [Finding], remainder: [Int]
     if @is_within_book(earlier) { @is_within_book(earlier + [finding]) }
   }
 
-  @sizes(cause, remainder)
+  sizes = if @is_lost_base(cause) {
+    @lost_sizes(cause.recipe(), earlier.is_empty(), remainder)
+  } else {
+    @sizes(cause, remainder)
+  }
+
+  sizes
     .filter(batches => @has_room(cause, batches, earlier) and @supports(cause, batches, remainder))
     .filter_map(batches => @finding(cause, batches))
 }

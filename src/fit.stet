@@ -11,6 +11,11 @@ pub data Part { milligrams: Int, grams: Int, allowance: Allowance } where millig
 // The amounts from `first` to `last`.
 pub data Span { first: Batches, last: Batches } where first <= last
 
+// Returns the span of the amounts between these two, if there are any.
+pub fn span(first: Int, last: Int) -> List<Span> {
+  if first <= last { [Span { first, last }] } else { [] }
+}
+
 // Milligrams in a batch times hundredths of a batch come to this for each gram.
 const per_gram = 1000 * one_batch
 

@@ -289,7 +289,12 @@ test "nor if another flavor shares that syrup" with scenarios {
       Chocolate                 0         0       0
       Mint leaves               0         0       0
 
-      No likely explanation fits, so all of the gap remains unexplained.
+      Best explanation
+      A. 0.45 batches of White base (4,500 g) gone, but not into any written flavor
+      Ingredient (grams)  Recorded       A  Remainder  Counted
+      Milk                   7,200  +3,600          0   10,800
+      Sugar                  1,800    +900       +250    2,950  short
+      Still unexplained: Sugar 250 g short.
       """)
   })
 }
@@ -686,6 +691,70 @@ test "lost base gives its weight, and is lettered after the other findings" with
     expect run_command("recipes book stock --tolerance 0").stdout.contains(
       "Best explanation\nA. 1 batch of Pistachio made but not written down\n"
         + "B. 10 batches of White base (100,000 g) gone, but not into any written flavor\n"
+    )
+  })
+}
+
+test "lost base may be any number of hundredths of a batch" with scenarios {
+  with_example(() => {
+    write_file(
+      "recipes",
+      "base White base yields 9700 g\n  8000 g Milk\n  2000 g Sugar\nflavor Pistachio\n"
+        + "  4500 g White base\n  500 g Pistachio paste\n",
+    )
+    write_file("book", "date,recipe,batches\nMon,Pistachio,2\n")
+    write_file(
+      "stock",
+      "item,opening,delivered,closing\nWhite base,0,0,700\nMilk,12000,0,2640\n"
+        + "Sugar,5000,0,2660\nPistachio paste,3500,0,2500\n",
+    )
+    expect_report("""
+      Base (grams)  Opening  Delivered   Made  Drawn  Closing
+      White base          0          0  9,700  9,000      700
+
+      Ingredient (grams)  Counted  Recorded     Gap
+      Milk                  9,360     8,000  +1,360  short
+      Sugar                 2,340     2,000    +340  short
+      Pistachio paste       1,000     1,000       0
+
+      Best explanation
+      A. 0.17 batches of White base (1,649 g) gone, but not into any written flavor
+      Ingredient (grams)  Recorded       A  Remainder  Counted
+      Milk                   8,000  +1,360          0    9,360
+      Sugar                  2,000    +340          0    2,340
+      What remains is within tolerance.
+      """)
+  })
+}
+
+test "lost base is found beside an unwritten batch, and an empty log has no section"
+    with scenarios {
+  with_example(() => {
+    write_waste_week(
+      "White base,0,0,3500\nMilk,20000,0,4000\nSugar,5000,0,1000\n"
+        + "Pistachio paste,3500,0,2000\n",
+      "",
+    )
+    expect_report(
+      """
+        Base (grams)  Opening  Delivered    Made  Drawn  Waste  Closing
+        White base          0          0  12,500  9,000      0    3,500
+
+        Ingredient (grams)  Counted  Recorded     Gap
+        Milk                 16,000    10,000  +6,000  short
+        Sugar                 4,000     2,500  +1,500  short
+        Pistachio paste       1,500     1,000    +500  short
+
+        Best explanation
+        A. 1 batch of Pistachio made but not written down
+        B. 0.3 batches of White base (3,000 g) gone, but not into any written flavor
+        Ingredient (grams)  Recorded       A       B  Remainder  Counted
+        Milk                  10,000  +3,600  +2,400          0   16,000
+        Sugar                  2,500    +900    +600          0    4,000
+        Pistachio paste        1,000    +500       0          0    1,500
+        What remains is within tolerance.
+        """,
+      "--waste waste --top 1",
     )
   })
 }

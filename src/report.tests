@@ -237,6 +237,14 @@ test "one slip is the best explanation, and leaves no more than rounding" (
   for _, numbers in rows_of(best) { expect numbers[2].abs() <= 1 }
 }
 
+test "base that's left in the machine is never best explained by blaming a flavor" (work: Work) {
+  var week = honest_week(example(), work)
+  drawn = week.recorded_grams("White base").to_int() else panic("it's small")
+  week.throw_away("White base", drawn * each(3, 10, 40) / 100)
+  sections = sections_for(week, usual)
+  expect sentences_of(sections[1]).all(sentence => sentence.story is :base_gone)
+}
+
 test "a substitution in a flavor or a base is the best explanation" (work: Work, portion: Portion) {
   (recipe, item, in_place_of) = each(
     ("Pistachio", "Almond paste", "Pistachio paste"),

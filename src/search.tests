@@ -13,7 +13,7 @@ fn explanations(gaps: Gaps) -> List<List<(Cause, Int)>> {
 
 test "the explanation that fits all the ingredients comes first" {
   found = explanations(Gaps { milk: 8100, sugar: 1950, pistachio_paste: 1010, salt: 20 })
-  expect found == [[(:unwritten(pistachio), 200)], [(:unwritten(base), 100)]]
+  expect found == [[(:unwritten(pistachio), 200)], [(:unwritten(base), 101)]]
 }
 
 test "nothing is proposed for ordinary gaps" {
