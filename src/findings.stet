@@ -466,10 +466,10 @@ fn Evidence.lost_spans(self, base: Size, remainder: [Int]) -> List<Span> {
   spans
 }
 
-// Returns the amounts of a lost base that are worth trying, starting with the one that fits best.
-fn Evidence.lost_sizes(self, base: Size, is_alone: Bool, remainder: [Int]) -> List<Batches> {
+// Returns the amount of a lost base that fits best, if any is supported.
+fn Evidence.lost_size(self, base: Size, is_alone: Bool, remainder: [Int]) -> Batches? {
   spans = @lost_spans(base, remainder)
-  if spans.is_empty() { return [] }
+  if spans.is_empty() { return none }
   var parts = List<Part>()
   for at, milligrams in @profiles[base].milligrams {
     if milligrams == 0 { continue }
@@ -478,7 +478,12 @@ fn Evidence.lost_sizes(self, base: Size, is_alone: Bool, remainder: [Int]) -> Li
 
   // Beside other findings it's fitted many times, so it doesn't look far for what rounding gains.
   reach = if is_alone { fit.full_reach } else { one_batch }
-  best = fit.best(parts, spans, reach) else panic("a span has an amount")
+  fit.best(parts, spans, reach)
+}
+
+// Returns the amounts of a lost base that are worth trying.
+fn Evidence.lost_sizes(self, base: Size, is_alone: Bool, remainder: [Int]) -> List<Batches> {
+  best = @lost_size(base, is_alone, remainder) else return []
 
   // The best fit may leave another finding too little to explain, where a usual size wouldn't.
   if is_alone { [best] } else { [best] + @sizes(:unwritten(base), remainder) }
@@ -513,4 +518,20 @@ pub fn Evidence.propose(self, cause: Cause, earlier: [Finding], remainder: [Int]
   sizes
     .filter(batches => @has_room(cause, batches, earlier) and @supports(cause, batches, remainder))
     .filter_map(batches => @finding(cause, batches))
+}
+
+// Returns a lost base in the amount that best fits `remainder`, which other findings have left.
+pub fn Evidence.fit_lost(self, base: Size, remainder: [Int]) -> Finding? {
+  claim if result is some(finding) {
+    finding.cause == :unwritten(base)
+      and @is_fair(finding.cause)
+      and if base < @profiles.size { @is_as_described(finding) } else { true }
+  }
+
+  batches = try @lost_size(base, false, remainder)
+  if @supports(:unwritten(base), batches, remainder) {
+    @finding(:unwritten(base), batches)
+  } else {
+    none
+  }
 }

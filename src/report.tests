@@ -245,6 +245,25 @@ test "base that's left in the machine is never best explained by blaming a flavo
   expect sentences_of(sections[1]).all(sentence => sentence.story is :base_gone)
 }
 
+test "a lost base's amount allows for the findings that are added after it" {
+  var week = open_week(example(), [0; model.max_bases])
+  for flavor in week.cookbook.flavors() {
+    week.make(flavor, :triple)
+    week.write_down(flavor, :triple)
+  }
+
+  // Hazelnut takes more base than either of these, and at first that passes for lost base.
+  for written in ["Lemon", "Ricotta"] {
+    week.make("Hazelnut", :whole)
+    week.write_down(written, :whole)
+  }
+
+  week.throw_away("White base", 194 * each(79, 179))
+  best = sections_for(week, usual)[1]
+  expect sentences_of(best).size == 3
+  for _, numbers in rows_of(best) { expect numbers[4].abs() <= 2 }
+}
+
 test "a substitution in a flavor or a base is the best explanation" (work: Work, portion: Portion) {
   (recipe, item, in_place_of) = each(
     ("Pistachio", "Almond paste", "Pistachio paste"),

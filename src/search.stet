@@ -80,18 +80,40 @@ spec fn is_proposal(evidence: Evidence, explanation: Explanation) -> Bool {
   explanation.findings.size > 0 and keeps_rules(evidence, explanation)
 }
 
+// Returns these findings with the amount of a lost base fitted again, to what the others leave.
+// Returns none if they leave none of it to find.
+fn refit(evidence: Evidence, findings: [Finding], lost: Cause) -> List<Finding>? {
+  others = findings.filter(finding => finding.cause != lost)
+  others + [try evidence.fit_lost(lost.recipe(), remainder(evidence, others))]
+}
+
+// Returns `earlier` and one more finding. A lost base among them took all the grams that it could,
+// so it's fitted again.
+fn add_finding(evidence: Evidence, earlier: [Finding], finding: Finding) -> List<Finding>? {
+  var findings = earlier + [finding]
+  for other in earlier {
+    if evidence.is_lost_base(other.cause) { findings = try refit(evidence, findings, other.cause) }
+  }
+
+  findings
+}
+
 // Returns the explanations that add one finding to `start`.
 fn extend(evidence: Evidence, start: Explanation, causes: [Cause]) -> List<Explanation> {
   proved require keeps_rules(evidence, start)
   proved require every cause in causes { evidence.is_possible(cause) }
   claim every explanation in result { is_proposal(evidence, explanation) }
 
-  left = remainder(evidence, start.findings)
+  // Any other kind of finding has first call on the grams that a lost base took.
+  firm = start.findings.filter(finding => not evidence.is_lost_base(finding.cause))
+  left_by_firm = remainder(evidence, firm)
+  left_by_all = remainder(evidence, start.findings)
   var longer = List<Explanation>()
   for cause in causes {
     if start.has_cause(cause) { continue }
+    left = if evidence.is_lost_base(cause) { left_by_all } else { left_by_firm }
     for finding in evidence.propose(cause, start.findings, left) {
-      findings = start.findings + [finding]
+      findings = add_finding(evidence, start.findings, finding) else continue
       longer.push(Explanation { cost: cost_of(evidence, findings), findings })
     }
   }
