@@ -523,9 +523,7 @@ pub fn Evidence.propose(self, cause: Cause, earlier: [Finding], remainder: [Int]
 // Returns a lost base in the amount that best fits `remainder`, which other findings have left.
 pub fn Evidence.fit_lost(self, base: Size, remainder: [Int]) -> Finding? {
   claim if result is some(finding) {
-    finding.cause == :unwritten(base)
-      and @is_fair(finding.cause)
-      and if base < @profiles.size { @is_as_described(finding) } else { true }
+    finding.cause == :unwritten(base) and @is_fair(finding.cause) and @is_as_described(finding)
   }
 
   batches = try @lost_size(base, false, remainder)

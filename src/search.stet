@@ -1,7 +1,7 @@
 // Tries the causes against all the ingredients together, and ranks those that fit.
 //
 // It's a beam search: each round adds one more finding to the best explanations of the last round.
-import ./findings { Cause, Evidence, Finding }
+import ./findings { Cause, Evidence, Finding, corrected }
 
 // A lower cost is better.
 pub data Explanation { findings: List<Finding>, cost: F64 }
@@ -68,8 +68,8 @@ fn Explanation.is_lean(self, evidence: Evidence) -> Bool {
 
 fn Explanation.has_cause(self, cause: Cause) -> Bool { @findings.any(own => own.cause == cause) }
 
-spec fn keeps_rules(evidence: Evidence, explanation: Explanation) -> Bool {
-  evidence.is_within_book(explanation.findings) and every finding in explanation.findings {
+spec fn keeps_rules(evidence: Evidence, findings: [Finding]) -> Bool {
+  evidence.is_within_book(findings) and every finding in findings {
     evidence.is_fair(finding.cause)
       and evidence.is_borne_out(finding.cause)
       and evidence.is_as_described(finding)
@@ -77,22 +77,36 @@ spec fn keeps_rules(evidence: Evidence, explanation: Explanation) -> Bool {
 }
 
 spec fn is_proposal(evidence: Evidence, explanation: Explanation) -> Bool {
-  explanation.findings.size > 0 and keeps_rules(evidence, explanation)
+  explanation.findings.size > 0 and keeps_rules(evidence, explanation.findings)
 }
 
 // Returns these findings with the amount of a lost base fitted again, to what the others leave.
 // Returns none if they leave none of it to find.
-fn refit(evidence: Evidence, findings: [Finding], lost: Cause) -> List<Finding>? {
-  others = findings.filter(finding => finding.cause != lost)
-  others + [try evidence.fit_lost(lost.recipe(), remainder(evidence, others))]
+fn refit(evidence: Evidence, findings: [Finding], base: Size) -> List<Finding>? {
+  proved require keeps_rules(evidence, findings) and base < evidence.profiles.size
+  claim if result is some(fitted) { fitted.size > 0 and keeps_rules(evidence, fitted) }
+
+  others = findings.filter(finding => finding.cause != :unwritten(base))
+  prove every recipe in 0..evidence.profiles.size {
+    corrected(others, recipe) == corrected(findings, recipe)
+  }
+
+  others + [try evidence.fit_lost(base, remainder(evidence, others))]
 }
 
 // Returns `earlier` and one more finding. A lost base among them took all the grams that it could,
 // so it's fitted again.
 fn add_finding(evidence: Evidence, earlier: [Finding], finding: Finding) -> List<Finding>? {
+  proved require keeps_rules(evidence, earlier + [finding])
+  claim if result is some(added) { added.size > 0 and keeps_rules(evidence, added) }
+
   var findings = earlier + [finding]
   for other in earlier {
-    if evidence.is_lost_base(other.cause) { findings = try refit(evidence, findings, other.cause) }
+    invariant findings.size > 0 and keeps_rules(evidence, findings)
+
+    if other.cause is :unwritten(base) and evidence.profiles[base].is_base {
+      findings = try refit(evidence, findings, base)
+    }
   }
 
   findings
@@ -100,7 +114,7 @@ fn add_finding(evidence: Evidence, earlier: [Finding], finding: Finding) -> List
 
 // Returns the explanations that add one finding to `start`.
 fn extend(evidence: Evidence, start: Explanation, causes: [Cause]) -> List<Explanation> {
-  proved require keeps_rules(evidence, start)
+  proved require keeps_rules(evidence, start.findings)
   proved require every cause in causes { evidence.is_possible(cause) }
   claim every explanation in result { is_proposal(evidence, explanation) }
 
