@@ -32,6 +32,15 @@ pub fn Tolerance.allowance(self, use: Use) -> Allowance {
   max(@grams, largest * @percent / 100)
 }
 
+// Writing off can't loosen the count: the allowance is the same as with those grams still in stock.
+pub proof fn waste_loosens_nothing(tolerance: Tolerance, logged: Use, in_stock: Use) {
+  require in_stock.written_off == 0 and in_stock.in_flavors == logged.in_flavors
+  require in_stock.counted + logged.written_off == logged.counted
+  require in_stock.gap() == logged.gap()
+
+  claim tolerance.allowance(logged) == tolerance.allowance(in_stock)
+}
+
 // Returns how many more grams of a base the book has than were made, or none if that's ordinary.
 // The book's lines for bases charge nothing, so no limit keeps their total within an Int.
 pub fn Tolerance.unmade(self, base: Base, flow: BaseFlow) -> i128? {

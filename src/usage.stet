@@ -55,8 +55,9 @@ fn charge_base(base: Base, charges: [Charge], refrigerator: Refrigerator) -> Cha
 // batch.
 spec fn is_balanced(base: Base, charged: Int, drawn: Int, refrigerator: Refrigerator) -> Bool {
   count = base.item.count
+  waste = base.item.write_offs.sum(write_off => write_off.grams)
   (before, after) = match refrigerator {
-    :counted => (count.opening + count.delivered, base.item.written_off() + count.closing)
+    :counted => (count.opening + count.delivered, waste + count.closing)
     :ignored => (0, 0)
   }
 
