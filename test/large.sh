@@ -1,6 +1,6 @@
 #!/bin/sh
 # Runs the built program on far more than a workshop has: 300 flavors, a chain of 30 bases, 330
-# ingredients and 100,000 lines of book.
+# ingredients and 100,000 lines each of book and of waste log.
 set -eu
 
 awk 'BEGIN {
@@ -40,11 +40,26 @@ count 0 0 > stock
 "$PROGRAM" recipes book stock > out
 grep -q 'The count agrees with the book' out
 
+# Every line has a reason of its own, and what's written off was delivered on top of the rest.
+awk 'BEGIN {
+  print "date,item,amount,reason"
+  for (i = 0; i < 100000; i++) print "day " i % 365 "," (i % 2 ? "Base 3" : "Paste 5") ",20,tub " i
+}' > waste
+sed -E '/^(Base 3|Paste 5),/s/,,/,1000 kg,/' stock > delivered
+"$PROGRAM" recipes book delivered --waste waste > out
+grep -q '^Base 3  *1,000,000  tub 1, tub 3, ' out
+grep -q 'The count agrees with the book' out
+
 count 3 0 > stock
 "$PROGRAM" recipes book stock > out
 grep -A1 'Best explanation' out | grep -q 'A. 3 batches of Flavor 7 made but not written down'
 
-# The slowest case is a count in which everything is out.
+# The slowest cases are counts in which everything is out. If all of it is short, any base may be
+# lost too.
 count 0 0.9 > stock
 "$PROGRAM" recipes book stock > out
 grep -q 'Still unexplained' out
+
+count 0 0 | awk -F, -v OFS=, 'BEGIN { srand(1) } NR > 1 { $2 = int($2 * (1.1 + rand())) } 1' > stock
+"$PROGRAM" recipes book stock > out
+grep -q 'gone, but not into any written flavor' out

@@ -23,6 +23,12 @@ example=$(dirname "$0")/../example
 expect_exit 0 "$PROGRAM" "$example/recipes.txt" "$example/book.csv" "$example/stock.csv"
 diff "$example/report.txt" out
 
+printf 'date,item,amount,reason\n2027-01-07,Cocoa,45,dusting\n' > waste.csv
+expect_exit 0 "$PROGRAM" "$example/recipes.txt" "$example/book.csv" "$example/stock.csv" \
+  --waste waste.csv --top 1
+expect_text out '45  dusting'
+expect_text out 'What remains is within tolerance.'
+
 expect_exit 1 "$PROGRAM" "$example/recipes.txt" "$example/stock.csv" "$example/book.csv"
 expect_text err 'stock.csv:1: the header has no column named date'
 
