@@ -1,6 +1,6 @@
 # Where the Pistachios Went
 
-`pistachios` compares a gelato workshop's batch book with its stock count. It expands the recipes through their bases and syrups, allowing for yield and for what's in the refrigerator. Then it looks for unwritten batches, wrong flavors, substituted ingredients and batches that were never made, and prints the best explanations with what each leaves unexplained.
+`pistachios` compares a gelato workshop's batch book with its stock count. It expands the recipes through their bases and syrups, allowing for yield and for what's in the refrigerator. Then it looks for unwritten batches, wrong flavors, substituted ingredients, batches that were never made and base that was lost, and prints the best explanations with what each leaves unexplained.
 
     stet build -o tmp/pistachios
     tmp/pistachios example/recipes.txt example/book.csv example/stock.csv
@@ -24,15 +24,20 @@ The report ([example/report.txt](example/report.txt)) lists the bases and each i
 
 Each row adds up to its last number. These are leads to ask about, since different mistakes can use the very same grams.
 
+Base is rarely lost by the whole batch, so that finding may be any number of hundredths of one:
+
+    A. 0.17 batches of White base (1,649 g) gone, but not into any written flavor
+
 | Option | Default | |
 |-|-|-|
-| `--tolerance PERCENT` | 2 | A gap within this share of an ingredient's use is ordinary. If there's more of it in the book's flavors, as when they're made from old base, it's a share of that. |
+| `--waste FILE` | | A waste log, of what was thrown away or used for something else. |
+| `--tolerance PERCENT` | 2 | A gap within this share of an ingredient's use, less its write-offs, is ordinary. If there's more of it in the book's flavors, as when they're made from old base, it's a share of that. |
 | `--precision GRAMS` | 10 | So is a gap within this many grams. |
 | `--top N` | 3 | How many explanations to print, at most. |
 
 It exits with 0 after any report, 1 for a mistake in a file, 2 for a wrong option or a file that can't be read, and 3 if the report couldn't be written.
 
-## The three files
+## The files
 They're UTF-8, and names match whatever their case. A weight is in whole grams (`500 g`) or in kilograms (`4.4 kg` or `4,4 kg`).
 
 **The recipes** say what goes into one batch. A `base` or a `syrup` also says how much comes out, and may use other bases. The two differ in one way: everything in a `syrup` that a flavor names counts among that flavor's own ingredients, so Mint isn't blamed if the leaves in its syrup plainly didn't move. Every weight needs its unit. Leave out what you don't count, such as water. A line that starts with `#` is a comment.
@@ -57,13 +62,29 @@ They're UTF-8, and names match whatever their case. A weight is in whole grams (
     Sugar,5 kg,,3 kg
     Pistachio paste,3500,,2500
 
-Both may be separated by semicolons, and may have other columns. In a file that's separated by commas, `Mon,Pistachio,1,5` could pass for one batch with the note "5". So a row there is refused if its cell in a column named `note`, `notes`, `comment` or `comments` holds only a number, with or without g or kg. "5 tubs" is fine.
+**The waste log** is optional. It's a CSV file of ingredients and bases that were thrown away, or went somewhere other than gelato. Amounts are as in the stock count, and `reason` may be left out. A flavor can't be written off, since finished gelato isn't counted.
+
+    date,item,amount,reason
+    2027-01-04,Pistachio paste,300,cannoli
+    2027-01-05,White base,6 kg,sour
+    2027-01-06,Pistachio paste,150 g,tasting
+
+An ingredient's write-offs are added to its recorded use. A base's go in the column Waste, and its ingredients are charged only if it was made between the two counts. The report lists them all:
+
+    Written off (grams)  Amount
+    Pistachio paste         450  cannoli, tasting
+    White base            6,000  sour
+
+**A write-off is taken on trust.** It's treated as if those grams were still in stock, so a false one hides a shortage of the same size. All that the report can notice is too much: it asks about an ingredient that's marked over, and a base whose main ingredients all are.
+
+The CSV files may be separated by semicolons, and may have other columns, and empty rows above the header. In a file that's separated by commas, `Mon,Pistachio,1,5` could pass for one batch with the note "5". So a row there is refused if its cell in a column named `note`, `notes`, `comment` or `comments` holds only a number, with or without g or kg. So is a row of the waste log whose `reason` does. "5 tubs" is fine.
 
 ## What it can't see
 - Two mistakes can cancel. If a gelato was written down as a sugary sorbet, sugar may be over for the week, and then a real unwritten batch isn't proposed.
+- An unwritten batch of a flavor that's nothing but base uses the same grams as lost base.
 - A little milk as a substitute can't be seen in a busy week, since a substitute has to be beyond its allowance. A wrong flavor may be proposed in its place.
 - A light flavoring in a `base` that several flavors share can't rule a batch out. One in a `syrup` that they name can.
-- A decimal comma is only caught in the four columns `note`, `notes`, `comment` and `comments`. Under the header `date,recipe,batches,who`, `Mon,Pistachio,1,5` is one batch.
+- A decimal comma is only caught in the four columns `note`, `notes`, `comment` and `comments`, and in the waste log's `reason`. Under the header `date,recipe,batches,who`, `Mon,Pistachio,1,5` is one batch.
 
 ## What's proved, and what's tested
 Proved, for any workshop that has been read in:
@@ -71,22 +92,25 @@ Proved, for any workshop that has been read in:
 - A finding's column is the mistake that it names: what those batches really took, less what recorded use has for them. One batch is worked out to the milligram, and the column to the nearest gram. Only a flavor can be written down wrongly, and a substitution moves the recipe's own weight of one ingredient to another.
 - An unwritten batch is proposed only if all of its main ingredients are short, by a gram or more. Those are each that's 5% or more of the batch with its bases expanded, the heaviest, and the heaviest that the recipe names itself.
 - A batch that was never made is proposed only if all of its main ingredients are over. A substitution is proposed only if one ingredient is over and the other short, both beyond their allowances.
-- No base is charged twice. What's charged for is what was drawn plus what's left, less what was already there or was delivered, to a billionth of a batch. An ingredient's recorded use is the sum of those charges and the flavors', to the nearest gram. A single batch is expanded in the same way, with an empty refrigerator.
+- No base is charged twice, even if it's thrown away. What's charged for is what was drawn, written off or left, less what was already there or was delivered, to a billionth of a batch. An ingredient's recorded use is the sum of those charges and the flavors', to the nearest gram, plus its lines in the waste log. For each base, Opening + Delivered + Made = Drawn + Waste + Closing. A single batch is expanded in the same way, with an empty refrigerator.
 - An explanation never corrects more batches of a flavor than the book has. Nor does it correct more batches of a base than the report shows as made, rounded up to a hundredth of a batch.
-- Nothing is proposed if every gap is within its allowance, which is `--tolerance` of the largest of counted use, recorded use and what's in the book's flavors with their bases expanded, or `--precision` if that's more. That third amount is worked out as recorded use is, but with an empty refrigerator.
+- Nothing is proposed if every gap is within its allowance, which is `--tolerance` of the largest of counted use less write-offs, recorded use less write-offs, and what's in the book's flavors with their bases expanded, or `--precision` if that's more. That third amount is worked out as recorded use is, but with an empty refrigerator and no waste.
+- Writing an ingredient off leaves its allowance as it would be with those grams still in stock.
 
 The proofs cover each step from that workshop to the numbers in the tables. They don't cover reading the files, the lines that pass each step's answer to the next, or the report's words and layout. They say what may be proposed, and not that anything will be, or that a run won't be refused as too large.
 
 Checked on every run: each base and ingredient is listed once, and each base is expanded after those that use it.
 
 Only tested:
-- Reading the files. That includes counting every line of the book, and stopping at one that can't be understood or whose note is only a number.
+- Reading the files. That includes counting every line of the book and the waste log, and stopping at one that can't be understood or whose note is only a number.
 - That the right explanation is found, and how they're ranked. The search isn't exhaustive, and can miss the best combination of several mistakes.
+- That lost base, alone, gets the amount that ranks best. Beside other findings its amount is fitted to what they leave, which may not be the best of all.
+- That a whole report's gaps and findings are the same as if what's written off were still in stock, and when the report asks whether too much was written off.
 - That the other findings leave at least half of a proposed batch to explain, and which gaps a wrong flavor needs.
 - That a flavor isn't blamed when a light ingredient of its own, such as its coffee or the mint in its syrup, plainly didn't move.
 - That a base with a substitute in it would still have been made, if the explanation's other findings were true.
-- How much of a base is said to have left the refrigerator unexplained.
+- How much of a base is said to have left the refrigerator unexplained, and that none of it was written off.
 - When the book's lines for a base are questioned, and that the report then never says that the count agrees with the book.
 - The printed report, and that each sentence names the recipe, ingredients and batches of its column.
 
-Many of those tests play whole weeks in a plain model of a workshop (src/model.tests), and read the printed report back. The weeks have the example's recipes or invented ones, fractions of a batch, deliveries, substitutions and the other mistakes.
+Many of those tests play whole weeks in a plain model of a workshop (src/model.tests), and read the printed report back. The weeks have the example's recipes or invented ones, fractions of a batch, deliveries, waste, substitutions and the other mistakes.

@@ -118,7 +118,7 @@ fn extend(evidence: Evidence, start: Explanation, causes: [Cause]) -> List<Expla
   proved require every cause in causes { evidence.is_possible(cause) }
   claim every explanation in result { is_proposal(evidence, explanation) }
 
-  // Any other kind of finding has first call on the grams that a lost base took.
+  // A finding of any other kind may take grams from a lost base, which is then fitted again.
   firm = start.findings.filter(finding => not evidence.is_lost_base(finding.cause))
   left_by_firm = remainder(evidence, firm)
   left_by_all = remainder(evidence, start.findings)
