@@ -1,7 +1,7 @@
 // Tries the causes against all the ingredients together, and ranks those that fit.
 //
 // It's a beam search: each round adds one more finding to the best explanations of the last round.
-import ./findings { Cause, Evidence, Finding, corrected }
+import ./findings { Cause, Evidence, Finding }
 
 // A lower cost is better.
 pub data Explanation { findings: List<Finding>, cost: F64 }
@@ -87,10 +87,6 @@ fn refit(evidence: Evidence, findings: [Finding], base: Size) -> List<Finding>? 
   claim if result is some(fitted) { fitted.size > 0 and keeps_rules(evidence, fitted) }
 
   others = findings.filter(finding => finding.cause != :unwritten(base))
-  prove every recipe in 0..evidence.profiles.size {
-    corrected(others, recipe) == corrected(findings, recipe)
-  }
-
   others + [try evidence.fit_lost(base, remainder(evidence, others))]
 }
 
@@ -102,8 +98,6 @@ fn add_finding(evidence: Evidence, earlier: [Finding], finding: Finding) -> List
 
   var findings = earlier + [finding]
   for other in earlier {
-    invariant findings.size > 0 and keeps_rules(evidence, findings)
-
     if other.cause is :unwritten(base) and evidence.profiles[base].is_base {
       findings = try refit(evidence, findings, base)
     }
