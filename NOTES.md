@@ -1,7 +1,7 @@
 # Notes
 
 ## Open questions
-- **Does lost base still have to show by half in each main ingredient?** It does, as any unwritten batch does. So the amount that ranks best is chosen among those that the other rules allow: with 3,600 g of milk and 100 g of sugar short, it's the base that takes 200 g of sugar. The alternative is to ask only that each is short.
+- **Should a garbled line stop the report if it's dated outside the period?** It does, by rule 6, though the period's lines alone would give a report. So `2026-08-14,Pistachio,two` has to be mended before a later week can be read. Only a name that has been dropped is let off. The alternative is to read nothing but the date of such a line.
 
 ## Rules that must always hold
 1. For every ingredient, recorded use, the proposed explanations and the remainder add up to the counted use, to the gram.
@@ -13,6 +13,7 @@
 7. A finding's column is what its sentence describes.
 8. The report never says that the count agrees with the book while it questions the book's lines for a base.
 9. Every gap, allowance and finding is exactly what it would be if the written-off grams were still in stock at the closing count.
+10. Below its first two lines, a period's report is exactly what it would be if the files held only that period's lines.
 
 ## Other rules
 - A main ingredient is one that's at least 5% of a batch's ingredients by weight, with the bases expanded. The heaviest always counts, and so does the heaviest that the recipe names itself. So 90 g of coffee isn't one if the recipe also names 200 g of cream.
@@ -25,7 +26,11 @@
 - If more base left the refrigerator than the book accounts for, its ingredients count as short. Their recorded use can then be below zero, and the report says why.
 - A base is reported as having left the refrigerator only if it did, nothing in the book needed it, and it wasn't written off. The syrup in a missing base is taken off the syrup's Drawn and Made, which may go below zero, but isn't reported missing itself.
 - An ingredient's allowance is `--tolerance` of the largest of three amounts, rounded down, or `--precision` if that's more. They are its counted use and its recorded use, each less its write-offs, and the grams of it in the book's flavors, to the nearest gram, whenever their bases were made or bought. A use below zero counts by its size.
-- Every line of the book and of the waste log is counted. Dates are only labels, in any form.
+- Without `--from` or `--to`, every line of the book and of the waste log is counted, and dates are only labels, in any form.
+- With either, only the lines that are dated within the period are counted, both ends included, in any order. Every line then needs a real day in the form 2027-01-04. Any other date, or a blank one, stops the report by rule 6, since that line might belong to the period.
+- A line outside the period is read like any other, but its recipe or item isn't looked up, and it adds to no total.
+- A period's report begins with how many lines it used, of how many there are. A row counts as one line even if its note runs over several, and headers and empty rows don't count.
+- `--from` and `--to` have to be real days in that same form, and `--from` can't be after `--to`. Otherwise the exit code is 2, and the complaint names the option.
 - The waste log may name any row of the stock count, even one that a flavor is named after, and may write off 0 g or more than there was. A `reason` is checked for a decimal comma only in the waste log, where the four columns for notes are checked too.
 - If the waste log has rows, a table after the ingredients' lists its items in order of first mention, spelled as in the other tables, with their totals and their distinct, nonblank reasons in order. Reasons that differ only in case are distinct.
 - Under that table, in its order, the report asks whether too much was written off of each ingredient that's marked over, and of each base that has main ingredients and all of them marked over. Explanations are still sought.
@@ -40,6 +45,7 @@
 - Explanations are ranked by their remainders, each measured in its ingredient's allowances, plus one for each finding. One that only adds to a better one, trims it or changes its amounts isn't printed.
 - An explanation has at most three findings. Each is a whole number of batches, a size that the book has for that recipe, or all of that recipe's recorded batches, unless it says that a base or a syrup is gone.
 - That finding may be any number of hundredths of a batch. Alone, it gets the amount that ranks best among those that these rules allow, the smaller on a tie. It gives its weight, the batches times the yield to the nearest gram, and is lettered after the other kinds.
+- Lost base has to show by half in each main ingredient, as any unwritten batch does. With 3,600 g of milk and 100 g of sugar short, it's at most the base that takes 200 g of sugar.
 - A finding has to account for a gap that's beyond its allowance. That may be in an ingredient that isn't a main one, if the finding moves it by more than its allowance.
 - A wrong flavor replaces the same number of batches. The main ingredients that tell the two flavors apart have to show it, where the difference is beyond their allowance.
 - No finding blames a flavor if one of its own ingredients plainly didn't move: the finding would change it by more than its allowance, less than half of that shows, and the remainder would be beyond the allowance. Its own are those that its recipe names, everything in a `syrup` that its recipe names, with that syrup's bases expanded, and those that go into no other flavor. A `base` doesn't count as a `syrup` does, and nor does a syrup inside it. For a wrong flavor, only those count that the other flavor has none of.
