@@ -3,10 +3,21 @@ import csv
 import unicode
 import ./amounts { Batches, Weight, is_bare_amount, parse_batches, parse_count }
 import ./input { NameKey, Source, is_line_break, key_of }
+import ./period { Dated }
 
 pub data Entry { date: Text, recipe: Text, batches: Batches, line: Int }
 pub data Count { name: Text, opening: Weight, delivered: Weight, closing: Weight }
-pub data WriteOff { item: Text, grams: Weight, reason: Text, line: Int }
+pub data WriteOff { date: Text, item: Text, grams: Weight, reason: Text, line: Int }
+
+pub Entry is Dated {
+  fn written_date(self) -> Str { @date }
+  fn line_number(self) -> Int { @line }
+}
+
+pub WriteOff is Dated {
+  fn written_date(self) -> Str { @date }
+  fn line_number(self) -> Int { @line }
+}
 
 // This is below zero if more is there at the close than the opening count and deliveries explain.
 pub fn Count.used(self) -> Int { @opening + @delivered - @closing }
@@ -152,9 +163,9 @@ pub fn parse_stock(text: Str) -> Map<NameKey, Count> {
 
 pub fn parse_waste(text: Str) -> List<WriteOff> {
   read_rows(text, :waste, ["date", "item", "amount"], own_note: "reason").map(row => {
-    [_, item, amount] = row.cells else panic("a row has a cell for each column")
+    [date, item, amount] = row.cells else panic("a row has a cell for each column")
     if item.is_empty() { fail Source.waste.mistake(row.line, "the item is blank") }
     grams = weight_in(amount, "amount", :waste, row.line)
-    WriteOff { item, grams, reason: row.note, line: row.line }
+    WriteOff { date, item, grams, reason: row.note, line: row.line }
   })
 }

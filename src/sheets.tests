@@ -211,11 +211,11 @@ fn waste_complaint(text: Str) -> Text {
 test "the waste log has weights as the stock count does, and may have reasons" {
   expect parse_waste(" Reason ,amount,who,item,date\n sour ,6 kg,Nino,Base,Mon\n,,,,\n,0,,Milk,")
     == [
-      WriteOff { item: "Base", grams: 6000, reason: "sour", line: 2 },
-      WriteOff { item: "Milk", grams: 0, reason: "", line: 4 },
+      WriteOff { date: "Mon", item: "Base", grams: 6000, reason: "sour", line: 2 },
+      WriteOff { date: "", item: "Milk", grams: 0, reason: "", line: 4 },
     ]
   expect parse_waste(";;\n  \nItem;Amount;Date\nBase;4,5 kg;Mon\n")
-    == [WriteOff { item: "Base", grams: 4500, reason: "", line: 4 }]
+    == [WriteOff { date: "Mon", item: "Base", grams: 4500, reason: "", line: 4 }]
 }
 
 test "a bad waste log is refused" {

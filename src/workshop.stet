@@ -2,6 +2,7 @@
 import graph
 import ./amounts { Weight, one_batch }
 import ./input { NameKey, Source, key_of }
+import ./period { Period }
 import ./recipes { Yield }
 import ./sheets { Count, Entry, WriteOff }
 
@@ -14,12 +15,19 @@ pub data Recipe { name: Text, parts: Map<NameKey, Weight>, entries: List<Entry> 
 // A syrup is a base too, and is expanded and charged like any other.
 pub data Base { recipe: Recipe, batch_yield: Yield, item: Item, is_syrup: Bool }
 
+// How many of a file's lines were used, and how many it has.
+pub data Tally { used: Size, total: Size }
+
+// What a period took from the book and the waste log.
+pub data Excerpt { period: Period, book: Tally, waste: Tally }
+
 // A base comes after all the bases that it goes into, so one pass can expand them.
 pub data Workshop {
   flavors: List<Recipe>,
   bases: List<Base>,
   ingredients: List<Item>,
   has_waste_log: Bool,
+  excerpt: Excerpt?,
 }
   where are_distinct(bases, ingredients),
     every used in 0..bases.size {
@@ -109,16 +117,30 @@ fn items_of(
   items
 }
 
+// With a period, the other lines are left out before any name is looked up.
 pub fn read(
   recipes_text: Str,
   book_text: Str,
   stock_text: Str,
   waste_text: Str? = none,
+  period: Period? = none,
 ) -> Workshop {
   cookbook = recipes.parse(recipes_text)
-  book = sheets.parse_book(book_text)
+  var book = sheets.parse_book(book_text)
   stock = sheets.parse_stock(stock_text)
-  waste = if waste_text is some(text) { sheets.parse_waste(text) } else { [] }
+  var waste = if waste_text is some(text) { sheets.parse_waste(text) } else { [] }
+
+  var excerpt: Excerpt? = none
+  if period is some(days) {
+    (book_lines, waste_lines) = (book.size, waste.size)
+    book = days.pick(book, :book)
+    waste = days.pick(waste, :waste)
+    excerpt = Excerpt {
+      period: days,
+      book: Tally { used: book.size, total: book_lines },
+      waste: Tally { used: waste.size, total: waste_lines },
+    }
+  }
 
   var entries = Map.of(cookbook.keys(), key => (key, List<Entry>()))
   for entry in book {
@@ -144,5 +166,5 @@ pub fn read(
   })
 
   ingredients = items.values().filter(item => not is_base(cookbook, item.key))
-  Workshop { flavors, bases, ingredients, has_waste_log: waste_text is not none }
+  Workshop { flavors, bases, ingredients, has_waste_log: waste_text is not none, excerpt }
 }

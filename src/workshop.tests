@@ -1,3 +1,5 @@
+import time { Date }
+
 const book_header = "date,recipe,batches\n"
 const stock_header = "item,opening,delivered,closing\n"
 
@@ -60,4 +62,46 @@ test "a workshop can't list a base twice, or as an ingredient too" {
   expect are_distinct(shop.bases, shop.ingredients)
   expect not are_distinct(shop.bases + shop.bases, shop.ingredients)
   expect not are_distinct(shop.bases, shop.ingredients + [shop.bases[0].item])
+}
+
+fn read_from_january(book: Str, waste: Str) -> Workshop {
+  read(
+    "flavor Plain\n1 g Milk",
+    book_header + book,
+    stock_header + "Milk,0,,0",
+    "date,item,amount,reason\n{waste}",
+    Period { from: Date.of(2027, 1, 1), to: none },
+  )
+}
+
+test "only a period's lines are used, and the others may have names that were dropped" {
+  shop = read_from_january(
+    "2026-08-14,Watermelon,3\n 2027-01-05 ,Plain,2\n,,\n\n2026-12-31,Plain,7",
+    "2027-01-05,Milk,30,\"sour,\nagain\"\n2026-08-14,Figs,1,\n2026-08-14,Plain,1,\n2027-01-01,Milk,5,",
+  )
+  expect shop.flavors[0].written() == 200 and shop.ingredients[0].written_off() == 35
+  expect shop.excerpt?.book == Tally { used: 1, total: 3 }
+  expect shop.excerpt?.waste == Tally { used: 2, total: 4 }
+}
+
+test "with a period, a line that can't be understood is still refused, by its real number" {
+  (entry, write_off) = each(
+    ("2027-01-05,Watermelon,3", "2027-01-05,Figs,1,"),
+    ("Mon,Plain,1", "Mon,Milk,1,"),
+    (",Plain,1", ",Milk,1,"),
+    ("2026-08-15,Plain,two", "2026-08-15,Milk,some,"),
+    ("2026-08-15,,1", "2026-08-15,,1,"),
+    ("2026-08-15,Plain,1,5", "2026-08-15,Milk,1,5 kg"),
+  )
+  expect read_from_january("2026-08-14,Plain,3\n\n{entry}", "") fails input.Mistake {
+    source: :book,
+    line: 4,
+    ..,
+  }
+
+  expect read_from_january("", "2026-08-14,Milk,3,\n\n{write_off}") fails input.Mistake {
+    source: :waste,
+    line: 4,
+    ..,
+  }
 }
