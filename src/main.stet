@@ -2,8 +2,10 @@
 import cli
 import io
 import system
+import time { Date }
 import ./findings
 import ./input { Mistake, Source }
+import ./period { Period, are_in_order }
 import ./report
 import ./search
 import ./tolerance { Percent, Precision, Tolerance }
@@ -16,10 +18,12 @@ data Options {
   book: cli.File,             // CSV with the columns date, recipe and batches
   stock: cli.File,            // CSV with the columns item, opening, delivered and closing
   waste: cli.File?,           // CSV with the columns date, item, amount and optionally reason
+  from: Date?,                // use only the book's and waste log's lines from this day on
+  to: Date?,                  // and only those up to this day, such as 2027-01-10
   tolerance: Percent = 2,     // a gap within this share of an ingredient's use is ordinary
   precision: Precision = 10,  // and so is a gap within this many grams
   top: Top = 3,               // print up to this many explanations
-}
+} where are_in_order(from, to), "--from is after --to"
 
 type Top = Int where it >= 1
 
@@ -28,6 +32,8 @@ Options is cli.Cli {
   book as "BOOK"
   stock as "STOCK"
   waste as "--waste FILE"
+  from as "--from DATE"
+  to as "--to DATE"
   tolerance as "--tolerance PERCENT"
   precision as "--precision GRAMS"
   top as "--top N"
@@ -42,12 +48,17 @@ fn Options.file_name(self, source: Source) -> Str {
   }
 }
 
+fn Options.period(self) -> Period? {
+  if @from is none and @to is none { none } else { Period { from: @from, to: @to } }
+}
+
 fn investigate(options: Options) -> Text {
   shop = workshop.read(
     io.read_text(options.recipes.path()),
     io.read_text(options.book.path()),
     io.read_text(options.stock.path()),
     options.waste.map(file => io.read_text(file.path())),
+    options.period(),
   )
   tolerance = Tolerance { percent: options.tolerance, grams: options.precision }
   compared = usage.compare(shop)

@@ -3,7 +3,13 @@ import time { Date }
 import ./input { Source }
 
 // Both ends are included. One of them may be left open.
-pub data Period { from: Date?, to: Date? } where from is not none or to is not none
+pub data Period { from: Date?, to: Date? }
+  where from is not none or to is not none, are_in_order(from, to)
+
+pub fn are_in_order(from: Date?, to: Date?) -> Bool {
+  (some(first), some(last)) = (from, to) else return true
+  first <= last
+}
 
 pub fn Period.has(self, day: Date) -> Bool {
   is_early = @from is some(first) and day < first

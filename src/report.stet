@@ -6,7 +6,7 @@ import ./findings { Evidence, Finding }
 import ./ledger
 import ./search { Explanation }
 import ./usage { Usage }
-import ./workshop { Item, Recipe, Workshop }
+import ./workshop { Excerpt, Item, Recipe, Tally, Workshop }
 
 // Names come from the files, so they may hold control characters.
 fn sentence(text: Str) -> Text { "{printf.replace_control_chars(text)}\n" }
@@ -23,6 +23,20 @@ fn format_table(header: List<Text>, rows: List<List<Text>>) -> Text {
 
 fn remark(gap: Int, allowance: Int) -> Text {
   if gap > allowance { "short" } else if gap < -allowance { "over" } else { "" }
+}
+
+fn tally_text(tally: Tally) -> Text { "{tally.used.with_commas()} of {tally.total.with_commas()}" }
+
+fn excerpt_section(excerpt: Excerpt, has_waste_log: Bool) -> Text {
+  days = match (excerpt.period.from, excerpt.period.to) {
+    (some(first), some(last)) => "from {first} to {last}"
+    (some(first), none) => "from {first}"
+    (none, some(last)) => "up to {last}"
+    (none, none) => panic("a period has at least one end")
+  }
+
+  waste = if has_waste_log { ", {tally_text(excerpt.waste)} in the waste log" } else { "" }
+  "Lines used {days}: {tally_text(excerpt.book)} in the book{waste}.\n"
 }
 
 fn bases_section(shop: Workshop, usage: Usage, evidence: Evidence) -> Text {
@@ -199,6 +213,7 @@ pub fn write(
   explanations: [Explanation],
 ) -> Text {
   var sections = List<Text>()
+  if shop.excerpt is some(excerpt) { sections.push(excerpt_section(excerpt, shop.has_waste_log)) }
   if not shop.bases.is_empty() { sections.push(bases_section(shop, usage, evidence)) }
   sections.push(ingredients_section(shop, evidence))
   wasted = wasted_items(shop, evidence)
