@@ -317,14 +317,24 @@ pub fn Week.needed_grams(self, base: Str) -> F64 {
   total
 }
 
-pub fn Week.book_csv(self) -> Text {
-  "date,recipe,batches\n" + @book.map(line => ",{line.recipe},{line.portion.written}\n").join("")
+pub const book_header = "date,recipe,batches\n"
+pub const waste_header = "date,item,amount\n"
+
+// Each row starts with a blank date.
+pub fn Week.book_rows(self) -> List<Text> {
+  @book.map(line => ",{line.recipe},{line.portion.written}\n")
 }
+
+pub fn Week.waste_rows(self) -> List<Text> {
+  @waste_log.map(((item, grams)) => ",{item},{grams}\n")
+}
+
+pub fn Week.book_csv(self) -> Text { book_header + @book_rows().join("") }
 
 // Returns none if nothing was written off.
 pub fn Week.waste_csv(self) -> Text? {
   if @waste_log.is_empty() { return none }
-  "date,item,amount\n" + @waste_log.map(((item, grams)) => ",{item},{grams}\n").join("")
+  waste_header + @waste_rows().join("")
 }
 
 pub fn Week.stock_csv(self) -> Text {

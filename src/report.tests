@@ -1,6 +1,9 @@
 // These tests play a week in the model's workshop, and read the report as it's printed.
+import random
+import time { Date }
 import ./amounts { Batches, Weight }
 import ./model { Cookbook, Flavors, Portion, StandIn, Week, example, invent, open_week }
+import ./period { Period }
 import ./reading { Sentence, doubted_in, marked_in, missing_in, rows_of, sentences_of, unmade_in }
 import ./tolerance { Tolerance }
 
@@ -130,6 +133,10 @@ fn check_waste(section: Str, ingredients: Str, week: Week) {
 
 fn report_for(week: Week, tolerance: Tolerance) -> Text {
   shop = workshop.read(week.cookbook.text, week.book_csv(), week.stock_csv(), week.waste_csv())
+  report_on(shop, tolerance)
+}
+
+fn report_on(shop: Workshop, tolerance: Tolerance) -> Text {
   compared = usage.compare(shop)
   evidence = findings.gather(shop, compared, tolerance)
   write(shop, compared, evidence, search.explain(evidence, 5))
@@ -678,4 +685,65 @@ test "any amounts that the files allow give a report, or are refused as too larg
   tolerance = Tolerance { percent: each(0, 2), grams: 1 }
   evidence = findings.gather(shop, compared, tolerance) catch usage.TooLarge(_) { return }
   expect write(shop, compared, evidence, search.explain(evidence, 3)).contains("Paste")
+}
+
+// The days of the week that's counted are 0 to 6, and the year turns during it.
+fn day(number: Int) -> Date {
+  Date { year: 2026, month: 12, day: 28 }.plus_days(number) else panic("it's near")
+}
+
+// A file that runs on, and the same file with only the counted week's lines.
+data Running { whole: Text, cut: Text }
+
+// `own` and `others` are the model's rows, which have no dates. They're dated in no order, the
+// others on `other_days`, and shuffled together.
+fn run_on(edit rng: random.Rng, own: [Text], others: [Text], other_days: [Int]) -> Running {
+  var rows = List<(Int, Str)>()
+  for row in own { rows.push((rng.between(0, 6), row)) }
+  for row in others { rows.push((other_days[rng.below(other_days.size)], row)) }
+  rng.shuffle(edit rows)
+
+  var whole = "", cut = ""
+  for (number, row) in rows {
+    whole.add("{day(number)}{row}")
+    if 0 <= number <= 6 { cut.add("{day(number)}{row}") }
+  }
+
+  Running { whole, cut }
+}
+
+test "a period's report is as if the files held only its lines, whatever else they hold" (
+  seed: u64,
+  work: Work,
+  slips: Slips,
+  other_work: Work,
+) {
+  (period, other_days, wording) = each(
+    (Period { from: day(0), to: day(6) }, [-365, -1, 7, 365], "from 2026-12-28 to 2027-01-03"),
+    (Period { from: day(0), to: none }, [-365, -30, -7, -1], "from 2026-12-28"),
+    (Period { from: none, to: day(6) }, [7, 14, 31, 365], "up to 2027-01-03"),
+  )
+  var week = honest_week(example(), work), rng = random.new(seed)
+  for slip in slips { commit(slip, edit week) }
+
+  // The other weeks have today's recipes, and ones that have been dropped.
+  others = [honest_week(example(), other_work), honest_week(invent(seed, :mixed), other_work)]
+  book = run_on(edit rng, week.book_rows(), others.flat_map(other => other.book_rows()), other_days)
+  waste =
+    run_on(edit rng, week.waste_rows(), others.flat_map(other => other.waste_rows()), other_days)
+
+  (recipes, stock) = (week.cookbook.text, week.stock_csv())
+  picked = workshop.read(
+    recipes,
+    model.book_header + book.whole,
+    stock,
+    model.waste_header + waste.whole,
+    period,
+  )
+  copied =
+    workshop.read(recipes, model.book_header + book.cut, stock, model.waste_header + waste.cut)
+  expect report_on(picked, usual)
+    == "Lines used {wording}: {week.book.size} of {book.whole.count("\n")} in the book, "
+      + "{week.waste_log.size} of {waste.whole.count("\n")} in the waste log.\n\n"
+      + report_on(copied, usual)
 }
