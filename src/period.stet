@@ -12,9 +12,24 @@ pub fn are_in_order(from: Date?, to: Date?) -> Bool {
 }
 
 pub fn Period.has(self, day: Date) -> Bool {
+  // By the calendar, the day is neither before the first nor after the last.
+  claim result == ((@from else day).day_number() <= day.day_number() <= (@to else day).day_number())
+
   is_early = @from is some(first) and day < first
   is_late = @to is some(last) and day > last
   not is_early and not is_late
+}
+
+// If one period starts on the day after another ends, no day is charged to both, and none is lost
+// between them.
+pub proof fn periods_meet(earlier: Period, later: Period, day: Date) {
+  require earlier.to is some(last)
+    and later.from is some(first)
+    and first.day_number() == last.day_number() + 1
+  claim not (earlier.has(day) and later.has(day))
+  claim if (earlier.from else day) <= day <= (later.to else day) {
+    earlier.has(day) or later.has(day)
+  }
 }
 
 // A line of the book or of the waste log.
@@ -26,6 +41,12 @@ pub trait Dated {
 // Returns the lines that are dated within the period, in the order of the file. A line whose date
 // can't be read might be one of them, so it's refused.
 pub fn Period.pick<T: Dated + Copy>(self, lines: [T], source: Source) -> List<T> {
+  // No line is left out for a date that can't be read, and nothing else is refused.
+  claim succeeds == lines.all(line => Date.parse(line.written_date()) is not none)
+  claim if succeeds {
+    result == lines.filter(line => Date.parse(line.written_date()) is some(day) and @has(day))
+  }
+
   var picked = List<T>()
   for line in lines {
     day = Date.parse(line.written_date()) else fail source.mistake(
