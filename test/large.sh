@@ -1,6 +1,6 @@
 #!/bin/sh
 # Runs the built program on far more than a workshop has: 300 flavors, a chain of 30 bases, 330
-# ingredients and 100,000 lines each of book and of waste log.
+# ingredients and 100,000 lines each of book and of waste log, or twice that with a period.
 set -eu
 
 awk 'BEGIN {
@@ -49,6 +49,21 @@ sed -E '/^(Base 3|Paste 5),/s/,,/,1000 kg,/' stock > delivered
 "$PROGRAM" recipes book delivered --waste waste > out
 grep -q '^Base 3  *1,000,000  tub 1, tub 3, ' out
 grep -q 'The count agrees with the book' out
+
+# Those same lines are dated in one week, and each is followed by one from another week.
+run_on() {
+  awk -F, -v OFS=, 'NR == 1 { print; next } {
+    $1 = "2027-01-0" (4 + NR % 6); print
+    $1 = (NR % 2 ? "2027-01-03" : "2027-01-11"); if (NR % 3 == 0) $2 = "Dropped " NR; print
+  }' "$1"
+}
+
+run_on book > running_book
+run_on waste > running_waste
+"$PROGRAM" recipes running_book delivered --waste running_waste \
+  --from 2027-01-04 --to 2027-01-10 > picked
+head -n 1 picked | grep -qF '99,666 of 199,332 in the book, 100,000 of 200,000 in the waste log.'
+tail -n +3 picked | cmp - out
 
 count 3 0 > stock
 "$PROGRAM" recipes book stock > out

@@ -29,6 +29,15 @@ expect_exit 0 "$PROGRAM" "$example/recipes.txt" "$example/book.csv" "$example/st
 expect_text out '45  dusting'
 expect_text out 'What remains is within tolerance.'
 
+# The example's week is picked out of a book that runs on.
+{ cat "$example/book.csv"; printf '2026-08-14,Watermelon,3\n2027-01-11,Pistachio,1\n'; } > book.csv
+expect_exit 0 "$PROGRAM" "$example/recipes.txt" book.csv "$example/stock.csv" \
+  --from 2027-01-04 --to 2027-01-10
+{
+  printf 'Lines used from 2027-01-04 to 2027-01-10: 13 of 15 in the book.\n\n'
+  cat "$example/report.txt"
+} | diff - out
+
 expect_exit 1 "$PROGRAM" "$example/recipes.txt" "$example/stock.csv" "$example/book.csv"
 expect_text err 'stock.csv:1: the header has no column named date'
 
