@@ -31,11 +31,26 @@ Base is rarely lost by the whole batch, so that finding may be any number of hun
 | Option | Default | |
 |-|-|-|
 | `--waste FILE` | | A waste log, of what was thrown away or used for something else. |
+| `--from DATE` | | Use only the lines of the book and the waste log that are dated on or after this day, such as 2027-01-04. |
+| `--to DATE` | | Use only those that are dated on or before this day. |
 | `--tolerance PERCENT` | 2 | A gap within this share of an ingredient's use, less its write-offs, is ordinary. If there's more of it in the book's flavors, as when they're made from old base, it's a share of that. |
 | `--precision GRAMS` | 10 | So is a gap within this many grams. |
 | `--top N` | 3 | How many explanations to print, at most. |
 
 It exits with 0 after any report, 1 for a mistake in a file, 2 for a wrong option or a file that can't be read, and 3 if the report couldn't be written.
+
+## Picking one week
+The book and the waste log can run on all year. Pick the week's lines with `--from` and `--to`, or with either alone:
+
+    tmp/pistachios recipes.txt book.csv stock.csv --waste waste.csv --from 2027-01-04 --to 2027-01-10
+
+**The period has to be the one between the two counts.** The stock count has no dates, so the program can't check that, and a day too many or too few shows up as a gap. Both ends are included: if you count on Sunday night, the next period starts on Monday.
+
+The report begins by saying how many lines it used. The rest is as if the files held only those lines.
+
+    Lines used from 2027-01-04 to 2027-01-10: 31 of 1,204 in the book, 2 of 57 in the waste log.
+
+Lines may be in any order, and those outside the period may name a recipe or an item that has since been dropped. But with either option, every line needs a date in the form 2027-01-04, and a line that can't be understood stops the report, whatever its date. Without them, every line is used and dates may be in any form.
 
 ## The files
 They're UTF-8, and names match whatever their case. A weight is in whole grams (`500 g`) or in kilograms (`4.4 kg` or `4,4 kg`).
@@ -49,7 +64,7 @@ They're UTF-8, and names match whatever their case. A weight is in whole grams (
       4500 g White base
       500 g Pistachio paste
 
-**The batch book** is a CSV file of what was made between the two counts. Batches may be fractions, such as 0.5. Lines for bases are optional, and charge nothing. The report questions them if they come to more than the flavors and the refrigerator account for, by over half a batch and over `--tolerance`.
+**The batch book** is a CSV file of what was made between the two counts, or over a longer time if you pick a period. Batches may be fractions, such as 0.5. Lines for bases are optional, and charge nothing. The report questions them if they come to more than the flavors and the refrigerator account for, by over half a batch and over `--tolerance`.
 
     date,recipe,batches
     2027-01-04,Pistachio,2
@@ -99,10 +114,15 @@ Proved, for any workshop that has been read in:
 
 The proofs cover each step from that workshop to the numbers in the tables. They don't cover reading the files, the lines that pass each step's answer to the next, or the report's words and layout. They say what may be proposed, and not that anything will be, or that a run won't be refused as too large.
 
+Proved, for any lines that have been read from the book or the waste log:
+- A period picks just the lines that are dated within it, both ends included, and keeps their order. It refuses them if any date isn't a real day in the form 2027-01-04, and only then.
+- If one period starts on the day after another ends, no day is in both, and none is lost between them.
+
 Checked on every run: each base and ingredient is listed once, and each base is expanded after those that use it.
 
 Only tested:
-- Reading the files. That includes counting every line of the book and the waste log, and stopping at one that can't be understood or whose note is only a number.
+- Reading the files. That includes reading every line of the book and the waste log, and stopping at one that can't be understood or whose note is only a number.
+- That a period's report is the same as if the files held only its lines, the counts in its first line, and that `--from` and `--to` are refused if they're wrong.
 - That the right explanation is found, and how they're ranked. The search isn't exhaustive, and can miss the best combination of several mistakes.
 - That lost base, alone, gets the amount that ranks best. Beside other findings its amount is fitted to what they leave, which may not be the best of all.
 - That a whole report's gaps and findings are the same as if what's written off were still in stock, and when the report asks whether too much was written off.
