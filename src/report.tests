@@ -712,6 +712,10 @@ fn run_on(edit rng: random.Rng, own: [Text], others: [Text], other_days: [Int]) 
   Running { whole, cut }
 }
 
+fn tally(used: Size, file: Running) -> Text {
+  "{used.with_commas()} of {file.whole.count("\n").with_commas()}"
+}
+
 test "a period's report is as if the files held only its lines, whatever else they hold" (
   seed: u64,
   work: Work,
@@ -743,7 +747,7 @@ test "a period's report is as if the files held only its lines, whatever else th
   copied =
     workshop.read(recipes, model.book_header + book.cut, stock, model.waste_header + waste.cut)
   expect report_on(picked, usual)
-    == "Lines used {wording}: {week.book.size} of {book.whole.count("\n")} in the book, "
-      + "{week.waste_log.size} of {waste.whole.count("\n")} in the waste log.\n\n"
+    == "Lines used {wording}: {tally(week.book.size, book)} in the book, "
+      + "{tally(week.waste_log.size, waste)} in the waste log.\n\n"
       + report_on(copied, usual)
 }
