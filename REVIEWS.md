@@ -5,14 +5,14 @@
 
 ### What I tried
 All of it was run through the built program.
-- 15,000 generated weeks, with the example's recipes or invented ones, waste, old and bought base, and up to three mistakes. A separate model in exact fractions checked recorded use, the marks, each column and row, the ranking, and rules 2 and 9. None broke a rule. With exact counts, the only single mistakes that it explained worse than the truth were substitutions (see 7).
+- 15,000 generated weeks, with the example's recipes or invented ones, waste, old and bought base, and up to three mistakes. A separate model in exact fractions checked recorded use, the marks, each column and row, the ranking, and rules 2 and 9. None broke a rule. With exact counts and one mistake, the best explanation fitted about as well as the truth or better, except for substitutions with an ingredient within its allowance (see 7).
 - 1,000 periods, over the new year and a leap day, against their lines copied out. The reports and the counts of lines were all the same. Also 21 odd dates, in the book and as an option.
 - Repeated columns, headers and lines, ditto marks, notes over several lines, each separator and line end, accents, other encodings, empty and cut files, a link, a pipe and a full disk.
 - 4,000 workshops with amounts at the limits, and 4,000 damaged files. None panicked.
 - Size: a week of 40 flavors takes at most 0.3 s. The slowest input was 120 flavors and 30,000 lines in 351 batch sizes, at 13 s.
 
 ### For the owner to decide
-The ones that could hurt most come first. In 1 to 6, nothing warns of the cause.
+The ones that could hurt most come first.
 
 1. **Should "The count agrees" be printed when base is missing?** With `Syrup,2 kg,,0` (3 kg of sugar yields 5 kg), no flavor that draws it, and 60 kg of sugar used elsewhere, the report says "2,000 g more Syrup left the refrigerator than the book explains". It then ends "The count agrees with the book, within tolerance", since the syrup's 1,200 g of sugar is within the allowance. Someone who reads only the last line misses that all of the syrup is gone.
 2. **Should a repeated option be refused?** `--waste kitchen.csv --waste counter.csv` reads only the second log. The 500 g of pistachio paste that the first wrote off was reported as short.
