@@ -102,35 +102,37 @@ The CSV files may be separated by semicolons, and may have other columns, and em
 - A decimal comma is only caught in the four columns `note`, `notes`, `comment` and `comments`, and in the waste log's `reason`. Under the header `date,recipe,batches,who`, `Mon,Pistachio,1,5` is one batch.
 
 ## What's proved, and what's tested
-Proved, for any workshop that has been read in:
+A *finding* is one lettered line of an explanation, and its *column* is the grams under that letter. An ingredient's *allowance* is the largest gap that counts as ordinary. A batch's *main ingredients* are each that's 5% or more of it with its bases expanded, the heaviest, and the heaviest that its recipe names itself.
+
+Proved, once the files have been read:
 - For every ingredient, recorded use, the findings and the remainder add up to the counted use, to the gram.
-- A finding's column is the mistake that it names: what those batches really took, less what recorded use has for them. One batch is worked out to the milligram, and the column to the nearest gram. Only a flavor can be written down wrongly, and a substitution moves the recipe's own weight of one ingredient to another.
-- An unwritten batch is proposed only if all of its main ingredients are short, by a gram or more. Those are each that's 5% or more of the batch with its bases expanded, the heaviest, and the heaviest that the recipe names itself.
-- A batch that was never made is proposed only if all of its main ingredients are over. A substitution is proposed only if one ingredient is over and the other short, both beyond their allowances.
-- No base is charged twice, even if it's thrown away. What's charged for is what was drawn, written off or left, less what was already there or was delivered, to a billionth of a batch. An ingredient's recorded use is the sum of those charges and the flavors', to the nearest gram, plus its lines in the waste log. For each base, Opening + Delivered + Made = Drawn + Waste + Closing. A single batch is expanded in the same way, with an empty refrigerator.
+- An ingredient's recorded use is what the book's flavors take directly, plus what went into the bases that were made, plus its write-offs, to the nearest gram.
+- No base is charged twice, even if it's thrown away. Only what was made between the two counts is charged. That's worked out so that Opening + Delivered + Made = Drawn + Waste + Closing.
+- A finding's column is what its mistake would do to the count: what those batches would take by their recipes, less what's recorded for them. One batch is worked out to the milligram, and the column to the nearest gram. Only a flavor can be written down wrongly, and a substitution moves the recipe's own weight of one ingredient to another.
+- An unwritten batch or lost base is proposed only if all of its main ingredients are short, and a batch that was never made only if they're all over. One gram is enough for that, so the table may not mark them all as short or over.
+- A substitution is proposed only if one ingredient is over and the other short, both beyond their allowances.
 - An explanation never corrects more batches of a flavor than the book has. Nor does it correct more batches of a base than the report shows as made, rounded up to a hundredth of a batch.
-- Nothing is proposed if every gap is within its allowance, which is `--tolerance` of the largest of counted use less write-offs, recorded use less write-offs, and what's in the book's flavors with their bases expanded, or `--precision` if that's more. That third amount is worked out as recorded use is, but with an empty refrigerator and no waste.
+- Nothing is proposed if every gap is within its allowance.
+- An allowance is `--tolerance` of the largest of three amounts, or `--precision` if that's more. They are counted use less write-offs, recorded use less write-offs, and what the book's flavors would take if all of their bases were made from scratch.
 - Writing an ingredient off leaves its allowance as it would be with those grams still in stock.
-
-The proofs cover each step from that workshop to the numbers in the tables. They don't cover reading the files, the lines that pass each step's answer to the next, or the report's words and layout. They say what may be proposed, and not that anything will be, or that a run won't be refused as too large.
-
-Proved, for any lines that have been read from the book or the waste log:
-- A period picks just the lines that are dated within it, both ends included, and keeps their order. It refuses them if any date isn't a real day in the form 2027-01-04, and only then.
+- A period picks just the lines that are dated within it, both ends included, and keeps their order. If any line's date isn't a real day in the form 2027-01-04, the lines are refused.
 - If one period starts on the day after another ends, no day is in both, and none is lost between them.
+
+Each step is proved by itself. The proofs don't cover reading the files and options, handing one step's answer to the next, or writing the report. They say what may be proposed, and not that anything will be, or that a run won't be refused as too large.
 
 Checked on every run: each base and ingredient is listed once, and each base is expanded after those that use it.
 
 Only tested:
-- Reading the files. That includes reading every line of the book and the waste log, and stopping at one that can't be understood or whose note is only a number.
+- Reading the files. That includes reading every line of the book and the waste log, matching it to its recipe or item, and stopping at one that can't be understood or whose note is only a number, even outside the period.
 - That a period's report is the same as if the files held only its lines, the counts in its first line, and that `--from` and `--to` are refused if they're wrong.
 - That the right explanation is found, and how they're ranked. The search isn't exhaustive, and can miss the best combination of several mistakes.
 - That lost base, alone, gets the amount that ranks best. Beside other findings its amount is fitted to what they leave, which may not be the best of all.
-- That a whole report's gaps and findings are the same as if what's written off were still in stock, and when the report asks whether too much was written off.
+- That a whole report's gaps, allowances and findings are the same as if the ingredients and bases that were written off were still in stock, and when the report asks whether too much was written off.
 - That the other findings leave at least half of a proposed batch to explain, and which gaps a wrong flavor needs.
 - That a flavor isn't blamed when a light ingredient of its own, such as its coffee or the mint in its syrup, plainly didn't move.
 - That a base with a substitute in it would still have been made, if the explanation's other findings were true.
 - How much of a base is said to have left the refrigerator unexplained, and that none of it was written off.
 - When the book's lines for a base are questioned, and that the report then never says that the count agrees with the book.
-- The printed report, and that each sentence names the recipe, ingredients and batches of its column.
+- The printed report. That includes the marks `short` and `over`, the verdicts "The count agrees with the book" and "What remains is within tolerance", and that each finding's sentence describes its column.
 
 Many of those tests play whole weeks in a plain model of a workshop (src/model.tests), and read the printed report back. The weeks have the example's recipes or invented ones, fractions of a batch, deliveries, waste, substitutions and the other mistakes.
