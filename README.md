@@ -123,7 +123,7 @@ Each step is proved by itself. The proofs don't cover reading the files and opti
 Checked on every run: each base and ingredient is listed once, and each base is expanded after those that use it.
 
 Only tested:
-- Reading the files. That includes reading every line of the book and the waste log, matching it to its recipe or item, and stopping at one that can't be understood or whose note is only a number, even outside the period.
+- Reading the files. That includes reading every line of the book and the waste log, and matching those that are used to their recipes or items. It also includes stopping at a line that can't be understood or whose note is only a number, whatever its date.
 - That a period's report is the same as if the files held only its lines, the counts in its first line, and that `--from` and `--to` are refused if they're wrong.
 - That the right explanation is found, and how they're ranked. The search isn't exhaustive, and can miss the best combination of several mistakes.
 - That lost base, alone, gets the amount that ranks best. Beside other findings its amount is fitted to what they leave, which may not be the best of all.
