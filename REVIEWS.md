@@ -28,3 +28,77 @@ The ones that could hurt most come first.
 8. **Should a syrup's light flavoring rule out losing that syrup?** It only rules out a flavor. With 3 kg of sugar short and no mint missing, the best explanation is "1 batch of Mint syrup (5,000 g) gone", which leaves the mint 100 g over. Likewise, a flavor is blamed though none of the vanilla in its shared base is missing, as README.md says.
 9. **Should an old line stop this week's report?** This is the open question in NOTES.md. The ticket says that lines outside the period "play no part", but with `--from 2027-01-04`, a line from 2026 with `two` or `0` batches, or with the note `12`, exits with 1. The complaint gives the line, so it's easily mended.
 10. **Should an empty row be skipped below the header, as it is above?** A line of spaces, or of too few or too many commas, is refused there: "a row has a different number of cells than the header".
+
+## 2027-01-07, at c5f773e
+**Two bugs, both in reading the CSV files.** This review looked where the one above didn't.
+
+### Bugs
+Both use these recipes and this stock count. The count is exact for two batches of Pistachio and one of Hazelnut.
+
+    base White base yields 10 kg
+      8 kg Milk
+      2 kg Sugar
+    flavor Pistachio
+      4500 g White base
+      500 g Pistachio paste
+    flavor Hazelnut
+      4500 g White base
+      500 g Hazelnut paste
+
+    item,opening,delivered,closing
+    White base,0,,0
+    Milk,10800,,0
+    Sugar,2700,,0
+    Pistachio paste,1000,,0
+    Hazelnut paste,500,,0
+
+**1. Ditto marks still lose a line without a word, if the first of the two lines leaves off its empty last cell.** The book is:
+
+    date,recipe,batches,notes
+    2027-01-04,Pistachio,1,
+    ",Pistachio,1
+    ",Hazelnut,1,rushed
+
+- Right answer: exit with 1 and complain of line 3. NOTES.md says that ditto marks are refused, and its rule 6 that a line is never skipped. The program does refuse that line if it ends in a comma, or if it has a date in place of the ditto mark.
+- What it did: exited with 0, left line 3 out, and marked 500 g of Pistachio paste short. Its best explanation was "1 batch of Pistachio made but not written down", with nothing left over. That batch is in the book.
+
+It's the same in the waste log. With 1450 of Pistachio paste and 11800 of Milk in the stock count, this log loses its third line, and 300 g of paste is reported short:
+
+    date,item,amount,reason
+    2027-01-04,Pistachio paste,150,tasting
+    ",Pistachio paste,300
+    ",Milk,1 kg,sour
+
+In a later column it's the second line that's lost, and a period doesn't catch it. With `--from 2027-01-04`, these four lines gave "1 of 3 in the book" and "2 batches of Pistachio made but not written down":
+
+    date,recipe,batches,who,notes
+    2027-01-02,Hazelnut,1,Rosa,
+    2027-01-03,Hazelnut,1,"
+    2027-01-04,Pistachio,2,",rushed
+    2027-01-04,Hazelnut,1,Nino,
+
+**2. A good file is refused for a heading that runs over two lines.** A spreadsheet saves this when a heading has a line break in it:
+
+    date,recipe,batches,"made
+    by",shift,notes
+    2027-01-04,Pistachio,2,Anna,am,
+    2027-01-04,Hazelnut,1,Anna,am,
+
+- Right answer: "The count agrees with the book", as it says if the column `shift` is taken out. README.md allows other columns, and neither line of the header has as many separators as a row, which is the limit in NOTES.md. A test's title says that "a heading may run over several lines too".
+- What it did: exited with 1, and said of line 1 "a quotation mark joins this line to the next; write out any ditto marks". There are none to write out. A stock count with such a heading and three more columns after it was refused too.
+
+### What I tried
+All of it was run through the built program.
+- 1,728 books with ditto marks and short or long rows, under each separator. 24 of them lost a line, all as in bug 1.
+- 4,500 generated weeks of 6 or 36 flavors, with up to three mistakes, batches in any hundredths, or noisy counts. Shuffling the book and the stock count and raising `--top` never changed the best explanation. Each single mistake was explained to within tolerance, even with 1% of noise. Counts that were 1% to 3% short of everything nearly always got lost base, but never got a flavor blamed.
+- Odd weights and option values, control characters in reasons, unnamed columns, and a file name that isn't UTF-8. Nothing panicked.
+- Up to 66 flavors and 8,000 lines with `--tolerance 0 --precision 1 --top 1000`, which took under 2 s.
+
+### For the owner to decide
+The ten questions above are still open, so these go on from there.
+
+11. **Should the report say when explanations tie?** Four flavors each name 500 g of cream, and one batch had milk in its place. All four fit to the gram. The first in the recipes is called "Best explanation", with its date, and the fourth isn't printed. Whoever worked that day gets asked first, for no reason.
+12. **Should a column of units be refused?** Under `date,item,amount,unit`, the cells `Milk,2,kg` write off 2 g, and the milk is reported 1,998 g short. README.md does say that a bare number is in grams. Likewise `1,200 kg` is read as 1.2 kg, though the report uses that comma for thousands.
+13. **Should a wrong flavor have to show in a main ingredient that both flavors have?** Hazelnut has 1,000 g of hazelnut paste, and Bacio has 600 g of it and 400 g of cocoa. With 400 g of cocoa gone, no Bacio in the book and the paste exact, the best explanation is "1 batch of Bacio written down as Hazelnut". It ends "Still unexplained: Hazelnut paste 400 g short", though none is missing. The code and a test leave shared ingredients out on purpose, but NOTES.md says only that "the main ingredients that tell the two flavors apart have to show it".
+14. **Should an item that no recipe uses be a substitute?** With 2 kg of cones used and 500 g of paste over, the best explanation is "1 batch of Pistachio made with Cones in place of Pistachio paste".
+15. **Should lost base be able to hide a batch that was never made?** With the example's recipes, the book has `Pistachio,2`, only one was made, and a quarter of a batch of White base is lost. The report finds only "0.02 batches of White base (388 g) gone", and leaves the paste 500 g over. That follows from the rules, and README.md warns that mistakes can cancel. But of 500 exact weeks with two mistakes, 81 weren't explained to within tolerance, and 58 of those had this pair of kinds.
