@@ -1036,3 +1036,39 @@ test "a date that isn't a real day, or a period that runs backward, exits with 2
     expect backward.stderr.contains("--from is after --to")
   })
 }
+
+// Replaces the example with those two flavors, and a count that's exact for two batches of
+// Pistachio and one of Hazelnut, plus this much more milk and paste. `book` includes its header.
+fn write_three_batches(book: Str, milk: Int = 0, paste: Int = 0) {
+  write_running_book(
+    "",
+    "White base,0,,0\nMilk,{10_800 + milk},,0\nSugar,2700,,0\nPistachio paste,{1000 + paste},,0\n"
+      + "Hazelnut paste,500,,0\n",
+  )
+  write_file("book", book)
+}
+
+const three_batches = "date,recipe,batches\n2027-01-04,Pistachio,2\n2027-01-04,Hazelnut,1\n"
+
+test "ditto marks are refused on a line that leaves off its empty last cell" with scenarios {
+  with_example(() => {
+    write_three_batches(
+      "date,recipe,batches,notes\n2027-01-04,Pistachio,1,\n\",Pistachio,1\n\",Hazelnut,1,rushed\n"
+    )
+    expect_refusal("book:3", "ditto marks")
+
+    write_three_batches(
+      "date,recipe,batches,shift,notes\n2027-01-02,Hazelnut,1,early,\n2027-01-03,Hazelnut,1,\"\n"
+        + "2027-01-04,Pistachio,2,\",rushed\n2027-01-04,Hazelnut,1,late,\n"
+    )
+    expect_refusal("book:3", "ditto marks", "--from 2027-01-04")
+
+    write_three_batches(three_batches, milk: 1000, paste: 450)
+    write_file(
+      "waste",
+      "date,item,amount,reason\n2027-01-04,Pistachio paste,150,tasting\n\",Pistachio paste,300\n"
+        + "\",Milk,1 kg,sour\n",
+    )
+    expect_refusal("waste:3", "ditto marks", "--waste waste")
+  })
+}
