@@ -150,6 +150,71 @@ test "whatever is typed in the other columns, every line is counted or the book 
   expect entries.size == 2
 }
 
+table Sheet | header: Str                      | row: Str {
+  book      | "date,recipe,batches"            | "Mon,NAME,1"
+  stock     | "item,opening,delivered,closing" | "NAME,900,,200"
+  waste     | "date,item,amount"               | "Mon,NAME,1.5 kg"
+}
+
+// Returns how many rows are read from these lines, once their commas are changed to `separator`.
+fn Sheet.count_rows(self, lines: [Text], separator: Str) -> Size {
+  text = lines.join("\n").replace(",", separator)
+  match self {
+    :book => parse_book(text).size
+    :stock => parse_stock(text).size
+    :waste => parse_waste(text).size
+  }
+}
+
+// Returns each way to type `mark` in one cell of a line, and to leave off any cells after it.
+fn marked_lines(line: Str, mark: Str, may_mark: fn(Str) -> Bool) -> List<Text> {
+  cells = line.split(',').map(cell => Text(cell))
+  var lines = List<Text>()
+  for at, cell in cells {
+    if not may_mark(cell) { continue }
+    for width in at + 1..=cells.size {
+      lines.push((cells[..at] + [Text(mark)] + cells[at + 1..width]).join(","))
+    }
+  }
+
+  lines
+}
+
+test "two ditto marks are refused at the first, in any columns and however short their lines are" {
+  sheet = each(Sheet.all)
+  separator = each(",", ";", "\t")
+  others = each(0..=2)
+  header = sheet.header + ["", ",who", ",who,why"][others]
+  row = sheet.row + ",x".repeat(others)
+  (opening, closing, end) = each(("\"", "\"", "\n"), ("\" ", " \"", "\r\n"))
+  between = each("", "{row}\n")
+  for first in marked_lines(row, opening, _ => true) {
+    for last in marked_lines(row, closing, _ => true) {
+      lines = [header, row, "{first}{end}{between}{last}"]
+      expect sheet.count_rows(lines, separator) fails input.Mistake { line: 3, .. }
+    }
+  }
+}
+
+test "stray quotation marks lose no line, even if lines leave off cells that aren't needed" {
+  sheet = each(Sheet.all)
+  separator = each(",", ";")
+  (header, row) = each(
+    ("{sheet.header},who,why,how", "{sheet.row},x,x,x"),
+    ("who,why,{sheet.header},how", "x,x,{sheet.row},x"),
+  )
+  opening = each(Scribble.ditto, Scribble.opens)
+  closing = each(Scribble.ditto, Scribble.closes)
+  for first in marked_lines(row, opening.typed, cell => cell == "x") {
+    for last in marked_lines(row, closing.typed, cell => cell == "x") {
+      if not first.contains(sheet.row) or not last.contains(sheet.row) { continue }
+      lines = [header, first, last.replace("NAME", "Other")]
+      count = sheet.count_rows(lines, separator) catch _ { continue }
+      expect count == 2
+    }
+  }
+}
+
 test "a note may run over several lines, or have many commas" {
   note = each("soft, wet, pale, flat\nso refrozen", "a, b, c, d, e")
   expect parse_book("date,recipe,batches,note\nMon,Lemon,1,\"{note}\"\nTue,Lemon,2,").size == 2
