@@ -94,6 +94,8 @@ An ingredient's write-offs are added to its recorded use. A base's go in the col
 
 The CSV files may be separated by semicolons, and may have other columns, and empty rows above the header. In a file that's separated by commas, `Mon,Pistachio,1,5` could pass for one batch with the note "5". So a row there is refused if its cell in a column named `note`, `notes`, `comment` or `comments` holds only a number, with or without g or kg. So is a row of the waste log whose `reason` does. "5 tubs" is fine.
 
+**Write out ditto marks (").** CSV reads two of them as the ends of one cell, just as it does a note over several lines. The rule is that a cell over several lines is refused if it both begins and ends with a separator or a line break, apart from spaces. Other stray quotation marks get the same complaint if there seems to be a row between them.
+
 ## What it can't see
 - Two mistakes can cancel. If a gelato was written down as a sugary sorbet, sugar may be over for the week, and then a real unwritten batch isn't proposed.
 - An unwritten batch of a flavor that's nothing but base uses the same grams as lost base.

@@ -24,12 +24,46 @@ pub fn Count.used(self) -> Int { @opening + @delivered - @closing }
 
 data Row { line: Int, cells: List<Text>, note: Text }
 
+// Returns the lines of a text, each split at every separator as if nothing were quoted.
+fn split_lines(text: Str, separator: csv.Separator) -> List<List<Text>> {
+  text.char_list().split_where(c => is_line_break(c)).map(chars => {
+    var line = ""
+    for c in chars { line.push_char(c) }
+    line.split(separator).map(piece => Text(unicode.trim(piece)))
+  })
+}
+
+// Whether each of the quotation marks around these lines has a cell to itself.
+fn is_between_ditto_marks(lines: [List<Text>]) -> Bool {
+  lines.first()?.first() == "" and lines.last()?.last() == ""
+}
+
+// Whether these lines, which start in `column`, have a number where a row has its amount.
+fn hides_amount(lines: [List<Text>], column: Size, amount_column: Size?) -> Bool {
+  amount_at = amount_column else return false
+  column != amount_at and any at, line in lines {
+    start = if at == 0 { column } else { 0 }
+    line.get(amount_at - start) is some(piece) and is_bare_amount(piece)
+  }
+}
+
 // Two stray quotation marks, such as ditto marks, read as one cell that holds the lines between
-// them. A note may run over several lines too, but then only one of them is as wide as a row.
-fn joins_lines(cells: [Text], separator: csv.Separator, row_width: Size) -> Bool {
-  chars = cells.join("{Char(separator)}").char_list()
-  lines = chars.split_where(c => is_line_break(c))
-  lines.count(line => line.count(c => c == Char(separator)) + 1 >= row_width) > 1
+// them. A note may run over several lines too, but it isn't between ditto marks, it hides no row's
+// amount, and only one of its lines is as wide as a row.
+fn joins_lines(
+  cells: [Text],
+  separator: csv.Separator,
+  row_width: Size,
+  amount_column: Size?,
+) -> Bool {
+  if not cells.any(cell => cell.chars.any(c => is_line_break(c))) { return false }
+  for column, cell in cells {
+    lines = split_lines(cell, separator)
+    if lines.size < 2 { continue }
+    if is_between_ditto_marks(lines) or hides_amount(lines, column, amount_column) { return true }
+  }
+
+  split_lines(cells.join("{Char(separator)}"), separator).count(line => line.size >= row_width) > 1
 }
 
 const joined = "a quotation mark joins this line to the next; write out any ditto marks"
@@ -82,14 +116,16 @@ fn check_notes(reader: csv.Reader, source: Source, own_note: Str?) {
 }
 
 // Returns each row's cells in the order of `columns`, and its cell in the column `own_note`, which
-// the file needn't have. Other columns and empty rows are left out.
+// the file needn't have. Other columns and empty rows are left out. The last of `columns` has to be
+// one that holds an amount.
 fn read_rows(saved: Str, source: Source, columns: [Str], own_note: Str? = none) -> List<Row> {
   text = empty_top_rows(saved)
   var rows = List<Row>()
   {
     separator = separator_of(text, columns)
     var reader = csv.named_reader(text, separator)
-    if joins_lines(reader.names, separator, columns.size) {
+    amount_column = reader.names.find_where(name => unicode.name_key(name) == columns.last())
+    if joins_lines(reader.names, separator, columns.size, amount_column) {
       fail source.mistake(reader.line, joined)
     }
 
@@ -100,11 +136,11 @@ fn read_rows(saved: Str, source: Source, columns: [Str], own_note: Str? = none) 
     })
 
     while reader.next() {
-      if reader.row.all(cell => cell.is_blank()) { continue }
-      if joins_lines(reader.row, separator, reader.names.size) {
+      if joins_lines(reader.row, separator, reader.names.size, amount_column) {
         fail source.mistake(reader.line, joined)
       }
 
+      if reader.row.all(cell => cell.is_blank()) { continue }
       if separator == ',' { check_notes(reader, source, own_note) }
       cells = positions.map(position => Text(unicode.trim(reader.row[position])))
       note = if own_note is some(name) { reader.get(name) else "" } else { "" }

@@ -203,8 +203,8 @@ test "stray quotation marks lose no line, even if lines leave off cells that are
     ("{sheet.header},who,why,how", "{sheet.row},x,x,x"),
     ("who,why,{sheet.header},how", "x,x,{sheet.row},x"),
   )
-  opening = each(Scribble.ditto, Scribble.opens)
-  closing = each(Scribble.ditto, Scribble.closes)
+  opening = each(Scribble.ditto, Scribble.opens, Scribble.quoted)
+  closing = each(Scribble.ditto, Scribble.closes, Scribble.quoted)
   for first in marked_lines(row, opening.typed, cell => cell == "x") {
     for last in marked_lines(row, closing.typed, cell => cell == "x") {
       if not first.contains(sheet.row) or not last.contains(sheet.row) { continue }
@@ -218,6 +218,22 @@ test "stray quotation marks lose no line, even if lines leave off cells that are
 test "a note may run over several lines, or have many commas" {
   note = each("soft, wet, pale, flat\nso refrozen", "a, b, c, d, e")
   expect parse_book("date,recipe,batches,note\nMon,Lemon,1,\"{note}\"\nTue,Lemon,2,").size == 2
+}
+
+test "a note over several lines is read in any column, whatever numbers are beside it" {
+  sheet = each(Sheet.all)
+  note = each("sour,\nthrown out", "sour\n", "\nsour", "sour,\r\n\r\nthrown out,", "tubs\n1, 2")
+  (header, row) = each(
+    ("{sheet.header},note", "{sheet.row},\"{note}\""),
+    ("{sheet.header},note,tub,shelf,price", "{sheet.row},\"{note}\",1,2,3"),
+    ("tub,shelf,note,{sheet.header}", "1,2,\"{note}\",{sheet.row}"),
+  )
+  expect sheet.count_rows([header, row], each(",", ";")) == 1
+}
+
+test "a note that can't be told from ditto marks or from a row is refused" {
+  note = each("\n", ",soft\nwet,", "\nsoft\n", "soft\nTue,Lemon,1")
+  expect file_complaint("date,recipe,batches,note\nMon,Lemon,1,\"{note}\"") == "2: {joined}"
 }
 
 test "a heading may run over several lines too, and a note may be in any column" {
