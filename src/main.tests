@@ -1072,3 +1072,24 @@ test "ditto marks are refused on a line that leaves off its empty last cell" wit
     expect_refusal("waste:3", "ditto marks", "--waste waste")
   })
 }
+
+test "a heading over two lines is read as it is without the break" with scenarios {
+  with_example(() => {
+    write_three_batches(
+      "date,recipe,batches,\"made\nby\",shift,notes\n2027-01-04,Pistachio,2,lab,am,\n"
+        + "2027-01-04,Hazelnut,1,lab,am,\n"
+    )
+    expect_report("""
+      Base (grams)  Opening  Delivered    Made   Drawn  Closing
+      White base          0          0  13,500  13,500        0
+
+      Ingredient (grams)  Counted  Recorded  Gap
+      Milk                 10,800    10,800    0
+      Sugar                 2,700     2,700    0
+      Pistachio paste       1,000     1,000    0
+      Hazelnut paste          500       500    0
+
+      The count agrees with the book, within tolerance.
+      """)
+  })
+}
