@@ -240,6 +240,34 @@ test "a heading may run over several lines too, and a note may be in any column"
   expect parse_book("\"note\n(if any)\",date,recipe,batches\n\"soft,\nwet\",Mon,Lemon,1").size == 1
 }
 
+test "a line break in a heading changes nothing, however many columns are on either side" {
+  sheet = each(Sheet.all)
+  before = each(0..=4)
+  after = each(0..=4)
+  names = ",".repeat(before) + sheet.header + ",".repeat(after)
+  cells = "x,".repeat(before) + sheet.row + ",x".repeat(after)
+  heading = each("made\nby", "made\r\nby", "who\nmade\nit", "made by\n(Anna, Nino, Rosa)")
+  separator = each(",", ";", "\t")
+  for column in 0..=names.count(",") + 1 {
+    var header = names.split(',').map(name => Text(name))
+    var row = cells.split(',').map(cell => Text(cell))
+    header.insert(column, "\"{heading}\",shift")
+    row.insert(column, "Anna,am")
+    expect sheet.count_rows([header.join(","), row.join(",")], separator) == 1
+  }
+}
+
+test "a stray quotation mark in the header can't swallow the first row" {
+  sheet = each(Sheet.all)
+  opening = each(Scribble.ditto, Scribble.opens)
+  closing = each(Scribble.ditto, Scribble.closes)
+  for header in marked_lines("{sheet.header},,,", opening.typed, name => name.is_empty()) {
+    for row in marked_lines("{sheet.row},x,y,z", closing.typed, cell => cell is "x" | "y" | "z") {
+      expect sheet.count_rows([header, row], ",") fails input.Mistake { line: 1, .. }
+    }
+  }
+}
+
 const note_headings: List<Text> = ["note", "Notes", " COMMENT ", "comments"]
 
 type Digits = Int where 0 <= it <= 999
