@@ -50,12 +50,7 @@ fn hides_amount(lines: [List<Text>], column: Size, amount_column: Size?) -> Bool
 // Two stray quotation marks, such as ditto marks, read as one cell that holds the lines between
 // them. A note may run over several lines too, but it isn't between ditto marks, it hides no row's
 // amount, and only one of its lines is as wide as a row.
-fn joins_lines(
-  cells: [Text],
-  separator: csv.Separator,
-  row_width: Size,
-  amount_column: Size?,
-) -> Bool {
+fn joins_lines(cells: [Text], separator: csv.Separator, amount_column: Size?) -> Bool {
   if not cells.any(cell => cell.chars.any(c => is_line_break(c))) { return false }
   for column, cell in cells {
     lines = split_lines(cell, separator)
@@ -63,7 +58,7 @@ fn joins_lines(
     if is_between_ditto_marks(lines) or hides_amount(lines, column, amount_column) { return true }
   }
 
-  split_lines(cells.join("{Char(separator)}"), separator).count(line => line.size >= row_width) > 1
+  split_lines(cells.join("{Char(separator)}"), separator).count(line => line.size >= cells.size) > 1
 }
 
 const joined = "a quotation mark joins this line to the next; write out any ditto marks"
@@ -125,7 +120,7 @@ fn read_rows(saved: Str, source: Source, columns: [Str], own_note: Str? = none) 
     separator = separator_of(text, columns)
     var reader = csv.named_reader(text, separator)
     amount_column = reader.names.find_where(name => unicode.name_key(name) == columns.last())
-    if joins_lines(reader.names, separator, columns.size, amount_column) {
+    if joins_lines(reader.names, separator, amount_column) {
       fail source.mistake(reader.line, joined)
     }
 
@@ -136,7 +131,7 @@ fn read_rows(saved: Str, source: Source, columns: [Str], own_note: Str? = none) 
     })
 
     while reader.next() {
-      if joins_lines(reader.row, separator, reader.names.size, amount_column) {
+      if joins_lines(reader.row, separator, amount_column) {
         fail source.mistake(reader.line, joined)
       }
 
