@@ -1093,3 +1093,27 @@ test "a heading over two lines is read as it is without the break" with scenario
       """)
   })
 }
+
+test "an option that's given twice exits with 2, even with the same value" with scenarios {
+  (option, first, other) = each(
+    ("--waste", "kitchen", "counter"),
+    ("--from", "2027-01-04", "2027-01-05"),
+    ("--to", "2027-01-10", "2027-01-11"),
+    ("--tolerance", "2", "5"),
+    ("--precision", "10", "1"),
+    ("--top", "3", "1"),
+  )
+  with_example(() => {
+    write_three_batches(three_batches, milk: 1000, paste: 500)
+    write_file("kitchen", "date,item,amount\nMon,Pistachio paste,500\n")
+    write_file("counter", "date,item,amount\nMon,Milk,1 kg\n")
+    for command in [
+      "recipes book stock {option} {first} {option} {other}",
+      "{option}={first} recipes book stock {option} {first}",
+    ] {
+      ran = run_command(command)
+      expect ran.exit_code == 2 and ran.stdout == ""
+      expect ran.stderr.contains("{option} was given twice")
+    }
+  })
+}
