@@ -37,6 +37,8 @@ Base is rarely lost by the whole batch, so that finding may be any number of hun
 | `--precision GRAMS` | 10 | So is a gap within this many grams. |
 | `--top N` | 3 | How many explanations to print, at most. |
 
+Each option may be given only once, so two waste logs have to be put in one file.
+
 It exits with 0 after any report, 1 for a mistake in a file, 2 for a wrong option or a file that can't be read, and 3 if the report couldn't be written.
 
 ## Picking one week

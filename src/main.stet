@@ -71,7 +71,7 @@ fn report_error(exit_code: u8, message: Str) -> u8 {
 }
 
 fn main() -> u8 {
-  options = cli.read<Options>("pistachios") catch e { return cli.report(e) }
+  options = cli.read<Options>("pistachios", reject_repeats: true) catch e { return cli.report(e) }
   text = investigate(options) catch e {
     return match e {
       Mistake(m) => report_error(1, "{options.file_name(m.source)}:{m.line}: {m.message}")
