@@ -1117,3 +1117,11 @@ test "an option that's given twice exits with 2, even with the same value" with 
     }
   })
 }
+
+test "kilograms in a column of units aren't read as grams" with scenarios {
+  with_example(() => {
+    write_three_batches(three_batches, milk: 2000)
+    write_file("waste", "date,item,amount,unit\nMon,Milk,2,kg\n")
+    expect_refusal("waste:1", "write the unit with the number, as in 2 kg", "--waste waste")
+  })
+}
