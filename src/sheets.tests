@@ -346,3 +346,27 @@ test "a reason is checked for a decimal comma, but only in a waste log that has 
   expect waste_complaint("date;item;amount;{heading}\nMon;Base;4;5 kg") == "accepted"
   expect file_complaint("date,recipe,batches,reason\nMon,Lemon,1,5") == "accepted"
 }
+
+test "a file of weights is refused at its header for a column of units, wherever that is" {
+  sheet = each(Sheet.stock, Sheet.waste)
+  name = each("unit", "units", " Unit ", "UNITS", "\"Units\n\"")
+  lines: List<Text> = each(
+    ["{sheet.header},{name}"],
+    ["{sheet.header},{name}", "{sheet.row},"],
+    ["{name},{sheet.header},note", "kg,{sheet.row},sour"],
+    ["{name},{sheet.header},{name}", "kg,{sheet.row},g"],
+  )
+  top = List.filled(each(0, 2), Text(",,"))
+  separator = each(",", ";", "\t")
+  expect sheet.count_rows(top + lines, separator) fails input.Mistake { line, message, .. }
+    and line == top.size + 1
+    and message.contains("2 kg")
+}
+
+test "the book may have a column of units, and any file a column with a longer name" {
+  (sheet, name) = each(
+    (Sheet.book, each("unit", "units")),
+    (each(Sheet.all), each("unit price", "unità", "storage unit")),
+  )
+  expect sheet.count_rows(["{sheet.header},{name}", "{sheet.row},kg"], ",") == 1
+}
