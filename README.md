@@ -96,6 +96,8 @@ An ingredient's write-offs are added to its recorded use. A base's go in the col
 
 The CSV files may be separated by semicolons, and may have other columns, and empty rows above the header. In a file that's separated by commas, `Mon,Pistachio,1,5` could pass for one batch with the note "5". So a row there is refused if its cell in a column named `note`, `notes`, `comment` or `comments` holds only a number, with or without g or kg. So is a row of the waste log whose `reason` does. "5 tubs" is fine.
 
+**Write the unit with the number,** as in `2 kg`. A stock count or a waste log is refused if it has a column named `unit` or `units`, in any case. Only those two names are caught: under `date,item,amount,measure`, the row `Mon,Milk,2,kg` writes off 2 g.
+
 **Write out ditto marks (").** CSV reads two of them as the ends of one cell, just as it does a note over several lines. The rule is that a cell over several lines is refused if it both begins and ends with a separator or a line break, apart from spaces. Other stray quotation marks get the same complaint if there seems to be a row between them.
 
 ## What it can't see

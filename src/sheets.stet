@@ -110,6 +110,19 @@ fn check_notes(reader: csv.Reader, source: Source, own_note: Str?) {
   }
 }
 
+// A bare weight is in grams, so one whose unit is in another column would be misread. This reads
+// the header itself, since a named reader would first complain if there were two such columns.
+fn check_no_units(text: Str, separator: csv.Separator, source: Source) {
+  var header = csv.reader(text, separator)
+  _ = header.next()
+  if header.row.any(name => unicode.name_key(name) is "unit" | "units") {
+    fail source.mistake(
+      header.line,
+      "a column of units isn't read; remove it, and write the unit with the number, as in 2 kg",
+    )
+  }
+}
+
 // Returns each row's cells in the order of `columns`, and its cell in the column `own_note`, which
 // the file needn't have. Other columns and empty rows are left out. The last of `columns` has to be
 // one that holds an amount.
@@ -118,6 +131,7 @@ fn read_rows(saved: Str, source: Source, columns: [Str], own_note: Str? = none) 
   var rows = List<Row>()
   {
     separator = separator_of(text, columns)
+    if source is :stock | :waste { check_no_units(text, separator, source) }
     var reader = csv.named_reader(text, separator)
     amount_column = reader.names.find_where(name => unicode.name_key(name) == columns.last())
     if joins_lines(reader.names, separator, amount_column) {
