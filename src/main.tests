@@ -1125,3 +1125,28 @@ test "kilograms in a column of units aren't read as grams" with scenarios {
     expect_refusal("waste:1", "write the unit with the number, as in 2 kg", "--waste waste")
   })
 }
+
+test "a reason over two lines is printed on one" with scenarios {
+  with_example(() => {
+    write_three_batches(three_batches, milk: 1000)
+    write_file("waste", "date,item,amount,reason\nMon,Milk,1 kg,\"sour,\nthrown out\"\n")
+    expect_report(
+      """
+        Base (grams)  Opening  Delivered    Made   Drawn  Waste  Closing
+        White base          0          0  13,500  13,500      0        0
+
+        Ingredient (grams)  Counted  Recorded  Gap
+        Milk                 11,800    11,800    0
+        Sugar                 2,700     2,700    0
+        Pistachio paste       1,000     1,000    0
+        Hazelnut paste          500       500    0
+
+        Written off (grams)  Amount
+        Milk                  1,000  sour, thrown out
+
+        The count agrees with the book, within tolerance.
+        """,
+      "--waste waste",
+    )
+  })
+}
