@@ -1150,3 +1150,17 @@ test "a reason over two lines is printed on one" with scenarios {
     )
   })
 }
+
+test "a reason is the same whichever of its spaces are typed as LF or CR LF" with scenarios {
+  gaps = [each(" ", "\n", "\r\n"), each(" ", "\n", "\r\n"), each(" ", "\n", "\r\n")]
+  with_example(() => {
+    write_small_workshop("", "Base,0,,0\nMilk,9,,0")
+    write_file(
+      "waste",
+      "date,item,amount,reason\nMon,Milk,5,\"sour,{gaps[0]}{gaps[1]}thrown{gaps[2]}out\"\n"
+        + "Tue,Milk,4,\"sour,  thrown out{gaps[0]}\"\n",
+    )
+    expect run_command("recipes book stock --waste waste").stdout
+      .contains("  9  sour,  thrown out\n")
+  })
+}
