@@ -33,7 +33,7 @@
 - A period's report begins with how many lines it used, of how many there are. A row counts as one line even if its note runs over several, and headers and empty rows don't count.
 - `--from` and `--to` have to be real days in that same form, and `--from` can't be after `--to`. Otherwise the exit code is 2, and the complaint names the option.
 - The waste log may name any row of the stock count, even one that a flavor is named after, and may write off 0 g or more than there was. A `reason` is checked for a decimal comma only in the waste log, where the four columns for notes are checked too.
-- If the waste log has rows, a table after the ingredients' lists its items in order of first mention, spelled as in the other tables, with their totals and their distinct, nonblank reasons in order. Reasons that differ only in case are distinct.
+- If the waste log has rows, a table after the ingredients' lists its items in order of first mention, spelled as in the other tables, with their totals and their distinct, nonblank reasons in order. Reasons that differ only in case are distinct. Each LF or CR LF inside a reason is read as one space.
 - Under that table, in its order, the report asks whether too much was written off of each ingredient that's marked over, and of each base that has main ingredients and all of them marked over. Explanations are still sought.
 - A CSV file's header is its first line that holds more than spaces and separators (commas, semicolons, tabs and bars, whichever the file uses). A complaint about it gives the line on which it starts.
 - A CSV file is read by semicolons if they give its header all of the needed columns and commas don't, and the other way round. Otherwise its separator is guessed from its first rows.

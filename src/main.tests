@@ -675,9 +675,9 @@ test "a base with less than a milligram of anything in it isn't asked about" wit
 test "a reason can't break its table or send commands to the terminal" with scenarios {
   with_example(() => {
     write_small_workshop("", "Base,0,,0\nMilk,5,,0")
-    write_file("waste", "date,item,amount,reason\nMon,Milk,5,\"a\n\u{1b}b\"")
+    write_file("waste", "date,item,amount,reason\nMon,Milk,5,\"a\n\r\u{1b}b\"")
     expect run_command("recipes book stock --waste waste").stdout
-      .contains("  5  a\u{fffd}\u{fffd}b\n")
+      .contains("  5  a \u{fffd}\u{fffd}b\n")
   })
 }
 

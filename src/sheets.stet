@@ -211,6 +211,7 @@ pub fn parse_waste(text: Str) -> List<WriteOff> {
     [date, item, amount] = row.cells else panic("a row has a cell for each column")
     if item.is_empty() { fail Source.waste.mistake(row.line, "the item is blank") }
     grams = weight_in(amount, "amount", :waste, row.line)
-    WriteOff { date, item, grams, reason: row.note, line: row.line }
+    reason = row.note.replace("\r\n", " ").replace("\n", " ")
+    WriteOff { date, item, grams, reason, line: row.line }
   })
 }
