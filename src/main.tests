@@ -1164,3 +1164,43 @@ test "a reason is the same whichever of its spaces are typed as LF or CR LF" wit
       .contains("  9  sour,  thrown out\n")
   })
 }
+
+test "one of four equal fits isn't simply called the best" with scenarios {
+  flavors: List<Text> = ["Pistachio", "Hazelnut", "Almond", "Walnut"]
+  with_example(() => {
+    write_small_workshop(
+      "Mon,Pistachio,1\nTue,Hazelnut,1\nWed,Almond,1\nThu,Walnut,1\n",
+      "Milk,12500,,0\nCream,1500,,0\n" + flavors.map(name => "{name} paste,500,,0\n").join(""),
+    )
+    write_file(
+      "recipes",
+      flavors.map(name => "flavor {name}\n3 kg Milk\n500 g Cream\n500 g {name} paste\n").join(""),
+    )
+    expect_report(
+      """
+        Ingredient (grams)  Counted  Recorded   Gap
+        Milk                 12,500    12,000  +500  short
+        Cream                 1,500     2,000  -500  over
+        Pistachio paste         500       500     0
+        Hazelnut paste          500       500     0
+        Almond paste            500       500     0
+        Walnut paste            500       500     0
+
+        Best explanation (tied with 3 more)
+        A. 1 batch of Pistachio made with Milk in place of Cream (see Mon)
+        Ingredient (grams)  Recorded     A  Remainder  Counted
+        Milk                  12,000  +500          0   12,500
+        Cream                  2,000  -500          0    1,500
+        What remains is within tolerance.
+
+        Explanation 2 (tied with the best)
+        A. 1 batch of Hazelnut made with Milk in place of Cream (see Tue)
+        Ingredient (grams)  Recorded     A  Remainder  Counted
+        Milk                  12,000  +500          0   12,500
+        Cream                  2,000  -500          0    1,500
+        What remains is within tolerance.
+        """,
+      "--top 2",
+    )
+  })
+}
