@@ -136,10 +136,10 @@ fn report_for(week: Week, tolerance: Tolerance) -> Text {
   report_on(shop, tolerance)
 }
 
-fn report_on(shop: Workshop, tolerance: Tolerance) -> Text {
+fn report_on(shop: Workshop, tolerance: Tolerance, top: Int = 5) -> Text {
   compared = usage.compare(shop)
   evidence = findings.gather(shop, compared, tolerance)
-  write(shop, compared, evidence, search.explain(evidence, 5))
+  write(shop, compared, evidence, search.explain(evidence, top))
 }
 
 // Checks the report's tables of bases and of write-offs, and returns its other sections.
@@ -664,6 +664,69 @@ test "in any workshop, a slip that plainly shows is explained at least as well a
   var truth = 1.0
   for row in rows { truth += 1.0 / F64(row.allowance) }
   expect Printed { sentences: sentences_of(sections[1]), rows }.cost() <= truth + 1e-9
+}
+
+// Returns an explanation's number of findings, and its remainder for each of the ingredients in
+// `compared`, the table of ingredients.
+fn fit_of(section: Str, compared: Map<Text, List<Int>>) -> (Size, List<Int>) {
+  printed = rows_of(section)
+  findings = sentences_of(section).size
+  remainders = compared.map((item, numbers) => {
+    if printed.get(item) is some(row) { row[findings + 1] } else { numbers[2] }
+  })
+
+  (findings, remainders)
+}
+
+// Checks each title against the tables of all the explanations, and that a smaller --top only
+// leaves off the later ones. Returns how many tie with the best.
+fn check_titles(shop: Workshop, tolerance: Tolerance) -> Size {
+  sections = report_on(shop, tolerance, top: 1000).split_text("\n\n").list()
+  first = sections.find_where(section => section.contains("\nA. ")) else return 0
+  compared = sections.first_where(section => section.starts_with("Ingredient (grams)"))
+    else panic("a report has a table of ingredients")
+  fits = sections[first..].map(section => fit_of(section, rows_of(compared)))
+  ties = fits[1..].count(fit => fit == fits[0])
+  for rank, section in sections[first..] {
+    expect section.lines()[0] == match rank {
+      0 if ties == 0 => "Best explanation"
+      0 => "Best explanation (tied with {ties} more)"
+      _ if fits[rank] == fits[0] => "Explanation {rank + 1} (tied with the best)"
+      else => "Explanation {rank + 1}"
+    }
+  }
+
+  for top in 1..=2 {
+    expect report_on(shop, tolerance, top).trim_end()
+      == sections.first_items(first + top).join("\n\n").trim_end()
+  }
+
+  ties
+}
+
+test "whatever went wrong, the titles say just which explanations tie, whatever --top is" (
+  seed: u64,
+  work: Work,
+  slips: Slips,
+) {
+  var week = honest_week(each(example(), invent(seed, :nearly_alike)), work)
+  for slip in slips { commit(slip, edit week) }
+  shop = workshop.read(week.cookbook.text, week.book_csv(), week.stock_csv(), week.waste_csv())
+  _ = check_titles(shop, usual)
+}
+
+test "explanations that rank equally tie only if they leave the same remainders" {
+  // 500 g of cream is over, so each flavor's substitution is 5 g out, one way or the other.
+  creams = [each(495, 505), each(495, 505), each(495, 505), each(495, 505)]
+  var recipes = "", book = "date,recipe,batches\n"
+  for flavor, cream in creams {
+    recipes.add("flavor F{flavor}\n3 kg Milk\n{cream} g Cream\n")
+    book.add(",F{flavor},1\n")
+  }
+
+  stock = "item,opening,delivered,closing\nMilk,12500,,0\nCream,{creams.sum() - 500},,0"
+  expect check_titles(workshop.read(recipes, book, stock), usual)
+    == creams[1..].count(cream => cream == creams[0])
 }
 
 type Extreme = Int where 1 <= it <= 1_000_000_000
