@@ -15,6 +15,7 @@
 9. Every gap, allowance and finding is exactly what it would be if the written-off grams were still in stock at the closing count.
 10. Below its first two lines, a period's report is exactly what it would be if the files held only that period's lines.
 11. No line, and no file that's named, is lost without a word: it's read, or the run is refused.
+12. The best explanation's title is the same whatever `--top` is.
 
 ## Other rules
 - A main ingredient is one that's at least 5% of a batch's ingredients by weight, with the bases expanded. The heaviest always counts, and so does the heaviest that the recipe names itself. So 90 g of coffee isn't one if the recipe also names 200 g of cream.
@@ -44,6 +45,7 @@
 - A name that's missing from another file is refused, and so are a repeated recipe, part or stock row, and a base that goes into itself. A stock row that no recipe uses is compared with a recorded use of zero.
 - Only a base can go into another recipe, so a flavor may have the name of an ingredient. Finished gelato isn't counted.
 - Explanations are ranked by their remainders, each measured in its ingredient's allowances, plus one for each finding. One that only adds to a better one, trims it or changes its amounts isn't printed.
+- Ties are counted among the explanations that some `--top` would print. The search keeps at most 40 for each number of findings, so the best is never said to be tied with more than 39.
 - An explanation has at most three findings. Each is a whole number of batches, a size that the book has for that recipe, or all of that recipe's recorded batches, unless it says that a base or a syrup is gone.
 - That finding may be any number of hundredths of a batch. Alone, it gets the amount that ranks best among those that these rules allow, the smaller on a tie. It gives its weight, the batches times the yield to the nearest gram, and is lettered after the other kinds.
 - Lost base has to show by half in each main ingredient, as any unwritten batch does. With 3,600 g of milk and 100 g of sugar short, it's at most the base that takes 200 g of sugar.

@@ -24,6 +24,8 @@ The report ([example/report.txt](example/report.txt)) lists the bases and each i
 
 Each row adds up to its last number. These are leads to ask about, since different mistakes can use the very same grams.
 
+Two explanations tie if they have as many findings and leave the same remainder in every ingredient. The count can't choose between them, so their order means nothing. If any tie with the best, it's titled like `Best explanation (tied with 3 more)`, counting those that only a larger `--top` would print, and each of them like `Explanation 2 (tied with the best)`.
+
 Base is rarely lost by the whole batch, so that finding may be any number of hundredths of one:
 
     A. 0.17 batches of White base (1,649 g) gone, but not into any written flavor
@@ -120,6 +122,7 @@ Proved, once the files have been read:
 - A substitution is proposed only if one ingredient is over and the other short, both beyond their allowances.
 - An explanation never corrects more batches of a flavor than the book has. Nor does it correct more batches of a base than the report shows as made, rounded up to a hundredth of a batch.
 - Nothing is proposed if every gap is within its allowance.
+- Two explanations are found to tie just if they have as many findings and leave the same remainder in every ingredient.
 - An allowance is `--tolerance` of the largest of three amounts, or `--precision` if that's more. They are counted use less write-offs, recorded use less write-offs, and what the book's flavors would take if all of their bases were made from scratch.
 - Writing an ingredient off leaves its allowance as it would be with those grams still in stock.
 - A period picks just the lines that are dated within it, both ends included, and keeps their order. If any line's date isn't a real day in the form 2027-01-04, the lines are refused.
@@ -131,8 +134,10 @@ Checked on every run: each base and ingredient is listed once, and each base is 
 
 Only tested:
 - Reading the files. That includes reading every line of the book and the waste log, and matching those that are used to their recipes or items. It also includes stopping at a line that can't be understood or whose note is only a number, whatever its date.
+- That ditto marks, a column of units and an option that's given twice are refused.
 - That a period's report is the same as if the files held only its lines, the counts in its first line, and that `--from` and `--to` are refused if they're wrong.
 - That the right explanation is found, and how they're ranked. The search isn't exhaustive, and can miss the best combination of several mistakes.
+- That the titles count and mark the ties, and are the same whatever `--top` is.
 - That lost base, alone, gets the amount that ranks best. Beside other findings its amount is fitted to what they leave, which may not be the best of all.
 - That a whole report's gaps, allowances and findings are the same as if the ingredients and bases that were written off were still in stock, and when the report asks whether too much was written off.
 - That the other findings leave at least half of a proposed batch to explain, and which gaps a wrong flavor needs.

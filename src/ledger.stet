@@ -32,6 +32,19 @@ pub fn accounts(uses: [Use], findings: [Finding]) -> List<Account> {
   all
 }
 
+// Whether two explanations have as many findings, and leave the same remainder in every ingredient.
+pub fn are_tied(uses: [Use], a: [Finding], b: [Finding]) -> Bool {
+  claim result
+    == (a.size == b.size and every at, use in uses {
+      use.gap() - a.sum(finding => finding.grams[at])
+        == use.gap() - b.sum(finding => finding.grams[at])
+    })
+
+  a.size == b.size
+    and accounts(uses, a).map(account => account.remainder)
+      == accounts(uses, b).map(account => account.remainder)
+}
+
 test "the remainder is below zero where a finding explains too much" {
   uses = [
     Use { counted: 1490, recorded: 1000, in_flavors: 1000 },

@@ -844,7 +844,7 @@ test "--from may be given alone, and a finding points only to the period's dates
         Pistachio paste       1,000       500  +500  short
         Hazelnut paste          500     1,000  -500  over
 
-        Best explanation
+        Best explanation (tied with 1 more)
         A. 1 batch of Pistachio written down as Hazelnut (see 2026-12-31, 2027-01-03)
         Ingredient (grams)  Recorded     A  Remainder  Counted
         Pistachio paste          500  +500          0    1,000

@@ -206,11 +206,27 @@ fn is_in_order(evidence: Evidence) -> Bool {
   every at, use in evidence.uses { use.gap().abs() <= evidence.allowances[at] }
 }
 
+// Returns a title for each explanation. It needs all of them, since those that won't be printed may
+// tie with the best too.
+fn titles_of(evidence: Evidence, explanations: [Explanation]) -> List<Text> {
+  best = explanations.first() else return []
+  is_tied = explanations.map(other => ledger.are_tied(evidence.uses, best.findings, other.findings))
+  ties = is_tied[1..].count(tied => tied)
+  List.filled_by(explanations.size, rank => match rank {
+    0 if ties > 0 => "Best explanation (tied with {ties} more)"
+    0 => "Best explanation"
+    _ if is_tied[rank] => "Explanation {rank + 1} (tied with the best)"
+    else => "Explanation {rank + 1}"
+  })
+}
+
+// Only the first `top` of the explanations are printed.
 pub fn write(
   shop: Workshop,
   usage: Usage,
   evidence: Evidence,
   explanations: [Explanation],
+  top: Int,
 ) -> Text {
   var sections = List<Text>()
   if shop.excerpt is some(excerpt) { sections.push(excerpt_section(excerpt, shop.has_waste_log)) }
@@ -218,10 +234,10 @@ pub fn write(
   sections.push(ingredients_section(shop, evidence))
   wasted = wasted_items(shop, evidence)
   if not wasted.is_empty() { sections.push(waste_section(wasted, evidence)) }
-  for rank, explanation in explanations {
-    title = if rank == 0 { "Best explanation" } else { "Explanation {rank + 1}" }
+  titles = titles_of(evidence, explanations)
+  for rank, explanation in explanations.first_items(top) {
     lost_base_last = explanation.findings.sorted_by(finding => evidence.is_lost_base(finding.cause))
-    sections.push("{title}\n" + explanation_section(shop, evidence, lost_base_last))
+    sections.push("{titles[rank]}\n" + explanation_section(shop, evidence, lost_base_last))
   }
 
   if is_in_order(evidence) {

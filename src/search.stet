@@ -152,8 +152,8 @@ fn are_variants(a: Explanation, b: Explanation) -> Bool {
     or b.findings.all(finding => a.has_cause(finding.cause))
 }
 
-// Returns up to `limit` explanations, the best first.
-pub fn explain(evidence: Evidence, limit: Int) -> List<Explanation> {
+// Returns all the explanations that it finds, the best first.
+pub fn explain(evidence: Evidence) -> List<Explanation> {
   // An unrecorded batch is proposed only if all of its main ingredients are short.
   claim every explanation in result {
     every finding in explanation.findings { evidence.is_fair(finding.cause) }
@@ -188,7 +188,6 @@ pub fn explain(evidence: Evidence, limit: Int) -> List<Explanation> {
   found.sort_by(explanation => explanation.cost)
   var best = List<Explanation>()
   for candidate in found {
-    if best.size >= limit { break }
     if not best.any(better => are_variants(better, candidate)) { best.push(candidate) }
   }
 

@@ -6,7 +6,7 @@ import ./workshop
 import ./usage
 
 fn explanations(gaps: Gaps) -> List<List<(Cause, Int)>> {
-  explain(evidence_with(gaps), 3).map(explanation => {
+  explain(evidence_with(gaps)).first_items(3).map(explanation => {
     explanation.findings.map(finding => (finding.cause, Int(finding.batches)))
   })
 }
@@ -128,6 +128,8 @@ test "a book of weighed batches, in many different sizes, is searched in little 
 
   shop = workshop.read(recipes, book, stock)
   evidence = findings.gather(shop, usage.compare(shop), Tolerance { percent: 2, grams: 10 })
-  expect tasks.isolated(limits: tasks.Limits { memory: 40 << 20 }, () => explain(evidence, 3).size)
-    == 3
+  expect tasks.isolated(
+    limits: tasks.Limits { memory: 40 << 20 },
+    () => explain(evidence).first_items(3).size,
+  ) == 3
 }
