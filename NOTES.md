@@ -1,8 +1,5 @@
 # Notes
 
-## Open questions
-- **Should a garbled line stop the report if it's dated outside the period?** It does, by rule 6, though the period's lines alone would give a report. So `2026-08-14,Pistachio,two` has to be mended before a later week can be read. Only a name that has been dropped is let off. The alternative is to read nothing but the date of such a line.
-
 ## Rules that must always hold
 1. For every ingredient, recorded use, the proposed explanations and the remainder add up to the counted use, to the gram.
 2. An unrecorded batch is proposed only if all of its main ingredients are short.
@@ -13,7 +10,7 @@
 7. A finding's column is what its sentence describes.
 8. The report never says that the count agrees with the book while it questions the book's lines for a base.
 9. Every gap, allowance and finding is exactly what it would be if the written-off grams were still in stock at the closing count.
-10. Below its first two lines, a period's report is exactly what it would be if the files held only that period's lines.
+10. Below its first two lines, a period's report is exactly what it would be if the files held only that period's lines. A garbled line stops the report whatever its date, so this holds when every line can be understood.
 11. No line, and no file that's named, is lost without a word: it's read, or the run is refused.
 12. The best explanation's title is the same whatever `--top` is.
 
@@ -50,7 +47,7 @@
 - That finding may be any number of hundredths of a batch. Alone, it gets the amount that ranks best among those that these rules allow, the smaller on a tie. It gives its weight, the batches times the yield to the nearest gram, and is lettered after the other kinds.
 - Lost base has to show by half in each main ingredient, as any unwritten batch does. With 3,600 g of milk and 100 g of sugar short, it's at most the base that takes 200 g of sugar.
 - A finding has to account for a gap that's beyond its allowance. That may be in an ingredient that isn't a main one, if the finding moves it by more than its allowance.
-- A wrong flavor replaces the same number of batches. The main ingredients that tell the two flavors apart have to show it, where the difference is beyond their allowance.
+- A wrong flavor replaces the same number of batches. The main ingredients that tell the two flavors apart have to show it, where the difference is beyond their allowance. A main ingredient that both flavors have needn't show it, unless they share all of them.
 - No finding blames a flavor if one of its own ingredients plainly didn't move: the finding would change it by more than its allowance, less than half of that shows, and the remainder would be beyond the allowance. Its own are those that its recipe names, everything in a `syrup` that its recipe names, with that syrup's bases expanded, and those that go into no other flavor. A `base` doesn't count as a `syrup` does, and nor does a syrup inside it. For a wrong flavor, only those count that the other flavor has none of.
 - A substitution replaces all of one ingredient in a batch of a flavor or a base, gram for gram. One has to be over and the other short, both beyond their allowances.
 - A batch that was never made is proposed only if all of its main ingredients are over.

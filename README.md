@@ -59,7 +59,7 @@ Lines may be in any order, and those outside the period may name a recipe or an 
 ## The files
 They're UTF-8, and names match whatever their case. A weight is in whole grams (`500 g`) or in kilograms (`4.4 kg` or `4,4 kg`).
 
-**The recipes** say what goes into one batch. A `base` or a `syrup` also says how much comes out, and may use other bases. The two differ in one way: everything in a `syrup` that a flavor names counts among that flavor's own ingredients, so Mint isn't blamed if the leaves in its syrup plainly didn't move. Every weight needs its unit. Leave out what you don't count, such as water. A line that starts with `#` is a comment.
+**The recipes** say what goes into one batch. A `base` or a `syrup` also says how much comes out, and may use other bases. The two differ in one way: everything in a `syrup` that a flavor names counts among that flavor's own ingredients, so Mint isn't blamed if the leaves in its syrup plainly didn't move. A flavor that goes into another has to be written as a base. Every weight needs its unit. Leave out what you don't count, such as water. A line that starts with `#` is a comment.
 
     base White base yields 9.7 kg
       8 kg Milk
@@ -105,6 +105,8 @@ The CSV files may be separated by semicolons, and may have other columns, and em
 ## What it can't see
 - Two mistakes can cancel. If a gelato was written down as a sugary sorbet, sugar may be over for the week, and then a real unwritten batch isn't proposed.
 - An unwritten batch of a flavor that's nothing but base uses the same grams as lost base.
+- The count can agree while base is missing, if its ingredients are within their allowances.
+- Any item of the stock count may be proposed as a substitute, even one that no recipe uses, such as cones.
 - A little milk as a substitute can't be seen in a busy week, since a substitute has to be beyond its allowance. A wrong flavor may be proposed in its place.
 - A light flavoring in a `base` that several flavors share can't rule a batch out. One in a `syrup` that they name can.
 - A decimal comma is only caught in the four columns `note`, `notes`, `comment` and `comments`, and in the waste log's `reason`. Under the header `date,recipe,batches,who`, `Mon,Pistachio,1,5` is one batch.
