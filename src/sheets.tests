@@ -215,6 +215,11 @@ test "stray quotation marks lose no line, even if lines leave off cells that are
   }
 }
 
+test "one ditto mark and another stray quotation mark can't push a line into the other columns" {
+  lines = each("Mon,Lemon,1,\"soft\n\",Almond,1", "Mon,Lemon,1,\"\nTue\",Almond,1")
+  expect file_complaint("date,recipe,batches,who,why,how\n{lines}") == "2: {joined}"
+}
+
 test "a note may run over several lines, or have many commas" {
   note = each("soft, wet, pale, flat\nso refrozen", "a, b, c, d, e")
   expect parse_book("date,recipe,batches,note\nMon,Lemon,1,\"{note}\"\nTue,Lemon,2,").size == 2
