@@ -35,7 +35,7 @@
 - Under that table, in its order, the report asks whether too much was written off of each ingredient that's marked over, and of each base that has main ingredients and all of them marked over. Explanations are still sought.
 - A CSV file's header is its first line that holds more than spaces and separators (commas, semicolons, tabs and bars, whichever the file uses). A complaint about it gives the line on which it starts.
 - A CSV file is read by semicolons if they give its header all of the needed columns and commas don't, and the other way round. Otherwise its separator is guessed from its first rows.
-- Ditto marks (") and other stray quotation marks in a CSV file are refused, since CSV would read two of them as one cell and lose a line. README.md has the rule for ditto marks. Any other quoted cell, even a heading, may run over several lines, unless it seems to hold a row: with those lines split at every separator, two are as wide as a row, or the cell takes in a number from the column `batches`, `closing` or `amount`.
+- Ditto marks (") and other stray quotation marks in a CSV file are refused, since CSV would read two of them as one cell and lose a line. README.md has the rule for ditto marks. Any other quoted cell, even a heading, may run over several lines, unless it seems to hold a row: with those lines split at every separator, two are as wide as a row, the cell takes in an amount, or two have amounts and one of the quotation marks stands alone like a ditto mark. An amount here is a number in the column `batches`, `closing` or `amount`.
 - A note that's only a number is refused (see README.md) whatever its size or sign, and even in quotation marks. A number has at most one decimal point or comma, so a date such as 4.1.2027 is fine.
 - A line ends in LF or CR LF. In the recipes, any other line break, such as a lone CR or U+2028, is refused, even in a comment.
 - A blank delivery is zero. A blank count is refused, and so is "1.500" grams, which might mean 1,500.

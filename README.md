@@ -110,7 +110,7 @@ The CSV files may be separated by semicolons, and may have other columns, and em
 - A little milk as a substitute can't be seen in a busy week, since a substitute has to be beyond its allowance. A wrong flavor may be proposed in its place.
 - A light flavoring in a `base` that several flavors share can't rule a batch out. One in a `syrup` that they name can.
 - A decimal comma is only caught in the four columns `note`, `notes`, `comment` and `comments`, and in the waste log's `reason`. Under the header `date,recipe,batches,who`, `Mon,Pistachio,1,5` is one batch.
-- A line with no number for its amount can pass for part of a note, if it's between two stray quotation marks that aren't both ditto marks.
+- Two stray quotation marks that aren't both ditto marks can make just what a spreadsheet saves for a note over several lines. If there's no sign of a second row (NOTES.md lists them), it's read as a note.
 
 ## What's proved, and what's tested
 A *finding* is one lettered line of an explanation, and its *column* is the grams under that letter. An ingredient's *allowance* is the largest gap that counts as ordinary. A batch's *main ingredients* are each that's 5% or more of it with its bases expanded, the heaviest, and the heaviest that its recipe names itself.

@@ -33,32 +33,41 @@ fn split_lines(text: Str, separator: csv.Separator) -> List<List<Text>> {
   })
 }
 
-// Whether each of the quotation marks around these lines has a cell to itself.
-fn is_between_ditto_marks(lines: [List<Text>]) -> Bool {
-  lines.first()?.first() == "" and lines.last()?.last() == ""
+// Returns how many of the two quotation marks around these lines have a cell to themselves.
+fn ditto_marks_around(lines: [List<Text>]) -> Size {
+  [lines.first()?.first(), lines.last()?.last()].count(beside => beside == "")
+}
+
+fn has_number(line: [Text], at: Int) -> Bool {
+  line.get(at) is some(piece) and is_bare_amount(piece)
 }
 
 // Whether these lines, which start in `column`, have a number where a row has its amount.
 fn hides_amount(lines: [List<Text>], column: Size, amount_column: Size?) -> Bool {
   amount_at = amount_column else return false
   column != amount_at and any at, line in lines {
-    start = if at == 0 { column } else { 0 }
-    line.get(amount_at - start) is some(piece) and is_bare_amount(piece)
+    has_number(line, if at == 0 { amount_at - column } else { amount_at })
   }
 }
 
 // Two stray quotation marks, such as ditto marks, read as one cell that holds the lines between
-// them. A note may run over several lines too, but it isn't between ditto marks, it hides no row's
-// amount, and only one of its lines is as wide as a row.
+// them. A note may run over several lines too, so this looks for signs of a second row.
 fn joins_lines(cells: [Text], separator: csv.Separator, amount_column: Size?) -> Bool {
   if not cells.any(cell => cell.chars.any(c => is_line_break(c))) { return false }
+  lines = split_lines(cells.join("{Char(separator)}"), separator)
+  if lines.count(line => line.size >= cells.size) > 1 { return true }
+
+  // A number in a column after a note can pass for a second amount, so this alone isn't enough.
+  has_two_amounts = amount_column is some(at) and lines.count(line => has_number(line, at)) > 1
   for column, cell in cells {
-    lines = split_lines(cell, separator)
-    if lines.size < 2 { continue }
-    if is_between_ditto_marks(lines) or hides_amount(lines, column, amount_column) { return true }
+    quoted = split_lines(cell, separator)
+    if quoted.size < 2 { continue }
+    ditto_marks = ditto_marks_around(quoted)
+    if ditto_marks == 2 or (ditto_marks == 1 and has_two_amounts) { return true }
+    if hides_amount(quoted, column, amount_column) { return true }
   }
 
-  split_lines(cells.join("{Char(separator)}"), separator).count(line => line.size >= cells.size) > 1
+  false
 }
 
 const joined = "a quotation mark joins this line to the next; write out any ditto marks"

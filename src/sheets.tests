@@ -225,7 +225,7 @@ test "a note may run over several lines, or have many commas" {
   expect parse_book("date,recipe,batches,note\nMon,Lemon,1,\"{note}\"\nTue,Lemon,2,").size == 2
 }
 
-test "a note over several lines is read in any column, whatever numbers are beside it" {
+test "a note over several lines is read in any column, unless it may be a row with a ditto mark" {
   sheet = each(Sheet.all)
   note = each("sour,\nthrown out", "sour\n", "\nsour", "sour,\r\n\r\nthrown out,", "tubs\n1, 2")
   (header, row) = each(
@@ -233,7 +233,12 @@ test "a note over several lines is read in any column, whatever numbers are besi
     ("{sheet.header},note,tub,shelf,price", "{sheet.row},\"{note}\",1,2,3"),
     ("tub,shelf,note,{sheet.header}", "1,2,\"{note}\",{sheet.row}"),
   )
-  expect sheet.count_rows([header, row], each(",", ";")) == 1
+  separator = each(",", ";")
+  if row.ends_with("\",1,2,3") and note is not "sour,\nthrown out" | "tubs\n1, 2" {
+    expect sheet.count_rows([header, row], separator) fails input.Mistake { line: 2, .. }
+  } else {
+    expect sheet.count_rows([header, row], separator) == 1
+  }
 }
 
 test "a note that can't be told from ditto marks or from a row is refused" {
