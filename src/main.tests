@@ -6,6 +6,40 @@ const example_book: [u8] = embed "../example/book.csv"
 const example_stock: [u8] = embed "../example/stock.csv"
 const example_report: [u8] = embed "../example/report.txt"
 
+// Each of these is a whole file, so a CSV file has its header.
+pub data Files { recipes: Text, book: Text, stock: Text, waste: Text? = none }
+
+// Runs main with exactly these arguments. Each file has the name of its field.
+fn Files.run_arguments(self, arguments: Str) -> CommandResult {
+  var ran = CommandResult {}
+  scenarios.run(main, autostart: false, () => {
+    write_file("recipes", @recipes)
+    write_file("book", @book)
+    write_file("stock", @stock)
+    if @waste is some(waste) { write_file("waste", waste) }
+    ran = run_command(arguments)
+  })
+
+  ran
+}
+
+// Runs main on all of these files, so `options` needn't name the waste log.
+pub fn Files.run(self, options: Str = "") -> CommandResult {
+  waste = if @waste is none { "" } else { "--waste waste" }
+  @run_arguments("recipes book stock {waste} {options}")
+}
+
+// Returns the report, and fails the test if the program complains.
+pub fn Files.report(self, options: Str = "") -> Text {
+  ran = @run(options)
+  expect ran.exit_code == 0 and ran.stderr == ""
+  ran.stdout
+}
+
+pub fn Files.expect_report(self, report: Str, options: Str = "") {
+  expect @report(options) == "{report}\n"
+}
+
 fn with_example(scene: fn()) {
   scenarios.run(main, autostart: false, () => {
     write_file("recipes", example_recipes)
@@ -56,8 +90,6 @@ const stock_after_one_and_a_half = """
   Pistachio paste,3500,0,2750
   """
 
-const taken_off = "What was in it, including any other base, is taken off recorded use."
-
 fn expect_report(report: Str, options: Str = "") {
   expect run_command("recipes book stock {options}") == CommandResult { stdout: "{report}\n" }
 }
@@ -94,128 +126,6 @@ test "says so when there's nothing to explain, or nothing that explains it" with
     write_small_workshop("Mon,Plain,2", "Base,0,,0\nMilk,1000,,0\nCones,50,,0")
     expect run_command("recipes book stock").stdout
       .ends_with("short\n\nNo likely explanation fits, so all of the gap remains unexplained.\n")
-  })
-}
-
-test "what old base leaves in the tubs doesn't make its milk short" with scenarios {
-  with_example(() => {
-    write_pistachio_workshop(
-      "date,recipe,batches\nMon,Pistachio,10\n",
-      "item,opening,delivered,closing\nWhite base,50000,0,4100\nMilk,12000,0,12000\n"
-        + "Sugar,5000,0,5000\nPistachio paste,7500,0,2500\n",
-    )
-    expect_report("""
-      Base (grams)  Opening  Delivered  Made   Drawn  Closing
-      White base     50,000          0  -900  45,000    4,100
-      900 g more White base left the refrigerator than the book explains. {taken_off}
-
-      Ingredient (grams)  Counted  Recorded   Gap
-      Milk                      0      -720  +720
-      Sugar                     0      -180  +180
-      Pistachio paste       5,000     5,000     0
-
-      The count agrees with the book, within tolerance.
-      """)
-  })
-}
-
-test "an unwritten batch from old base is found, and the tubs' share is ordinary" with scenarios {
-  with_example(() => {
-    write_pistachio_workshop(
-      "date,recipe,batches\nMon,Pistachio,10\n",
-      "item,opening,delivered,closing\nWhite base,50000,0,50\nMilk,12000,0,12000\n"
-        + "Sugar,5000,0,5000\nPistachio paste,7500,0,2000\n",
-    )
-    expect_report(
-      """
-        Base (grams)  Opening  Delivered    Made   Drawn  Closing
-        White base     50,000          0  -4,950  45,000       50
-        4,950 g more White base left the refrigerator than the book explains. {taken_off}
-
-        Ingredient (grams)  Counted  Recorded     Gap
-        Milk                      0    -3,960  +3,960  short
-        Sugar                     0      -990    +990  short
-        Pistachio paste       5,500     5,000    +500  short
-
-        Best explanation
-        A. 1 batch of Pistachio made but not written down
-        Ingredient (grams)  Recorded       A  Remainder  Counted
-        Milk                  -3,960  +3,600       +360        0
-        Sugar                   -990    +900        +90        0
-        Pistachio paste        5,000    +500          0    5,500
-        What remains is within tolerance.
-        """,
-      "--top 1",
-    )
-  })
-}
-
-test "the count doesn't agree with a book that has base which nobody made" with scenarios {
-  with_example(() => {
-    write_pistachio_workshop(
-      "date,recipe,batches\nMon,White base,3\nMon,Pistachio,2\n",
-      "item,opening,delivered,closing\nWhite base,9000,0,0\nMilk,12000,0,12000\n"
-        + "Sugar,5000,0,5000\nPistachio paste,3500,0,2500\n",
-    )
-    expect_report("""
-      Base (grams)  Opening  Delivered  Made  Drawn  Closing
-      White base      9,000          0     0  9,000        0  3 batches in the book
-      The book has 30,000 g more White base than the flavors and the refrigerator account for.
-
-      Ingredient (grams)  Counted  Recorded  Gap
-      Milk                      0         0    0
-      Sugar                     0         0    0
-      Pistachio paste       1,000     1,000    0
-
-      The ingredients agree with the book, within tolerance, but its lines for bases don't.
-      """)
-  })
-}
-
-test "unmade base has to be beyond half a batch, and beyond the tolerance" with scenarios {
-  (batches, made, percent, unmade) = each(
-    ("1", 500, 2, none),
-    ("1", 499, 2, some("501")),
-    ("1", 3000, 2, none),
-    ("100", 98_000, 2, none),
-    ("100", 97_999, 2, some("2,001")),
-    ("100", 97_999, 3, none),
-    ("100", 0, 100, none),
-  )
-  with_example(() => {
-    write_small_workshop("Mon,Base,{batches}", "Base,0,,{made}\nMilk,{made},,0")
-    printed = run_command("recipes book stock --tolerance {percent} --precision 9000").stdout
-    expect printed.contains("The count agrees") == (unmade is none)
-    if unmade is some(grams) {
-      expect printed.contains("The book has {grams} g more Base than")
-    }
-  })
-}
-
-test "each base's lines come together, and a Made below zero counts as zero" with scenarios {
-  with_example(() => {
-    write_small_workshop("Mon,Syrup,0.75\nMon,Base,1", "Syrup,70,,0\nBase,300,,0\nSugar,0,,0")
-    write_file(
-      "recipes",
-      "syrup Syrup yields 1001 g\n1 kg Sugar\nbase Base yields 1 kg\n1 kg Syrup",
-    )
-    printed = run_command("recipes book stock").stdout
-    expect printed.lines()[3..7] == [
-      "300 g more Base left the refrigerator than the book explains. {taken_off}",
-      "The book has 1,000 g more Base than the flavors and the refrigerator account for.",
-      "70 g more Syrup left the refrigerator than the book explains. {taken_off}",
-      "The book has 751 g more Syrup than the flavors and the refrigerator account for.",
-    ]
-    expect not printed.contains("agree")
-  })
-}
-
-test "no amount of base in the book is too large to question" with scenarios {
-  with_example(() => {
-    write_small_workshop("Mon,Base,1000000\n".repeat(10_000), "Base,0,,0\nMilk,0,,0")
-    write_file("recipes", "base Base yields 1000000 kg\n1 kg Milk")
-    expect run_command("recipes book stock").stdout
-      .contains("The book has 10,000,000,000,000,000,000 g more Base than")
   })
 }
 
@@ -320,16 +230,6 @@ test "an amount below zero comes with its reason" with scenarios {
     printed = run_command("recipes book stock").stdout
     expect printed.contains("300 g more Base left the refrigerator than the book explains.")
     expect printed.contains("There's more Cones than there could be. Is a delivery missing?")
-  })
-}
-
-test "syrup isn't said to have left the refrigerator because a base did" with scenarios {
-  with_example(() => {
-    write_small_workshop("", "Base,500,,0\nSyrup,0,,0\nSugar,0,,0")
-    write_file("recipes", "base Base yields 1 kg\n1 kg Syrup\nsyrup Syrup yields 1 kg\n600 g Sugar")
-    printed = run_command("recipes book stock").stdout
-    expect printed.contains("500 g more Base left the refrigerator")
-    expect not printed.contains("more Syrup left the refrigerator")
   })
 }
 
@@ -473,18 +373,6 @@ test "a mistake in the waste log stops the report" with scenarios {
       waste,
     )
     expect_refusal(place, words, "--waste waste")
-  })
-}
-
-test "only the base that wasn't written off is said to have left the refrigerator" with scenarios {
-  with_example(() => {
-    write_small_workshop("", "Base,900,,0\nMilk,0,,0")
-    write_file("waste", "date,item,amount\nMon,Base,600")
-    expect run_command("recipes book stock --waste waste").stdout.lines()[..3] == [
-      "Base (grams)  Opening  Delivered  Made  Drawn  Waste  Closing",
-      "Base              900          0  -300      0    600        0",
-      "300 g more Base left the refrigerator than the book explains. {taken_off}",
-    ]
   })
 }
 
