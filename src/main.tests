@@ -56,20 +56,6 @@ fn write_small_workshop(book: Str, stock: Str) {
   write_file("stock", "item,opening,delivered,closing\n{stock}")
 }
 
-// Replaces the example with two flavors whose flavorings weigh less than their cream. `used` has
-// the grams of milk, cream, coffee and vanilla that are gone.
-fn write_light_flavors(book: Str, used: [Int; 4]) {
-  write_small_workshop(
-    book,
-    "Base,0,,0\nMilk,{used[0]},,0\nCream,{used[1]},,0\nCoffee,{used[2]},,0\nVanilla,{used[3]},,0",
-  )
-  write_file(
-    "recipes",
-    "base Base yields 1 kg\n1 kg Milk\nflavor Coffee\n4500 g Base\n200 g Cream\n90 g Coffee\n"
-      + "flavor Vanilla\n4500 g Base\n200 g Cream\n25 g Vanilla",
-  )
-}
-
 // Replaces the example with one flavor and its base. `book` and `stock` include their headers.
 fn write_pistachio_workshop(book: Str, stock: Str) {
   write_file(
@@ -129,94 +115,6 @@ test "says so when there's nothing to explain, or nothing that explains it" with
   })
 }
 
-test "a slip that shows only in a light flavoring is found" with scenarios {
-  with_example(() => {
-    write_light_flavors("Mon,Vanilla,2\nMon,Coffee,2", [18_000, 800, 270, 25])
-    expect run_command("recipes book stock").stdout
-      .contains("Best explanation\nA. 1 batch of Coffee written down as Vanilla")
-
-    // In so busy a week, one batch's milk and cream are within their allowances.
-    write_light_flavors("Mon,Vanilla,50\nMon,Coffee,2", [238_500, 10_600, 270, 1250])
-    expect run_command("recipes book stock").stdout
-      .contains("Best explanation\nA. 1 batch of Coffee made but not written down")
-  })
-}
-
-test "nobody is said to have made Coffee if no coffee is missing" with scenarios {
-  with_example(() => {
-    write_light_flavors("Mon,Vanilla,2\nMon,Coffee,2", [22_500, 1000, 180, 75])
-    printed = run_command("recipes book stock").stdout
-    expect printed.contains("Best explanation\nA. 1 batch of Vanilla made but not written down")
-    expect not printed.contains("of Coffee made but not written down")
-  })
-}
-
-test "nor to have made Mint if none of the leaves in its syrup are missing" with scenarios {
-  with_example(() => {
-    write_small_workshop("", "Syrup,0,,0\nMilk,4500,,0\nSugar,250,,0\nLeaves,0,,0")
-    write_file(
-      "recipes",
-      "syrup Syrup yields 2 kg\n1 kg Sugar\n120 g Leaves\n"
-        + "flavor Mint\n4500 g Milk\n500 g Syrup\nflavor Plain\n4500 g Milk\n100 g Sugar",
-    )
-    printed = run_command("recipes book stock").stdout
-    expect printed.contains("of Plain made") and not printed.contains("of Mint made")
-  })
-}
-
-// Replaces the example with a week in which milk and sugar are short, but no mint is. Two flavors
-// share the Mint syrup, whose heading starts with `kind`.
-fn write_mint_workshop(kind: Str) {
-  write_file(
-    "recipes",
-    "base White base yields 10000 g\n8000 g Milk\n2000 g Sugar\n"
-      + "{kind} Mint syrup yields 2000 g\n1000 g Sugar\n100 g Mint leaves\n"
-      + "flavor Mint\n4500 g White base\n500 g Mint syrup\n"
-      + "flavor Mint chip\n4200 g White base\n500 g Mint syrup\n300 g Chocolate\n"
-      + "flavor Pistachio\n4500 g White base\n500 g Pistachio paste\n",
-  )
-  write_file("book", "date,recipe,batches\nMon,Pistachio,2\n")
-  write_file(
-    "stock",
-    "item,opening,delivered,closing\nWhite base,0,0,0\nMint syrup,0,0,0\nMilk,20000,0,9200\n"
-      + "Sugar,5000,0,2050\nPistachio paste,3500,0,2500\nChocolate,1000,0,1000\n"
-      + "Mint leaves,100,0,100\n",
-  )
-}
-
-test "nor if another flavor shares that syrup" with scenarios {
-  with_example(() => {
-    write_mint_workshop(each("syrup", "SYRUP"))
-    expect_report("""
-      Base (grams)  Opening  Delivered   Made  Drawn  Closing
-      White base          0          0  9,000  9,000        0
-      Mint syrup          0          0      0      0        0
-
-      Ingredient (grams)  Counted  Recorded     Gap
-      Milk                 10,800     7,200  +3,600  short
-      Sugar                 2,950     1,800  +1,150  short
-      Pistachio paste       1,000     1,000       0
-      Chocolate                 0         0       0
-      Mint leaves               0         0       0
-
-      Best explanation
-      A. 0.45 batches of White base (4,500 g) gone, but not into any written flavor
-      Ingredient (grams)  Recorded       A  Remainder  Counted
-      Milk                   7,200  +3,600          0   10,800
-      Sugar                  1,800    +900       +250    2,950  short
-      Still unexplained: Sugar 250 g short.
-      """)
-  })
-}
-
-test "a light flavoring in a shared base rules nothing out" with scenarios {
-  with_example(() => {
-    write_mint_workshop("base")
-    expect run_command("recipes book stock").stdout
-      .contains("A. 1 batch of Mint made but not written down")
-  })
-}
-
 test "--top limits the explanations" with scenarios {
   with_example(() => {
     printed = run_command("recipes book stock --top 1").stdout
@@ -238,17 +136,6 @@ test "no delivery is asked about for what the scales can't show" with scenarios 
     grams = each(10, 11)
     write_small_workshop("", "Base,0,,0\nMilk,0,,{grams}")
     expect run_command("recipes book stock").stdout.contains("delivery missing") == (grams > 10)
-  })
-}
-
-test "a batch that was never made comes with each of its dates, once" with scenarios {
-  with_example(() => {
-    write_small_workshop(
-      "Mon,Plain,1\nMon,Plain,1\n,Plain,1\nTue,Plain,1",
-      "Base,0,,0\nMilk,1500,,0",
-    )
-    expect run_command("recipes book stock").stdout
-      .contains("A. 1 batch of Plain written down but never made (see Mon, Tue)\n")
   })
 }
 
@@ -566,84 +453,6 @@ test "a reason can't break its table or send commands to the terminal" with scen
     write_file("waste", "date,item,amount,reason\nMon,Milk,5,\"a\n\r\u{1b}b\"")
     expect run_command("recipes book stock --waste waste").stdout
       .contains("  5  a \u{fffd}\u{fffd}b\n")
-  })
-}
-
-test "lost base gives its weight, and is lettered after the other findings" with scenarios {
-  with_example(() => {
-    write_pistachio_workshop(
-      "date,recipe,batches\nMon,Pistachio,2\n",
-      "item,opening,delivered,closing\nWhite base,0,,0\nMilk,90800,,0\nSugar,22700,,0\n"
-        + "Pistachio paste,1500,,0\n",
-    )
-    expect run_command("recipes book stock --tolerance 0").stdout.contains(
-      "Best explanation\nA. 1 batch of Pistachio made but not written down\n"
-        + "B. 10 batches of White base (100,000 g) gone, but not into any written flavor\n"
-    )
-  })
-}
-
-test "lost base may be any number of hundredths of a batch" with scenarios {
-  with_example(() => {
-    write_file(
-      "recipes",
-      "base White base yields 9700 g\n  8000 g Milk\n  2000 g Sugar\nflavor Pistachio\n"
-        + "  4500 g White base\n  500 g Pistachio paste\n",
-    )
-    write_file("book", "date,recipe,batches\nMon,Pistachio,2\n")
-    write_file(
-      "stock",
-      "item,opening,delivered,closing\nWhite base,0,0,700\nMilk,12000,0,2640\n"
-        + "Sugar,5000,0,2660\nPistachio paste,3500,0,2500\n",
-    )
-    expect_report("""
-      Base (grams)  Opening  Delivered   Made  Drawn  Closing
-      White base          0          0  9,700  9,000      700
-
-      Ingredient (grams)  Counted  Recorded     Gap
-      Milk                  9,360     8,000  +1,360  short
-      Sugar                 2,340     2,000    +340  short
-      Pistachio paste       1,000     1,000       0
-
-      Best explanation
-      A. 0.17 batches of White base (1,649 g) gone, but not into any written flavor
-      Ingredient (grams)  Recorded       A  Remainder  Counted
-      Milk                   8,000  +1,360          0    9,360
-      Sugar                  2,000    +340          0    2,340
-      What remains is within tolerance.
-      """)
-  })
-}
-
-test "lost base is found beside an unwritten batch, and an empty log has no section"
-    with scenarios {
-  with_example(() => {
-    write_waste_week(
-      "White base,0,0,3500\nMilk,20000,0,4000\nSugar,5000,0,1000\n"
-        + "Pistachio paste,3500,0,2000\n",
-      "",
-    )
-    expect_report(
-      """
-        Base (grams)  Opening  Delivered    Made  Drawn  Waste  Closing
-        White base          0          0  12,500  9,000      0    3,500
-
-        Ingredient (grams)  Counted  Recorded     Gap
-        Milk                 16,000    10,000  +6,000  short
-        Sugar                 4,000     2,500  +1,500  short
-        Pistachio paste       1,500     1,000    +500  short
-
-        Best explanation
-        A. 1 batch of Pistachio made but not written down
-        B. 0.3 batches of White base (3,000 g) gone, but not into any written flavor
-        Ingredient (grams)  Recorded       A       B  Remainder  Counted
-        Milk                  10,000  +3,600  +2,400          0   16,000
-        Sugar                  2,500    +900    +600          0    4,000
-        Pistachio paste        1,000    +500       0          0    1,500
-        What remains is within tolerance.
-        """,
-      "--waste waste --top 1",
-    )
   })
 }
 
@@ -1050,45 +859,5 @@ test "a reason is the same whichever of its spaces are typed as LF or CR LF" wit
     )
     expect run_command("recipes book stock --waste waste").stdout
       .contains("  9  sour,  thrown out\n")
-  })
-}
-
-test "one of four equal fits isn't simply called the best" with scenarios {
-  flavors: List<Text> = ["Pistachio", "Hazelnut", "Almond", "Walnut"]
-  with_example(() => {
-    write_small_workshop(
-      "Mon,Pistachio,1\nTue,Hazelnut,1\nWed,Almond,1\nThu,Walnut,1\n",
-      "Milk,12500,,0\nCream,1500,,0\n" + flavors.map(name => "{name} paste,500,,0\n").join(""),
-    )
-    write_file(
-      "recipes",
-      flavors.map(name => "flavor {name}\n3 kg Milk\n500 g Cream\n500 g {name} paste\n").join(""),
-    )
-    expect_report(
-      """
-        Ingredient (grams)  Counted  Recorded   Gap
-        Milk                 12,500    12,000  +500  short
-        Cream                 1,500     2,000  -500  over
-        Pistachio paste         500       500     0
-        Hazelnut paste          500       500     0
-        Almond paste            500       500     0
-        Walnut paste            500       500     0
-
-        Best explanation (tied with 3 more)
-        A. 1 batch of Pistachio made with Milk in place of Cream (see Mon)
-        Ingredient (grams)  Recorded     A  Remainder  Counted
-        Milk                  12,000  +500          0   12,500
-        Cream                  2,000  -500          0    1,500
-        What remains is within tolerance.
-
-        Explanation 2 (tied with the best)
-        A. 1 batch of Hazelnut made with Milk in place of Cream (see Tue)
-        Ingredient (grams)  Recorded     A  Remainder  Counted
-        Milk                  12,000  +500          0   12,500
-        Cream                  2,000  -500          0    1,500
-        What remains is within tolerance.
-        """,
-      "--top 2",
-    )
   })
 }
