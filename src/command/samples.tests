@@ -1,4 +1,5 @@
 // Recipes and headers, from which the tests of the command put their files together.
+import ../main { Files }
 
 pub const white_base = "base White base yields 10000 g\n  8000 g Milk\n  2000 g Sugar\n"
 
@@ -13,3 +14,16 @@ pub const plain = "base Base yields 1 kg\n1 kg Milk\nflavor Plain\n500 g Base"
 pub fn book_of(rows: Str) -> Text { "date,recipe,batches\n{rows}" }
 pub fn stock_of(rows: Str) -> Text { "item,opening,delivered,closing\n{rows}" }
 pub fn waste_of(rows: Str) -> Text { "date,item,amount,reason\n{rows}" }
+
+// Two batches of Pistachio and one of Hazelnut, with a count that's exact but for this much more
+// milk and pistachio paste.
+pub fn three_batches(milk: Int = 0, paste: Int = 0) -> Files {
+  Files {
+    recipes: white_base + pistachio + hazelnut,
+    book: book_of("2027-01-04,Pistachio,2\n2027-01-04,Hazelnut,1\n"),
+    stock: stock_of(
+      "White base,0,,0\nMilk,{10_800 + milk},,0\nSugar,2700,,0\nPistachio paste,{1000 + paste},,0\n"
+        + "Hazelnut paste,500,,0\n"
+    ),
+  }
+}
