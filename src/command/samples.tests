@@ -1,5 +1,17 @@
-// Recipes and headers, from which the tests of the command put their files together.
+// The files, recipes and headers that several of the command's tests use.
 import ../main { Files }
+
+const example_recipes: [u8] = embed "../../example/recipes.txt"
+const example_book: [u8] = embed "../../example/book.csv"
+const example_stock: [u8] = embed "../../example/stock.csv"
+
+pub fn example() -> Files {
+  Files {
+    recipes: example_recipes.utf8_lossy(),
+    book: example_book.utf8_lossy(),
+    stock: example_stock.utf8_lossy(),
+  }
+}
 
 pub const white_base = "base White base yields 10000 g\n  8000 g Milk\n  2000 g Sugar\n"
 
