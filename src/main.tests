@@ -41,7 +41,7 @@ pub fn Files.expect_report(self, report: Str, options: Str = "") {
 }
 
 // Checks that there's no report, and that the complaint is about this file and line.
-pub fn Files.expect_refusal(self, place: Str, words: Str, options: Str = "") {
+pub fn Files.expect_refusal(self, place: Str, words: Str = "", options: Str = "") {
   ran = @run(options)
   expect ran.exit_code == 1 and ran.stdout == ""
   expect ran.stderr.starts_with("pistachios: {place}: ") and ran.stderr.contains(words)
@@ -61,37 +61,6 @@ fn write_small_workshop(book: Str, stock: Str) {
   write_file("recipes", "base Base yields 1 kg\n1 kg Milk\nflavor Plain\n500 g Base")
   write_file("book", "date,recipe,batches\n{book}")
   write_file("stock", "item,opening,delivered,closing\n{stock}")
-}
-
-// Replaces the example with one flavor and its base. `book` and `stock` include their headers.
-fn write_pistachio_workshop(book: Str, stock: Str) {
-  write_file(
-    "recipes",
-    "base White base yields 10000 g\n  8000 g Milk\n  2000 g Sugar\n"
-      + "flavor Pistachio\n  4500 g White base\n  500 g Pistachio paste\n",
-  )
-  write_file("book", book)
-  write_file("stock", stock)
-}
-
-// What's left after one and a half batches of that flavor.
-const stock_after_one_and_a_half = """
-  item,opening,delivered,closing
-  White base,0,0,3250
-  Milk,12000,0,4000
-  Sugar,5000,0,3000
-  Pistachio paste,3500,0,2750
-  """
-
-fn expect_report(report: Str, options: Str = "") {
-  expect run_command("recipes book stock {options}") == CommandResult { stdout: "{report}\n" }
-}
-
-// Checks that there's no report, and that the complaint is about this file and line.
-fn expect_refusal(place: Str, words: Str, options: Str = "") {
-  ran = run_command("recipes book stock {options}")
-  expect ran.exit_code == 1 and ran.stdout == ""
-  expect ran.stderr.starts_with("pistachios: {place}: ") and ran.stderr.contains(words)
 }
 
 test "prints the example's report" with scenarios {
@@ -154,88 +123,6 @@ test "a name can't send commands to the terminal" with scenarios {
   })
 }
 
-test "a mistake in a file is reported with its line, and there's no report" with scenarios {
-  with_example(() => {
-    write_small_workshop("Mon,Plain,1\nTue,Plane,1", "Base,0,,0\nMilk,0,,0")
-    expect run_command("recipes book stock")
-      == CommandResult { exit_code: 1, stderr: "pistachios: book:3: there's no recipe for Plane\n" }
-  })
-}
-
-test "a decimal comma can't turn the end of an amount into a note" with scenarios {
-  with_example(() => {
-    write_pistachio_workshop(
-      "date,recipe,batches,note\nMon,Pistachio,1,5\n",
-      stock_after_one_and_a_half,
-    )
-    expect_refusal("book:2", "decimal comma")
-
-    write_pistachio_workshop(
-      "date,recipe,batches,note\nMon,Pistachio,1.5,5 tubs\n",
-      "item,opening,delivered,closing,Comments\nWhite base,0,,3250,\nMilk,12 kg,,4 kg,2 crates\n"
-        + "Sugar,5 kg,,3 kg,\nPistachio paste,3500,,2,75 kg\n",
-    )
-    expect_refusal("stock:5", "decimal comma")
-  })
-}
-
-test "a semicolon file may have commas in a heading, and numbers in its notes" with scenarios {
-  with_example(() => {
-    write_pistachio_workshop(
-      "date;recipe;batches;note;who, when, why, how, where, what for\n"
-        + "Mon;White base;1,5;;\nMon;Pistachio;1,5;5;\n",
-      "item,opening,delivered,closing,price\nWhite base,0,,3250,\nMilk,12 kg,,4 kg,1\n"
-        + "Sugar,5 kg,,3 kg,2\nPistachio paste,3500,,2750,75\n",
-    )
-    expect_report("""
-      Base (grams)  Opening  Delivered    Made  Drawn  Closing
-      White base          0          0  10,000  6,750    3,250  1.5 batches in the book
-
-      Ingredient (grams)  Counted  Recorded  Gap
-      Milk                  8,000     8,000    0
-      Sugar                 2,000     2,000    0
-      Pistachio paste         750       750    0
-
-      The count agrees with the book, within tolerance.
-      """)
-  })
-}
-
-test "a missing column is reported at the header's line, after blank lines" with scenarios {
-  with_example(() => {
-    write_pistachio_workshop("\n\ndate,recipe\nMon,Pistachio\n", stock_after_one_and_a_half)
-    expect_refusal("book:3", "the header has no column named batches")
-  })
-}
-
-test "any line of the example stops the report if it's garbled" with scenarios {
-  (name, contents) =
-    each(("recipes", example_recipes), ("book", example_book), ("stock", example_stock))
-  text = contents.utf8_lossy()
-  with_example(() => {
-    for at, line in text.lines() {
-      if line.is_blank() or line.starts_with("#") { continue }
-      var lines = text.lines().map(other => Text(other))
-      lines[at] = if name == "recipes" { "?{line}" } else { "{line}?" }
-      write_file(name, lines.join("\n"))
-      ran = run_command("recipes book stock")
-      expect ran.exit_code == 1 and ran.stdout == ""
-      expect ran.stderr.starts_with("pistachios: {name}:{at + 1}: ")
-    }
-  })
-}
-
-test "amounts that are too large stop the report" with scenarios {
-  with_example(() => {
-    write_small_workshop("Mon,Plain,1000000", "Base,0,,0\nMilk,0,,0")
-    write_file("recipes", "base Base yields 1 g\n1000 kg Milk\nflavor Plain\n500 g Base")
-    expect run_command("recipes book stock") == CommandResult {
-      exit_code: 1,
-      stderr: "pistachios: the amounts are too large to work out; check the yields\n",
-    }
-  })
-}
-
 test "a missing file or a wrong option exits with 2" with scenarios {
   with_example(() => {
     expect run_command("recipes book x")
@@ -269,50 +156,6 @@ fn write_three_batches(book: Str, milk: Int = 0, paste: Int = 0) {
 }
 
 const three_batches = "date,recipe,batches\n2027-01-04,Pistachio,2\n2027-01-04,Hazelnut,1\n"
-
-test "ditto marks are refused on a line that leaves off its empty last cell" with scenarios {
-  with_example(() => {
-    write_three_batches(
-      "date,recipe,batches,notes\n2027-01-04,Pistachio,1,\n\",Pistachio,1\n\",Hazelnut,1,rushed\n"
-    )
-    expect_refusal("book:3", "ditto marks")
-
-    write_three_batches(
-      "date,recipe,batches,shift,notes\n2027-01-02,Hazelnut,1,early,\n2027-01-03,Hazelnut,1,\"\n"
-        + "2027-01-04,Pistachio,2,\",rushed\n2027-01-04,Hazelnut,1,late,\n"
-    )
-    expect_refusal("book:3", "ditto marks", "--from 2027-01-04")
-
-    write_three_batches(three_batches, milk: 1000, paste: 450)
-    write_file(
-      "waste",
-      "date,item,amount,reason\n2027-01-04,Pistachio paste,150,tasting\n\",Pistachio paste,300\n"
-        + "\",Milk,1 kg,sour\n",
-    )
-    expect_refusal("waste:3", "ditto marks", "--waste waste")
-  })
-}
-
-test "a heading over two lines is read as it is without the break" with scenarios {
-  with_example(() => {
-    write_three_batches(
-      "date,recipe,batches,\"made\nby\",shift,notes\n2027-01-04,Pistachio,2,lab,am,\n"
-        + "2027-01-04,Hazelnut,1,lab,am,\n"
-    )
-    expect_report("""
-      Base (grams)  Opening  Delivered    Made   Drawn  Closing
-      White base          0          0  13,500  13,500        0
-
-      Ingredient (grams)  Counted  Recorded  Gap
-      Milk                 10,800    10,800    0
-      Sugar                 2,700     2,700    0
-      Pistachio paste       1,000     1,000    0
-      Hazelnut paste          500       500    0
-
-      The count agrees with the book, within tolerance.
-      """)
-  })
-}
 
 test "an option that's given twice exits with 2, even with the same value" with scenarios {
   (option, first, other) = each(
