@@ -1,7 +1,7 @@
 // Which explanations the command gives, and how it words them.
 import server/scenarios
 import ../main { Files }
-import ./samples { book_of, pistachio, plain, stock_of, waste_of, white_base }
+import ./samples { book_of, lemon, pistachio, plain, stock_of, waste_of, white_base }
 
 test "a batch that was never made comes with each of its dates, once" with scenarios {
   files = Files {
@@ -11,6 +11,56 @@ test "a batch that was never made comes with each of its dates, once" with scena
   }
 
   expect files.report().contains("A. 1 batch of Plain written down but never made (see Mon, Tue)\n")
+}
+
+test "a batch that was written down twice leaves its ingredients over" with scenarios {
+  files = Files {
+    recipes: lemon,
+    book: book_of("Mon,Lemon,1\nTue,Lemon,1\nTue,Lemon,1\n"),
+    stock: stock_of("Sugar,5000,,2990\nLemon juice,1 kg,4 kg,2 kg\n"),
+  }
+
+  files.expect_report("""
+    Ingredient (grams)  Counted  Recorded     Gap
+    Sugar                 2,010     3,000    -990  over
+    Lemon juice           3,000     4,500  -1,500  over
+
+    Best explanation
+    A. 1 batch of Lemon written down but never made (see Mon, Tue)
+    Ingredient (grams)  Recorded       A  Remainder  Counted
+    Sugar                  3,000  -1,000        +10    2,010
+    Lemon juice            4,500  -1,500          0    3,000
+    What remains is within tolerance.
+    """)
+}
+
+test "a substitute in a base points to the book's line for that base" with scenarios {
+  files = Files {
+    recipes: "base White base yields 10 kg\n  7 kg Milk\n  1 kg Cream\n  2 kg Sugar\n" + pistachio,
+    book: book_of("Mon,White base,1\nTue,Pistachio,2\n"),
+    stock: stock_of(
+      "White base,0,,1000\nMilk,12000,,4000\nCream,2000,,2000\nSugar,5000,,3000\n"
+        + "Pistachio paste,3500,,2500\n"
+    ),
+  }
+
+  files.expect_report("""
+    Base (grams)  Opening  Delivered    Made  Drawn  Closing
+    White base          0          0  10,000  9,000    1,000  1 batch in the book
+
+    Ingredient (grams)  Counted  Recorded     Gap
+    Milk                  8,000     7,000  +1,000  short
+    Cream                     0     1,000  -1,000  over
+    Sugar                 2,000     2,000       0
+    Pistachio paste       1,000     1,000       0
+
+    Best explanation
+    A. 1 batch of White base made with Milk in place of Cream (see Mon)
+    Ingredient (grams)  Recorded       A  Remainder  Counted
+    Milk                   7,000  +1,000          0    8,000
+    Cream                  1,000  -1,000          0        0
+    What remains is within tolerance.
+    """)
 }
 
 test "one of four equal fits isn't simply called the best" with scenarios {

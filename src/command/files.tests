@@ -3,7 +3,7 @@
 import server/scenarios { CommandResult }
 import ../main { Files }
 import ./samples {
-  book_of, example, pistachio, plain, stock_of, three_batches, waste_of, white_base,
+  book_of, example, lemon, pistachio, plain, stock_of, three_batches, waste_of, white_base,
 }
 
 test "a mistake in a file is reported with its line, and there's no report" with scenarios {
@@ -45,6 +45,17 @@ test "any line of the example stops the report if it's garbled" with scenarios {
   }
 }
 
+test "a base that goes into itself through a syrup is refused" with scenarios {
+  files = Files {
+    recipes: "base White base yields 10 kg\n  8 kg Milk\n  2 kg Syrup\n"
+      + "syrup Syrup yields 2 kg\n  1 kg White base\n",
+    book: book_of(""),
+    stock: stock_of("White base,0,,0\nSyrup,0,,0\nMilk,0,,0\n"),
+  }
+
+  files.expect_refusal("recipes:1", "White base goes into Syrup goes into White base")
+}
+
 test "amounts that are too large stop the report" with scenarios {
   files = Files {
     recipes: "base Base yields 1 g\n1000 kg Milk\nflavor Plain\n500 g Base",
@@ -74,6 +85,34 @@ test "a missing column is reported at the header's line, after blank lines" with
   }
 
   files.expect_refusal("book:3", "the header has no column named batches")
+}
+
+test "a column of units is reported at the header's line, after empty rows" with scenarios {
+  files = Files {
+    recipes: lemon,
+    book: book_of("Mon,Lemon,2\n"),
+    stock: ",,,,\n\nitem,Units,opening,delivered,closing\nSugar,kg,5,,3\nLemon juice,kg,4,,1\n",
+  }
+
+  files.expect_refusal("stock:3", "a column of units")
+}
+
+test "files from an Italian computer are read, and half a gram goes to the even gram"
+    with scenarios {
+  files = Files {
+    recipes: "\u{feff}# Half a gram goes to the even gram.\r\n"
+      + "flavor Caffè\r\n  4503 g latte\r\n  25 g caffè\r\n",
+    book: "Date\tRecipe\tBatches\r\nlun\tCAFFÈ\t0,5\r\n",
+    stock: "\u{feff}item;opening;delivered;closing\r\nLatte;3 kg;;0,748 kg\r\nCaffè;100;;88\r\n",
+  }
+
+  files.expect_report("""
+    Ingredient (grams)  Counted  Recorded  Gap
+    Latte                 2,252     2,252    0
+    Caffè                    12        12    0
+
+    The count agrees with the book, within tolerance.
+    """)
 }
 
 test "a decimal comma can't turn the end of an amount into a note" with scenarios {

@@ -1,7 +1,9 @@
 // How --from and --to pick a period out of a book and a waste log that run on.
 import server/scenarios
 import ../main { Files }
-import ./samples { book_of, example, hazelnut, pistachio, plain, stock_of, waste_of, white_base }
+import ./samples {
+  book_of, example, hazelnut, lemon, pistachio, plain, stock_of, waste_of, white_base,
+}
 
 const recipes: Text = white_base + pistachio + hazelnut
 
@@ -205,6 +207,29 @@ test "the lines used are counted with commas, and an empty waste log is mentione
 
   expect files.report("--to 2027-01-04").starts_with(
     "Lines used up to 2027-01-04: 1,204 of 1,204 in the book, 0 of 0 in the waste log.\n\nBase "
+  )
+}
+
+test "a row with a note over two lines counts as one line, and an empty row as none"
+    with scenarios {
+  files = Files {
+    recipes: lemon,
+    book: "date,recipe,batches,notes\n2027-01-03,Lemon,1,\"too soft,\nrefrozen\"\n,,,\n"
+      + "2027-01-04,Lemon,2,\"for the bar\nand the van\"\n",
+    stock: stock_of("Sugar,5000,,3000\nLemon juice,4000,,1000\n"),
+  }
+
+  files.expect_report(
+    """
+      Lines used from 2027-01-04: 1 of 2 in the book.
+
+      Ingredient (grams)  Counted  Recorded  Gap
+      Sugar                 2,000     2,000    0
+      Lemon juice           3,000     3,000    0
+
+      The count agrees with the book, within tolerance.
+      """,
+    "--from 2027-01-04",
   )
 }
 

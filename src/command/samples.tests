@@ -19,6 +19,9 @@ pub const white_base = "base White base yields 10000 g\n  8000 g Milk\n  2000 g 
 pub const pistachio = "flavor Pistachio\n  4500 g White base\n  500 g Pistachio paste\n"
 pub const hazelnut = "flavor Hazelnut\n  4500 g White base\n  500 g Hazelnut paste\n"
 
+// A whole recipes file, with no base.
+pub const lemon = "flavor Lemon\n  1000 g Sugar\n  1500 g Lemon juice\n"
+
 // A whole recipes file, in which a batch of Plain comes to 500 g of milk.
 pub const plain = "base Base yields 1 kg\n1 kg Milk\nflavor Plain\n500 g Base"
 
