@@ -4,6 +4,7 @@ import unicode
 import ./amounts { Batches, Weight, is_bare_amount, parse_batches, parse_count }
 import ./input { NameKey, Source, is_line_break, key_of }
 import ./period { Dated }
+import ./quotes { joins_lines }
 
 pub data Entry { date: Text, recipe: Text, batches: Batches, line: Int }
 pub data Count { name: Text, opening: Weight, delivered: Weight, closing: Weight }
@@ -23,52 +24,6 @@ pub WriteOff is Dated {
 pub fn Count.used(self) -> Int { @opening + @delivered - @closing }
 
 data Row { line: Int, cells: List<Text>, note: Text }
-
-// Returns the lines of a text, each split at every separator as if nothing were quoted.
-fn split_lines(text: Str, separator: csv.Separator) -> List<List<Text>> {
-  text.char_list().split_where(c => is_line_break(c)).map(chars => {
-    var line = ""
-    for c in chars { line.push_char(c) }
-    line.split(separator).map(piece => Text(unicode.trim(piece)))
-  })
-}
-
-// Returns how many of the two quotation marks around these lines have a cell to themselves.
-fn ditto_marks_around(lines: [List<Text>]) -> Size {
-  [lines.first()?.first(), lines.last()?.last()].count(beside => beside == "")
-}
-
-fn has_number(line: [Text], at: Int) -> Bool {
-  line.get(at) is some(piece) and is_bare_amount(piece)
-}
-
-// Whether these lines, which start in `column`, have a number where a row has its amount.
-fn hides_amount(lines: [List<Text>], column: Size, amount_column: Size?) -> Bool {
-  amount_at = amount_column else return false
-  column != amount_at and any at, line in lines {
-    has_number(line, if at == 0 { amount_at - column } else { amount_at })
-  }
-}
-
-// Two stray quotation marks, such as ditto marks, read as one cell that holds the lines between
-// them. A note may run over several lines too, so this looks for signs of a second row.
-fn joins_lines(cells: [Text], separator: csv.Separator, amount_column: Size?) -> Bool {
-  if not cells.any(cell => cell.chars.any(c => is_line_break(c))) { return false }
-  lines = split_lines(cells.join("{Char(separator)}"), separator)
-  if lines.count(line => line.size >= cells.size) > 1 { return true }
-
-  // A number in a column after a note can pass for a second amount, so this alone isn't enough.
-  has_two_amounts = amount_column is some(at) and lines.count(line => has_number(line, at)) > 1
-  for column, cell in cells {
-    quoted = split_lines(cell, separator)
-    if quoted.size < 2 { continue }
-    ditto_marks = ditto_marks_around(quoted)
-    if ditto_marks == 2 or (ditto_marks == 1 and has_two_amounts) { return true }
-    if hides_amount(quoted, column, amount_column) { return true }
-  }
-
-  false
-}
 
 const joined = "a quotation mark joins this line to the next; write out any ditto marks"
 
