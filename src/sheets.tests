@@ -1,5 +1,7 @@
 import ./typing { LineEnd }
 
+const joined = "a quotation mark joins this line to the next; write out any ditto marks"
+
 fn file_complaint(book: Str) -> Text {
   _ = parse_book(book) catch e { return "{e.line}: {e.message}" }
   "accepted"
@@ -379,4 +381,16 @@ test "the book may have a column of units, and any file a column with a longer n
     (each(Sheet.all), each("unit price", "unità", "storage unit")),
   )
   expect sheet.count_rows(["{sheet.header},{name}", "{sheet.row},kg"], ",") == 1
+}
+
+test "a row has to be as wide as its header, and a long one isn't read to its end" {
+  row = each("Mon,Lemon", "Mon,Lemon,1,", "Mon,Lemon,1,x,pan 12\"", "\"Mon\nam\",Lemon,1,x")
+  expect book_complaint("Mon,Lemon,1\n{row}")
+    == "3: a row has a different number of cells than the header"
+}
+
+test "two columns can't have one name, but any number may have none" {
+  expect file_complaint("date,recipe,batches,who,{each("who", " WHO")}")
+    == "1: two columns have the same name"
+  expect file_complaint("date,recipe,batches,,, ") == "accepted"
 }
