@@ -1,21 +1,6 @@
-import ./typing { LineEnd }
+import ./typing { LineEnd, Sheet, separated }
 
 const joined = "a quotation mark joins this line to the next; write out any ditto marks"
-
-fn file_complaint(book: Str) -> Text {
-  _ = parse_book(book) catch e { return "{e.line}: {e.message}" }
-  "accepted"
-}
-
-fn book_complaint(rows: Str) -> Text { file_complaint("date,recipe,batches\n{rows}") }
-
-fn stock_complaint(rows: Str) -> Text {
-  _ = parse_stock("item,opening,delivered,closing\n{rows}") catch e {
-    return "{e.line}: {e.message}"
-  }
-
-  "accepted"
-}
 
 test "the book's columns may be in any order, among others" {
   expect parse_book("Who, Batches ,Recipe,Date\nNino,2, Pistachio ,Mon\n,,,\n\nRosa,0.5,Lemon,\n")
@@ -50,15 +35,20 @@ test "a file is read by the separator that gives its columns, however often the 
 test "a header that neither commas nor semicolons complete is read by the likeliest separator" {
   expect parse_book("date\trecipe\tbatches\nMon\tLemon\t1,5").map(entry => Int(entry.batches))
     == [150]
-  expect file_complaint("date;recipe\nMon;Lemon") == "1: the header has no column named batches"
+  expect Sheet.book.complaint("date;recipe\nMon;Lemon")
+    == "1: the header has no column named batches"
 }
 
 test "a bad book is refused" {
-  expect parse_book(each("", "date,flavour,batches\n")) fails input.Mistake { line: 1, .. }
-  expect book_complaint("Mon,,1") == "2: the recipe is blank"
-  expect book_complaint("Mon,Lemon,1\nTue,Lemon,-1")
-    == `3: "-1" isn't a number of batches, such as 2 or 0.5`
-  expect book_complaint(each("Mon,Lemon,0,5", "Mon,Lemon", "Mon,\"Lemon,1")).starts_with("2: ")
+  expect Sheet.book.complaint(each("", "date,flavour,batches\n")).starts_with("1: ")
+  (rows, complaint) = each(
+    ("Mon,,1", "2: the recipe is blank"),
+    ("Mon,Lemon,1\nTue,Lemon,-1", `3: "-1" isn't a number of batches, such as 2 or 0.5`),
+  )
+  expect Sheet.book.complaint("{Sheet.book.header}\n{rows}") == complaint
+
+  row = each("Mon,Lemon,0,5", "Mon,Lemon", "Mon,\"Lemon,1")
+  expect Sheet.book.complaint("{Sheet.book.header}\n{row}").starts_with("2: ")
 }
 
 test "any complaint about a header gives the line on which it starts" {
@@ -74,7 +64,7 @@ test "any complaint about a header gives the line on which it starts" {
     ",batches,closing,\"\nMon,Lemon,1,2,3,4,5,\"",
   )
   text = "{start}date,recipe,item,opening,delivered{rest}\n".replace(",", each(",", ";"))
-  expect file_complaint(text).starts_with("{blank_lines + 1}: ")
+  expect Sheet.book.complaint(text).starts_with("{blank_lines + 1}: ")
   expect parse_stock(text) fails input.Mistake { line, .. } and line == blank_lines + 1
 }
 
@@ -93,22 +83,27 @@ test "lines of spaces or separators before the header are skipped, and still cou
 test "a line with anything else on it is the header, even if it starts with separators" {
   expect parse_book(",,\n,date,recipe,batches\n,Mon,Lemon,1").size == 1
   top = each(",Week 1,", ",\r,", ",\u{2028},")
-  expect file_complaint(",,\n{top}\ndate,recipe,batches\nMon,Lemon,1").starts_with("2: ")
+  expect Sheet.book.complaint(",,\n{top}\ndate,recipe,batches\nMon,Lemon,1").starts_with("2: ")
 }
 
 test "a bad stock count is refused" {
-  expect stock_complaint(",1,1,1") == "2: the item is blank"
-  expect stock_complaint("Milk,1,1,1\nMILK,2,2,2") == "3: MILK is counted twice"
-  expect stock_complaint("Milk,1,1,") == `2: closing: "" isn't a weight, such as 500 or 4.4 kg`
-  expect stock_complaint("Milk,1,2 l,1")
-    == `2: delivered: "2 l" isn't a weight, such as 500 or 4.4 kg`
+  (rows, complaint) = each(
+    (",1,1,1", "2: the item is blank"),
+    ("Milk,1,1,1\nMILK,2,2,2", "3: MILK is counted twice"),
+    ("Milk,1,1,", `2: closing: "" isn't a weight, such as 500 or 4.4 kg`),
+    ("Milk,1,2 l,1", `2: delivered: "2 l" isn't a weight, such as 500 or 4.4 kg`),
+  )
+  expect Sheet.stock.complaint("{Sheet.stock.header}\n{rows}") == complaint
 }
 
 test "ditto marks can't swallow a line" {
   complaint = "a quotation mark joins this line to the next; write out any ditto marks"
-  expect book_complaint("Mon,Lemon,1\n\",Almond,1\n\",Lemon,2") == "3: {complaint}"
-  expect stock_complaint("Milk,1,\",1\nSugar,1,\",1") == "2: {complaint}"
-  expect book_complaint("\",Lemon,1\r\nTue,Almond,1\r\n\",Lemon,2") == "2: {complaint}"
+  expect Sheet.book.complaint("{Sheet.book.header}\nMon,Lemon,1\n\",Almond,1\n\",Lemon,2")
+    == "3: {complaint}"
+  expect Sheet.stock.complaint("{Sheet.stock.header}\nMilk,1,\",1\nSugar,1,\",1")
+    == "2: {complaint}"
+  expect Sheet.book.complaint("{Sheet.book.header}\n\",Lemon,1\r\nTue,Almond,1\r\n\",Lemon,2")
+    == "2: {complaint}"
 
   // It's the same in a column that isn't read.
   expect parse_book(
@@ -122,7 +117,7 @@ test "other stray quotation marks can't swallow a line either" {
     ("date,recipe,batches\n\",Almond,1\r\",Lemon,2\n", 2),
     ("date,recipe,batches,\"\nMon,Lemon,1,\"\nTue,Lemon,1,\n", 1),
   )
-  expect file_complaint(text).starts_with("{line}: a quotation mark joins this line")
+  expect Sheet.book.complaint(text).starts_with("{line}: a quotation mark joins this line")
 }
 
 table Scribble | typed: Str {
@@ -152,22 +147,6 @@ test "whatever is typed in the other columns, every line is counted or the book 
   expect entries.size == 2
 }
 
-table Sheet | header: Str                      | row: Str {
-  book      | "date,recipe,batches"            | "Mon,NAME,1"
-  stock     | "item,opening,delivered,closing" | "NAME,900,,200"
-  waste     | "date,item,amount"               | "Mon,NAME,1.5 kg"
-}
-
-// Returns how many rows are read from these lines, once their commas are changed to `separator`.
-fn Sheet.count_rows(self, lines: [Text], separator: Str) -> Size {
-  text = lines.join("\n").replace(",", separator)
-  match self {
-    :book => parse_book(text).size
-    :stock => parse_stock(text).size
-    :waste => parse_waste(text).size
-  }
-}
-
 // Returns each way to type `mark` in one cell of a line, and to leave off any cells after it.
 fn marked_lines(line: Str, mark: Str, may_mark: fn(Str) -> Bool) -> List<Text> {
   cells = line.split(',').map(cell => Text(cell))
@@ -193,7 +172,7 @@ test "two ditto marks are refused at the first, in any columns and however short
   for first in marked_lines(row, opening, _ => true) {
     for last in marked_lines(row, closing, _ => true) {
       lines = [header, row, "{first}{end}{between}{last}"]
-      expect sheet.count_rows(lines, separator) fails input.Mistake { line: 3, .. }
+      expect sheet.count_rows(separated(lines, separator)) fails input.Mistake { line: 3, .. }
     }
   }
 }
@@ -211,7 +190,7 @@ test "stray quotation marks lose no line, even if lines leave off cells that are
     for last in marked_lines(row, closing.typed, cell => cell == "x") {
       if not first.contains(sheet.row) or not last.contains(sheet.row) { continue }
       lines = [header, first, last.replace("NAME", "Other")]
-      count = sheet.count_rows(lines, separator) catch _ { continue }
+      count = sheet.count_rows(separated(lines, separator)) catch _ { continue }
       expect count == 2
     }
   }
@@ -219,7 +198,7 @@ test "stray quotation marks lose no line, even if lines leave off cells that are
 
 test "one ditto mark and another stray quotation mark can't push a line into the other columns" {
   lines = each("Mon,Lemon,1,\"soft\n\",Almond,1", "Mon,Lemon,1,\"\nTue\",Almond,1")
-  expect file_complaint("date,recipe,batches,who,why,how\n{lines}") == "2: {joined}"
+  expect Sheet.book.complaint("date,recipe,batches,who,why,how\n{lines}") == "2: {joined}"
 }
 
 test "a note may run over several lines, or have many commas" {
@@ -237,15 +216,15 @@ test "a note over several lines is read in any column, unless it may be a row wi
   )
   separator = each(",", ";")
   if row.ends_with("\",1,2,3") and note is not "sour,\nthrown out" | "tubs\n1, 2" {
-    expect sheet.count_rows([header, row], separator) fails input.Mistake { line: 2, .. }
+    expect sheet.count_rows(separated([header, row], separator)) fails input.Mistake { line: 2, .. }
   } else {
-    expect sheet.count_rows([header, row], separator) == 1
+    expect sheet.count_rows(separated([header, row], separator)) == 1
   }
 }
 
 test "a note that can't be told from ditto marks or from a row is refused" {
   note = each("\n", ",soft\nwet,", "\nsoft\n", "soft\nTue,Lemon,1")
-  expect file_complaint("date,recipe,batches,note\nMon,Lemon,1,\"{note}\"") == "2: {joined}"
+  expect Sheet.book.complaint("date,recipe,batches,note\nMon,Lemon,1,\"{note}\"") == "2: {joined}"
 }
 
 test "a heading may run over several lines too, and a note may be in any column" {
@@ -265,7 +244,7 @@ test "a line break in a heading changes nothing, however many columns are on eit
     var row = cells.split(',').map(cell => Text(cell))
     header.insert(column, "\"{heading}\",shift")
     row.insert(column, "Anna,am")
-    expect sheet.count_rows([header.join(","), row.join(",")], separator) == 1
+    expect sheet.count_rows(separated([header.join(","), row.join(",")], separator)) == 1
   }
 }
 
@@ -275,7 +254,7 @@ test "a stray quotation mark in the header can't swallow the first row" {
   closing = each(Scribble.ditto, Scribble.closes)
   for header in marked_lines("{sheet.header},,,", opening.typed, name => name.is_empty()) {
     for row in marked_lines("{sheet.row},x,y,z", closing.typed, cell => cell is "x" | "y" | "z") {
-      expect sheet.count_rows([header, row], ",") fails input.Mistake { line: 1, .. }
+      expect sheet.count_rows("{header}\n{row}") fails input.Mistake { line: 1, .. }
     }
   }
 }
@@ -311,7 +290,8 @@ test "a note that's only a number is refused, wherever its column is" {
     "{each(note_headings)},date,recipe,batches\n{number},Mon,Lemon,1",
     "date,recipe,batches,note,comment\nMon,Lemon,1,soft,{number}",
   )
-  expect file_complaint(book).starts_with("2: ") and file_complaint(book).contains("decimal comma")
+  expect Sheet.book.complaint(book).starts_with("2: ")
+    and Sheet.book.complaint(book).contains("decimal comma")
 }
 
 test "a note may have more than a number, and a number may be anywhere else" {
@@ -322,11 +302,6 @@ test "a note may have more than a number, and a number may be anywhere else" {
     "date;recipe;batches;{each(note_headings)}\nMon;Lemon;1;5",
   )
   expect parse_book(book).map(entry => Int(entry.batches)) == [100]
-}
-
-fn waste_complaint(text: Str) -> Text {
-  _ = parse_waste(text) catch e { return "{e.source} {e.line}: {e.message}" }
-  "accepted"
 }
 
 test "the waste log has weights as the stock count does, and may have reasons" {
@@ -347,16 +322,16 @@ test "a bad waste log is refused" {
     ("Mon,Milk,1.500", `amount: "1.500" isn't a weight, such as 500 or 4.4 kg`),
     ("\",Milk,5\n\",Milk,5", joined),
   )
-  expect waste_complaint("date,item,amount\n{row}") == "waste 2: {message}"
-  expect waste_complaint("item,amount\nMilk,5") == "waste 1: the header has no column named date"
+  expect Sheet.waste.complaint("date,item,amount\n{row}") == "2: {message}"
+  expect Sheet.waste.complaint("item,amount\nMilk,5") == "1: the header has no column named date"
 }
 
 test "a reason is checked for a decimal comma, but only in a waste log that has commas" {
   heading = each("reason", " REASON", "note")
-  complaint = waste_complaint("date,item,amount,{heading}\nMon,Base,4,5 kg")
-  expect complaint.starts_with("waste 2: ") and complaint.contains("decimal comma")
-  expect waste_complaint("date;item;amount;{heading}\nMon;Base;4;5 kg") == "accepted"
-  expect file_complaint("date,recipe,batches,reason\nMon,Lemon,1,5") == "accepted"
+  complaint = Sheet.waste.complaint("date,item,amount,{heading}\nMon,Base,4,5 kg")
+  expect complaint.starts_with("2: ") and complaint.contains("decimal comma")
+  expect Sheet.waste.complaint("date;item;amount;{heading}\nMon;Base;4;5 kg") == "accepted"
+  expect Sheet.book.complaint("date,recipe,batches,reason\nMon,Lemon,1,5") == "accepted"
 }
 
 test "a file of weights is refused at its header for a column of units, wherever that is" {
@@ -370,7 +345,11 @@ test "a file of weights is refused at its header for a column of units, wherever
   )
   top = List.filled(each(0, 2), Text(",,"))
   separator = each(",", ";", "\t")
-  expect sheet.count_rows(top + lines, separator) fails input.Mistake { line, message, .. }
+  expect sheet.count_rows(separated(top + lines, separator)) fails input.Mistake {
+    line,
+    message,
+    ..,
+  }
     and line == top.size + 1
     and message.contains("2 kg")
 }
@@ -380,17 +359,17 @@ test "the book may have a column of units, and any file a column with a longer n
     (Sheet.book, each("unit", "units")),
     (each(Sheet.all), each("unit price", "unità", "storage unit")),
   )
-  expect sheet.count_rows(["{sheet.header},{name}", "{sheet.row},kg"], ",") == 1
+  expect sheet.count_rows("{sheet.header},{name}\n{sheet.row},kg") == 1
 }
 
 test "a row has to be as wide as its header, and a long one isn't read to its end" {
   row = each("Mon,Lemon", "Mon,Lemon,1,", "Mon,Lemon,1,x,pan 12\"", "\"Mon\nam\",Lemon,1,x")
-  expect book_complaint("Mon,Lemon,1\n{row}")
+  expect Sheet.book.complaint("{Sheet.book.header}\nMon,Lemon,1\n{row}")
     == "3: a row has a different number of cells than the header"
 }
 
 test "two columns can't have one name, but any number may have none" {
-  expect file_complaint("date,recipe,batches,who,{each("who", " WHO")}")
+  expect Sheet.book.complaint("date,recipe,batches,who,{each("who", " WHO")}")
     == "1: two columns have the same name"
-  expect file_complaint("date,recipe,batches,,, ") == "accepted"
+  expect Sheet.book.complaint("date,recipe,batches,,, ") == "accepted"
 }
