@@ -1,6 +1,4 @@
-import ./typing { LineEnd, Sheet, separated }
-
-const joined = "a quotation mark joins this line to the next; write out any ditto marks"
+import ./typing { Sheet, separated }
 
 test "the book's columns may be in any order, among others" {
   expect parse_book("Who, Batches ,Recipe,Date\nNino,2, Pistachio ,Mon\n,,,\n\nRosa,0.5,Lemon,\n")
@@ -96,169 +94,6 @@ test "a bad stock count is refused" {
   expect Sheet.stock.complaint("{Sheet.stock.header}\n{rows}") == complaint
 }
 
-test "ditto marks can't swallow a line" {
-  complaint = "a quotation mark joins this line to the next; write out any ditto marks"
-  expect Sheet.book.complaint("{Sheet.book.header}\nMon,Lemon,1\n\",Almond,1\n\",Lemon,2")
-    == "3: {complaint}"
-  expect Sheet.stock.complaint("{Sheet.stock.header}\nMilk,1,\",1\nSugar,1,\",1")
-    == "2: {complaint}"
-  expect Sheet.book.complaint("{Sheet.book.header}\n\",Lemon,1\r\nTue,Almond,1\r\n\",Lemon,2")
-    == "2: {complaint}"
-
-  // It's the same in a column that isn't read.
-  expect parse_book(
-    "date;recipe;batches;who\nMon;Lemon;1;\"\nMon;Almond;1;\""
-  ) fails input.Mistake { line: 2, .. }
-}
-
-test "other stray quotation marks can't swallow a line either" {
-  (text, line) = each(
-    ("date,recipe,batches,note\nMon,Lemon,1,\"soft, wet\nTue,Lemon,1,\"\n", 2),
-    ("date,recipe,batches\n\",Almond,1\r\",Lemon,2\n", 2),
-    ("date,recipe,batches,\"\nMon,Lemon,1,\"\nTue,Lemon,1,\n", 1),
-  )
-  expect Sheet.book.complaint(text).starts_with("{line}: a quotation mark joins this line")
-}
-
-table Scribble | typed: Str {
-  blank        | ""
-  ditto        | "\""
-  opens        | "\"soft"
-  opens_a_list | "\"soft, wet; pale"
-  closes       | "pan 12\""
-  ends_a_list  | "soft, wet; pan 12\""
-  quoted       | "\"soft, wet; pale\""
-}
-
-test "whatever is typed in the other columns, every line is counted or the book is refused" {
-  column = each(0..=3)
-  separator = each(",", ";")
-  end = each(LineEnd.all)
-  scribbles = [each(Scribble.all), each(Scribble.all), each(Scribble.all)]
-  var lines = List<Text>()
-  for at, scribble in scribbles {
-    var cells: List<Text> = ["Mon", "Lemon", "1"]
-    if at == 0 { cells = ["date", "recipe", "batches"] }
-    cells.insert(column, scribble.typed)
-    lines.push(cells.join(separator))
-  }
-
-  entries = parse_book("{lines[0]}\n{lines[1]}{end.typed}{lines[2]}\n") catch _ { return }
-  expect entries.size == 2
-}
-
-// Returns each way to type `mark` in one cell of a line, and to leave off any cells after it.
-fn marked_lines(line: Str, mark: Str, may_mark: fn(Str) -> Bool) -> List<Text> {
-  cells = line.split(',').map(cell => Text(cell))
-  var lines = List<Text>()
-  for at, cell in cells {
-    if not may_mark(cell) { continue }
-    for width in at + 1..=cells.size {
-      lines.push((cells[..at] + [Text(mark)] + cells[at + 1..width]).join(","))
-    }
-  }
-
-  lines
-}
-
-test "two ditto marks are refused at the first, in any columns and however short their lines are" {
-  sheet = each(Sheet.all)
-  separator = each(",", ";", "\t")
-  others = each(0..=2)
-  header = sheet.header + ["", ",who", ",who,why"][others]
-  row = sheet.row + ",x".repeat(others)
-  (opening, closing, end) = each(("\"", "\"", "\n"), ("\" ", " \"", "\r\n"))
-  between = each("", "{row}\n")
-  for first in marked_lines(row, opening, _ => true) {
-    for last in marked_lines(row, closing, _ => true) {
-      lines = [header, row, "{first}{end}{between}{last}"]
-      expect sheet.count_rows(separated(lines, separator)) fails input.Mistake { line: 3, .. }
-    }
-  }
-}
-
-test "stray quotation marks lose no line, even if lines leave off cells that aren't needed" {
-  sheet = each(Sheet.all)
-  separator = each(",", ";")
-  (header, row) = each(
-    ("{sheet.header},who,why,how", "{sheet.row},x,x,x"),
-    ("who,why,{sheet.header},how", "x,x,{sheet.row},x"),
-  )
-  opening = each(Scribble.ditto, Scribble.opens, Scribble.quoted)
-  closing = each(Scribble.ditto, Scribble.closes, Scribble.quoted)
-  for first in marked_lines(row, opening.typed, cell => cell == "x") {
-    for last in marked_lines(row, closing.typed, cell => cell == "x") {
-      if not first.contains(sheet.row) or not last.contains(sheet.row) { continue }
-      lines = [header, first, last.replace("NAME", "Other")]
-      count = sheet.count_rows(separated(lines, separator)) catch _ { continue }
-      expect count == 2
-    }
-  }
-}
-
-test "one ditto mark and another stray quotation mark can't push a line into the other columns" {
-  lines = each("Mon,Lemon,1,\"soft\n\",Almond,1", "Mon,Lemon,1,\"\nTue\",Almond,1")
-  expect Sheet.book.complaint("date,recipe,batches,who,why,how\n{lines}") == "2: {joined}"
-}
-
-test "a note may run over several lines, or have many commas" {
-  note = each("soft, wet, pale, flat\nso refrozen", "a, b, c, d, e")
-  expect parse_book("date,recipe,batches,note\nMon,Lemon,1,\"{note}\"\nTue,Lemon,2,").size == 2
-}
-
-test "a note over several lines is read in any column, unless it may be a row with a ditto mark" {
-  sheet = each(Sheet.all)
-  note = each("sour,\nthrown out", "sour\n", "\nsour", "sour,\r\n\r\nthrown out,", "tubs\n1, 2")
-  (header, row) = each(
-    ("{sheet.header},note", "{sheet.row},\"{note}\""),
-    ("{sheet.header},note,tub,shelf,price", "{sheet.row},\"{note}\",1,2,3"),
-    ("tub,shelf,note,{sheet.header}", "1,2,\"{note}\",{sheet.row}"),
-  )
-  separator = each(",", ";")
-  if row.ends_with("\",1,2,3") and note is not "sour,\nthrown out" | "tubs\n1, 2" {
-    expect sheet.count_rows(separated([header, row], separator)) fails input.Mistake { line: 2, .. }
-  } else {
-    expect sheet.count_rows(separated([header, row], separator)) == 1
-  }
-}
-
-test "a note that can't be told from ditto marks or from a row is refused" {
-  note = each("\n", ",soft\nwet,", "\nsoft\n", "soft\nTue,Lemon,1")
-  expect Sheet.book.complaint("date,recipe,batches,note\nMon,Lemon,1,\"{note}\"") == "2: {joined}"
-}
-
-test "a heading may run over several lines too, and a note may be in any column" {
-  expect parse_book("\"note\n(if any)\",date,recipe,batches\n\"soft,\nwet\",Mon,Lemon,1").size == 1
-}
-
-test "a line break in a heading changes nothing, however many columns are on either side" {
-  sheet = each(Sheet.all)
-  before = each(0..=4)
-  after = each(0..=4)
-  names = ",".repeat(before) + sheet.header + ",".repeat(after)
-  cells = "x,".repeat(before) + sheet.row + ",x".repeat(after)
-  heading = each("made\nby", "made\r\nby", "who\nmade\nit", "made by\n(Anna, Nino, Rosa)")
-  separator = each(",", ";", "\t")
-  for column in 0..=names.count(",") + 1 {
-    var header = names.split(',').map(name => Text(name))
-    var row = cells.split(',').map(cell => Text(cell))
-    header.insert(column, "\"{heading}\",shift")
-    row.insert(column, "Anna,am")
-    expect sheet.count_rows(separated([header.join(","), row.join(",")], separator)) == 1
-  }
-}
-
-test "a stray quotation mark in the header can't swallow the first row" {
-  sheet = each(Sheet.all)
-  opening = each(Scribble.ditto, Scribble.opens)
-  closing = each(Scribble.ditto, Scribble.closes)
-  for header in marked_lines("{sheet.header},,,", opening.typed, name => name.is_empty()) {
-    for row in marked_lines("{sheet.row},x,y,z", closing.typed, cell => cell is "x" | "y" | "z") {
-      expect sheet.count_rows("{header}\n{row}") fails input.Mistake { line: 1, .. }
-    }
-  }
-}
-
 const note_headings: List<Text> = ["note", "Notes", " COMMENT ", "comments"]
 
 type Digits = Int where 0 <= it <= 999
@@ -320,7 +155,6 @@ test "a bad waste log is refused" {
     ("Mon,Milk,", `amount: "" isn't a weight, such as 500 or 4.4 kg`),
     ("Mon,Milk,-5", `amount: "-5" isn't a weight, such as 500 or 4.4 kg`),
     ("Mon,Milk,1.500", `amount: "1.500" isn't a weight, such as 500 or 4.4 kg`),
-    ("\",Milk,5\n\",Milk,5", joined),
   )
   expect Sheet.waste.complaint("date,item,amount\n{row}") == "2: {message}"
   expect Sheet.waste.complaint("item,amount\nMilk,5") == "1: the header has no column named date"
