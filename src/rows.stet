@@ -95,6 +95,7 @@ fn OpenSheet.check_header(self) {
     )
   }
 
+  // Headings that are typed alike are complained of first, and those that only match by name last.
   @check_distinct(@reader.row)
   @check_quotes(@names.find(@layout.amount))
   @check_distinct(@names)
