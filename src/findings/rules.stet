@@ -1,0 +1,171 @@
+// When a finding may be proposed: the count has to support it and not refute it, and there have to
+// be batches for it to correct.
+part of findings
+
+// Returns the main ingredients that only one of two flavors has, or all of them if there's none.
+// One that they share, such as sugar, is easily hidden by some other mistake in the same week.
+fn telling_apart(a: Profile, b: Profile) -> List<Size> {
+  main = a.main + b.main
+  unshared = main.filter(at => a.milligrams[at] == 0 or b.milligrams[at] == 0)
+  if unshared.is_empty() { main } else { unshared }
+}
+
+// Returns the ingredients whose gaps would give this cause away.
+fn Evidence.telltales(self, cause: Cause) -> List<Size> {
+  match cause {
+    :unwritten(recipe) | :never_made(recipe) => @profiles[recipe].main
+    :wrong_flavor(written, made) => telling_apart(@profiles[written], @profiles[made])
+    :substitution(swap) => [swap.left_out, swap.stand_in]
+  }
+}
+
+// Whether a gap goes the way of a change, and is at least half of it.
+fn shows(gap: Int, grams: Int) -> Bool {
+  (grams > 0 and 2 * gap >= grams) or (grams < 0 and 2 * gap <= grams)
+}
+
+// Whether an ingredient's gap is beyond its allowance, both in the count and in `remainder`.
+fn Evidence.is_out(self, ingredient: Size, remainder: [Int]) -> Bool {
+  min(@uses[ingredient].gap().abs(), remainder[ingredient].abs()) > @allowances[ingredient]
+}
+
+// Whether any ingredient is out in a way that this much of the cause plainly accounts for. In a
+// busy week, or between two similar flavors, only a light flavoring may be.
+fn Evidence.is_called_for(self, cause: Cause, batches: Batches, remainder: [Int]) -> Bool {
+  claim if result { @needs_explaining() }
+
+  for at, use in @uses {
+    if not @is_out(at, remainder) { continue }
+    grams = @grams_for(cause, batches, at) else return false
+    is_plain = grams.abs() > @allowances[at] and use.gap().sign() == grams.sign()
+    if is_plain and shows(remainder[at], grams) { return true }
+  }
+
+  false
+}
+
+// Whether every telltale shows this much of the cause in `remainder`, which is what the
+// explanation's other findings leave, and its gap in the count itself goes the same way. One
+// ingredient has to be beyond its allowance too, or both telltales for a substitution.
+pub fn Evidence.supports(self, cause: Cause, batches: Batches, remainder: [Int]) -> Bool {
+  claim if result { @is_fair(cause) }
+  claim if result and @is_possible(cause) { @is_borne_out(cause) }
+
+  var is_needed = false
+  telltales = @telltales(cause)
+  for done, at in telltales {
+    invariant if @is_possible(cause) and cause is :substitution(swap) {
+      (done < 1 or (@is_over(swap.left_out) and @is_beyond_allowance(swap.left_out)))
+        and (done < 2 or (@is_short(swap.stand_in) and @is_beyond_allowance(swap.stand_in)))
+    }
+
+    grams = @grams_for(cause, batches, at) else return false
+
+    // Two flavors may take nearly the same milk, and the count can't show so small a difference.
+    if cause is :wrong_flavor(_, _) and grams.abs() <= @allowances[at] { continue }
+
+    gap = @uses[at].gap()
+    if gap.sign() != grams.sign() or not shows(remainder[at], grams) { return false }
+    if @is_out(at, remainder) {
+      is_needed = true
+    } else if cause is :substitution(_) {
+      return false
+    }
+  }
+
+  prove if cause is :unwritten(recipe) {
+    every at in @profiles[recipe].main { @is_short(at) }
+  }
+
+  prove if cause is :never_made(flavor) {
+    every at in @profiles[flavor].main { @is_over(at) }
+  }
+
+  is_needed or @is_called_for(cause, batches, remainder)
+}
+
+// Whether a flavor names this ingredient itself, or names a syrup that has it, or gets it from a
+// base and no other flavor does.
+fn Evidence.is_own(self, flavor: Size, ingredient: Size) -> Bool {
+  @profiles[flavor].named.has(ingredient)
+    or @profiles[flavor].syrups.any(syrup => @profiles[syrup].milligrams[ingredient] > 0)
+    or every recipe, profile in @profiles {
+      profile.is_base or (profile.milligrams[ingredient] > 0) == (recipe == flavor)
+    }
+}
+
+// Whether this ingredient would tell the cause's flavor from others, be it a main one or not.
+fn Evidence.is_flavoring(self, cause: Cause, ingredient: Size) -> Bool {
+  match cause {
+    :unwritten(recipe) if @profiles[recipe].is_base => false
+    :unwritten(flavor) | :never_made(flavor) => @is_own(flavor, ingredient)
+    :wrong_flavor(written, made) => {
+      (@is_own(written, ingredient) and @profiles[made].milligrams[ingredient] == 0)
+        or (@is_own(made, ingredient) and @profiles[written].milligrams[ingredient] == 0)
+    }
+    :substitution(_) => false
+  }
+}
+
+// Whether a flavoring plainly didn't move as this finding says. `remainder` is what the
+// explanation's other findings leave. A pinch that the count can't show refutes nothing.
+pub fn Evidence.refutes(self, finding: Finding, remainder: [Int]) -> Bool {
+  any at, grams in finding.grams {
+    is_plain = min(grams.abs(), (remainder[at] - grams).abs()) > @allowances[at]
+    is_plain and not shows(remainder[at], grams) and @is_flavoring(finding.cause, at)
+  }
+}
+
+// Whether the cause has this many batches to correct, which `earlier` haven't corrected already.
+fn Evidence.has_room(self, cause: Cause, batches: Batches, earlier: [Finding]) -> Bool {
+  claim if result and @is_within_book(earlier) {
+    every finding: Finding {
+      if finding.cause == cause and finding.batches == batches {
+        @is_within_book(earlier + [finding])
+      }
+    }
+  }
+
+  if cause is :unwritten(_) { return true }
+  recipe = cause.recipe()
+  taken = earlier.sum(finding => {
+    if finding.cause is :unwritten(_) or finding.cause.recipe() != recipe {
+      0
+    } else {
+      Int(finding.batches)
+    }
+  })
+
+  taken + batches <= @profiles[recipe].recorded
+}
+
+// Returns the billionths of a batch of a base that have to be made for one batch of a recipe.
+fn Evidence.base_in(self, recipe: Size, base: Size) -> Int {
+  if recipe == base { billion } else { @profiles[recipe].bases.get(base) else 0 }
+}
+
+// Returns the billionths of a batch by which one batch of this cause changes the base that's made.
+fn Evidence.base_change(self, cause: Cause, base: Size) -> Int {
+  match cause {
+    :unwritten(recipe) => @base_in(recipe, base)
+    :wrong_flavor(written, made) => @base_in(made, base) - @base_in(written, base)
+    :never_made(flavor) => -@base_in(flavor, base)
+    :substitution(_) => 0
+  }
+}
+
+// Whether the batches of a base that had a substitute would still have been made, if all of these
+// findings were true. What they add or take away is rounded up to a hundredth of a batch.
+pub fn Evidence.has_base_for(self, findings: [Finding]) -> Bool {
+  substitutions = findings.filter(finding => finding.cause is :substitution(_))
+  substitutions.all(finding => {
+    base = finding.cause.recipe()
+    if not @profiles[base].is_base { return true }
+    substituted = substitutions.sum(other => {
+      if other.cause.recipe() == base { Int(other.batches) } else { 0 }
+    })
+
+    change = findings.sum(other => i128(@base_change(other.cause, base)) * other.batches)
+    substituted <= @profiles[base].recorded + (change.div_round(billion, :ceiling) else never)
+  })
+}
