@@ -36,7 +36,8 @@ pub fn gather(shop: Workshop, usage: Usage, tolerance: Tolerance) -> Evidence {
 }
 
 pub type Cause =
-  | unwritten(recipe: Size)
+  | unwritten(flavor: Size)
+  | lost_base(base: Size)  // a base or a syrup is gone, but not into any written flavor
   | wrong_flavor(written: Size, made: Size)
   | never_made(flavor: Size)
   | substitution(Swap)
@@ -47,14 +48,18 @@ pub data Swap { recipe: Size, left_out: Size, stand_in: Size, grams: Weight }
 // Returns the recipe whose recorded batches this cause adds to or corrects.
 pub fn Cause.recipe(self) -> Size {
   match self {
-    :unwritten(recipe) | :wrong_flavor(recipe, _) | :never_made(recipe) => recipe
+    :unwritten(flavor) | :wrong_flavor(flavor, _) | :never_made(flavor) => flavor
+    :lost_base(base) => base
     :substitution(swap) => swap.recipe
   }
 }
 
-// Whether this cause is that a base or a syrup is gone, but not into any written flavor.
-pub fn Evidence.is_lost_base(self, cause: Cause) -> Bool {
-  cause is :unwritten(recipe) and @profiles[recipe].is_base
+// Whether this cause says that recorded batches were wrong. The others add batches.
+pub fn Cause.is_correction(self) -> Bool {
+  match self {
+    :unwritten(_) | :lost_base(_) => false
+    :wrong_flavor(_, _) | :never_made(_) | :substitution(_) => true
+  }
 }
 
 // `grams` is how much of each ingredient's use this would explain.
@@ -84,7 +89,10 @@ fn Evidence.swaps(self) -> List<Swap> {
 pub fn Evidence.causes(self) -> List<Cause> {
   claim every cause in result { @is_possible(cause) }
 
-  var causes = List.filled_by(@profiles.size, recipe => Cause.unwritten(recipe))
+  var causes = List.filled_by(@profiles.size, recipe => {
+    if @profiles[recipe].is_base { Cause.lost_base(recipe) } else { Cause.unwritten(recipe) }
+  })
+
   for written, profile in @profiles {
     if profile.is_base or profile.recorded == 0 { continue }
     for made, other in @profiles {
@@ -104,7 +112,7 @@ fn Evidence.change(self, cause: Cause, ingredient: Size) -> Int {
   }
 
   match cause {
-    :unwritten(recipe) => @profiles[recipe].milligrams[ingredient]
+    :unwritten(recipe) | :lost_base(recipe) => @profiles[recipe].milligrams[ingredient]
     :wrong_flavor(written, made) => {
       @profiles[made].milligrams[ingredient] - @profiles[written].milligrams[ingredient]
     }
@@ -144,8 +152,8 @@ pub fn Evidence.propose(self, cause: Cause, earlier: [Finding], remainder: [Int]
     if @is_within_book(earlier) { @is_within_book(earlier + [finding]) }
   }
 
-  sizes = if @is_lost_base(cause) {
-    @lost_sizes(cause.recipe(), earlier.is_empty(), remainder)
+  sizes = if cause is :lost_base(base) {
+    @lost_sizes(base, earlier.is_empty(), remainder)
   } else {
     @sizes(cause, remainder)
   }

@@ -30,7 +30,7 @@ test "an unwritten batch isn't proposed if one main ingredient isn't short" {
 test "a main ingredient has to be short by half of what the batch takes" {
   milk = each(4000, 3999)
   evidence = evidence_with(Gaps { milk, sugar: 2000 })
-  expect evidence.supports(:unwritten(base), 100, [milk, 2000, 0, 0, 0, 0]) == (milk == 4000)
+  expect evidence.supports(:lost_base(base), 100, [milk, 2000, 0, 0, 0, 0]) == (milk == 4000)
 }
 
 test "a shortage has to be in the count, and can't have been explained already" {
@@ -116,7 +116,7 @@ test "a base's substitute has to fit in what the other findings leave of it, or 
     ([Cause.wrong_flavor(pistachio, lemon)], 175),
     ([Cause.wrong_flavor(pistachio, hazelnut)], 225),
     ([Cause.never_made(pistachio), Cause.unwritten(hazelnut)], 225),
-    ([Cause.never_made(pistachio), Cause.unwritten(base)], 275),
+    ([Cause.never_made(pistachio), Cause.lost_base(base)], 275),
     ([swap], 125),
   )
   (others, most) = case

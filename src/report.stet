@@ -152,7 +152,7 @@ fn describe(finding: Finding, shop: Workshop, evidence: Evidence) -> Text {
   name = profile.recipe.name
   dates = dates_of(profile.recipe)
   match finding.cause {
-    :unwritten(recipe) if profile.is_base => {
+    :lost_base(recipe) => {
       grams = shop.bases[recipe - shop.flavors.size].weight_of(finding.batches)
       "{amount} of {name} ({grams.text().with_commas()} g) gone, but not into any written flavor"
     }
@@ -236,7 +236,7 @@ pub fn write(
   if not wasted.is_empty() { sections.push(waste_section(wasted, evidence)) }
   titles = titles_of(evidence, explanations)
   for rank, explanation in explanations.first_items(top) {
-    lost_base_last = explanation.findings.sorted_by(finding => evidence.is_lost_base(finding.cause))
+    lost_base_last = explanation.findings.sorted_by(finding => finding.cause is :lost_base(_))
     sections.push("{titles[rank]}\n" + explanation_section(shop, evidence, lost_base_last))
   }
 

@@ -38,20 +38,20 @@ fn cost_of(evidence: Evidence, findings: [Finding]) -> F64 {
   cost
 }
 
-// Returns the causes that fit best when each is tried alone. Every unwritten batch is kept too,
-// since a wrong flavor can hide much of its shortage.
+// Returns the causes that fit best when each is tried alone. Every unwritten batch and lost base is
+// kept too, since a wrong flavor can hide much of its shortage.
 fn leads(evidence: Evidence) -> List<Cause> {
   claim every cause in result { evidence.is_possible(cause) }
 
   gaps = remainder(evidence, [])
   causes = evidence.causes()
-  var costed = causes.filter(cause => cause is not :unwritten(_)).filter_map(cause => {
+  var costed = causes.filter(cause => cause.is_correction()).filter_map(cause => {
     costs = evidence.propose(cause, [], gaps).map(finding => cost_of(evidence, [finding]))
     (cause, try costs.min_by(cost => cost))
   })
 
   costed.sort_by(((_, cost)) => cost)
-  causes.filter(cause => cause is :unwritten(_))
+  causes.filter(cause => not cause.is_correction())
     + costed.first_items(max_leads).map(((cause, _)) => cause)
 }
 
@@ -83,10 +83,10 @@ spec fn is_proposal(evidence: Evidence, explanation: Explanation) -> Bool {
 // Returns these findings with the amount of a lost base fitted again, to what the others leave.
 // Returns none if they leave none of it to find.
 fn refit(evidence: Evidence, findings: [Finding], base: Size) -> List<Finding>? {
-  proved require keeps_rules(evidence, findings) and base < evidence.profiles.size
+  proved require keeps_rules(evidence, findings) and evidence.is_possible(:lost_base(base))
   claim if result is some(fitted) { fitted.size > 0 and keeps_rules(evidence, fitted) }
 
-  others = findings.filter(finding => finding.cause != :unwritten(base))
+  others = findings.filter(finding => finding.cause != :lost_base(base))
   others + [try evidence.fit_lost(base, remainder(evidence, others))]
 }
 
@@ -98,9 +98,7 @@ fn add_finding(evidence: Evidence, earlier: [Finding], finding: Finding) -> List
 
   var findings = earlier + [finding]
   for other in earlier {
-    if other.cause is :unwritten(base) and evidence.profiles[base].is_base {
-      findings = try refit(evidence, findings, base)
-    }
+    if other.cause is :lost_base(base) { findings = try refit(evidence, findings, base) }
   }
 
   findings
@@ -113,13 +111,13 @@ fn extend(evidence: Evidence, start: Explanation, causes: [Cause]) -> List<Expla
   claim every explanation in result { is_proposal(evidence, explanation) }
 
   // A finding of any other kind may take grams from a lost base, which is then fitted again.
-  firm = start.findings.filter(finding => not evidence.is_lost_base(finding.cause))
+  firm = start.findings.filter(finding => finding.cause is not :lost_base(_))
   left_by_firm = remainder(evidence, firm)
   left_by_all = remainder(evidence, start.findings)
   var longer = List<Explanation>()
   for cause in causes {
     if start.has_cause(cause) { continue }
-    left = if evidence.is_lost_base(cause) { left_by_all } else { left_by_firm }
+    left = if cause is :lost_base(_) { left_by_all } else { left_by_firm }
     for finding in evidence.propose(cause, start.findings, left) {
       findings = add_finding(evidence, start.findings, finding) else continue
       longer.push(Explanation { cost: cost_of(evidence, findings), findings })

@@ -13,7 +13,7 @@ fn explanations(gaps: Gaps) -> List<List<(Cause, Int)>> {
 
 test "the explanation that fits all the ingredients comes first" {
   found = explanations(Gaps { milk: 8100, sugar: 1950, pistachio_paste: 1010, salt: 20 })
-  expect found == [[(:unwritten(pistachio), 200)], [(:unwritten(base), 101)]]
+  expect found == [[(:unwritten(pistachio), 200)], [(:lost_base(base), 101)]]
 }
 
 test "nothing is proposed for ordinary gaps" {
@@ -75,8 +75,9 @@ test "two findings don't correct the same written batch" {
   found = explanations(gaps)
   expect not found.is_empty()
   for findings in found {
-    corrections =
-      findings.filter(((cause, _)) => cause is not :unwritten(_) and cause.recipe() == lemon)
+    corrections = findings.filter(
+      ((cause, _)) => cause is not :unwritten(_) | :lost_base(_) and cause.recipe() == lemon
+    )
     expect corrections.sum(((_, batches)) => batches) <= 100
   }
 }

@@ -43,18 +43,18 @@ fn Evidence.lost_sizes(self, base: Size, is_alone: Bool, remainder: [Int]) -> Li
   best = @lost_size(base, is_alone, remainder) else return []
 
   // The best fit may leave another finding too little to explain, where a usual size wouldn't.
-  if is_alone { [best] } else { [best] + @sizes(:unwritten(base), remainder) }
+  if is_alone { [best] } else { [best] + @sizes(:lost_base(base), remainder) }
 }
 
 // Returns a lost base in the amount that best fits `remainder`, which other findings have left.
 pub fn Evidence.fit_lost(self, base: Size, remainder: [Int]) -> Finding? {
   claim if result is some(finding) {
-    finding.cause == :unwritten(base) and @is_fair(finding.cause) and @is_as_described(finding)
+    finding.cause == :lost_base(base) and @is_fair(finding.cause) and @is_as_described(finding)
   }
 
   batches = try @lost_size(base, false, remainder)
-  if @supports(:unwritten(base), batches, remainder) {
-    @finding(:unwritten(base), batches)
+  if @supports(:lost_base(base), batches, remainder) {
+    @finding(:lost_base(base), batches)
   } else {
     none
   }

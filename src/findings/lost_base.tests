@@ -2,9 +2,9 @@ import ../model { example, invent, open_week }
 import ../small_shop { Gaps, base }
 
 test "lost base is proposed alone in the one amount that fits best, of those that show by half" {
-  expect proposed(:unwritten(base), Gaps { milk: 1360, sugar: 340 }) == [17]
-  expect proposed(:unwritten(base), Gaps { milk: 3600, sugar: 100 }) == [10]
-  expect proposed(:unwritten(base), Gaps { milk: 3600, sugar: each(9, 0, -100) }).is_empty()
+  expect proposed(:lost_base(base), Gaps { milk: 1360, sugar: 340 }) == [17]
+  expect proposed(:lost_base(base), Gaps { milk: 3600, sugar: 100 }) == [10]
+  expect proposed(:lost_base(base), Gaps { milk: 3600, sugar: each(9, 0, -100) }).is_empty()
 }
 
 // An ingredient's gap and its allowance, in hundredths of what a batch takes.
@@ -37,8 +37,8 @@ test "lost base alone gets the amount that trying every hundredth finds" (
     gaps = evidence.uses.map(use => use.gap())
     var best = List<Finding>(), least = F64.infinity()
     for batches in 1..=700 {
-      if not evidence.supports(:unwritten(recipe), batches, gaps) { continue }
-      found = evidence.finding(:unwritten(recipe), batches) else panic("it's small")
+      if not evidence.supports(:lost_base(recipe), batches, gaps) { continue }
+      found = evidence.finding(:lost_base(recipe), batches) else panic("it's small")
       var cost = 0.0
       for at, gap in gaps {
         cost += F64((gap - found.grams[at]).abs()) / F64(evidence.allowances[at])
@@ -50,6 +50,6 @@ test "lost base alone gets the amount that trying every hundredth finds" (
       }
     }
 
-    expect evidence.propose(:unwritten(recipe), [], gaps) == best
+    expect evidence.propose(:lost_base(recipe), [], gaps) == best
   }
 }

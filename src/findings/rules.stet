@@ -13,7 +13,7 @@ fn telling_apart(a: Profile, b: Profile) -> List<Size> {
 // Returns the ingredients whose gaps would give this cause away.
 fn Evidence.telltales(self, cause: Cause) -> List<Size> {
   match cause {
-    :unwritten(recipe) | :never_made(recipe) => @profiles[recipe].main
+    :unwritten(recipe) | :lost_base(recipe) | :never_made(recipe) => @profiles[recipe].main
     :wrong_flavor(written, made) => telling_apart(@profiles[written], @profiles[made])
     :substitution(swap) => [swap.left_out, swap.stand_in]
   }
@@ -73,7 +73,7 @@ pub fn Evidence.supports(self, cause: Cause, batches: Batches, remainder: [Int])
     }
   }
 
-  prove if cause is :unwritten(recipe) {
+  prove if cause is :unwritten(recipe) | :lost_base(recipe) {
     every at in @profiles[recipe].main { @is_short(at) }
   }
 
@@ -97,13 +97,12 @@ fn Evidence.is_own(self, flavor: Size, ingredient: Size) -> Bool {
 // Whether this ingredient would tell the cause's flavor from others, be it a main one or not.
 fn Evidence.is_flavoring(self, cause: Cause, ingredient: Size) -> Bool {
   match cause {
-    :unwritten(recipe) if @profiles[recipe].is_base => false
     :unwritten(flavor) | :never_made(flavor) => @is_own(flavor, ingredient)
     :wrong_flavor(written, made) => {
       (@is_own(written, ingredient) and @profiles[made].milligrams[ingredient] == 0)
         or (@is_own(made, ingredient) and @profiles[written].milligrams[ingredient] == 0)
     }
-    :substitution(_) => false
+    :lost_base(_) | :substitution(_) => false
   }
 }
 
@@ -126,14 +125,11 @@ fn Evidence.has_room(self, cause: Cause, batches: Batches, earlier: [Finding]) -
     }
   }
 
-  if cause is :unwritten(_) { return true }
+  if not cause.is_correction() { return true }
   recipe = cause.recipe()
   taken = earlier.sum(finding => {
-    if finding.cause is :unwritten(_) or finding.cause.recipe() != recipe {
-      0
-    } else {
-      Int(finding.batches)
-    }
+    corrects_it = finding.cause.is_correction() and finding.cause.recipe() == recipe
+    if corrects_it { Int(finding.batches) } else { 0 }
   })
 
   taken + batches <= @profiles[recipe].recorded
@@ -147,7 +143,7 @@ fn Evidence.base_in(self, recipe: Size, base: Size) -> Int {
 // Returns the billionths of a batch by which one batch of this cause changes the base that's made.
 fn Evidence.base_change(self, cause: Cause, base: Size) -> Int {
   match cause {
-    :unwritten(recipe) => @base_in(recipe, base)
+    :unwritten(recipe) | :lost_base(recipe) => @base_in(recipe, base)
     :wrong_flavor(written, made) => @base_in(made, base) - @base_in(written, base)
     :never_made(flavor) => -@base_in(flavor, base)
     :substitution(_) => 0

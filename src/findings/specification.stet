@@ -6,7 +6,8 @@ part of findings
 // replaces all of one of the recipe's own ingredients with a different one.
 pub spec fn Evidence.is_possible(self, cause: Cause) -> Bool {
   match cause {
-    :unwritten(recipe) => recipe < @profiles.size
+    :unwritten(flavor) => @is_flavor(flavor)
+    :lost_base(base) => @profiles.get(base) is some(profile) and profile.is_base
     :wrong_flavor(written, made) => @is_flavor(written) and @is_flavor(made) and written != made
     :never_made(flavor) => @is_flavor(flavor)
     :substitution(swap) => {
@@ -31,7 +32,7 @@ spec fn Evidence.in_batch(self, recipe: Int, ingredient: Int) -> Int {
 // The milligrams of an ingredient that one batch really took, if this cause is what happened.
 spec fn Evidence.really_took(self, cause: Cause, ingredient: Int) -> Int {
   match cause {
-    :unwritten(made) | :wrong_flavor(_, made) => @in_batch(made, ingredient)
+    :unwritten(made) | :lost_base(made) | :wrong_flavor(_, made) => @in_batch(made, ingredient)
     :never_made(_) => 0
     :substitution(swap) => {
       added = if ingredient == swap.stand_in { swap.grams } else { 0 }
@@ -44,7 +45,7 @@ spec fn Evidence.really_took(self, cause: Cause, ingredient: Int) -> Int {
 // The milligrams of it that recorded use has for the same batch.
 spec fn Evidence.was_charged(self, cause: Cause, ingredient: Int) -> Int {
   match cause {
-    :unwritten(_) => 0
+    :unwritten(_) | :lost_base(_) => 0
     :wrong_flavor(written, _) | :never_made(written) => @in_batch(written, ingredient)
     :substitution(swap) => @in_batch(swap.recipe, ingredient)
   }
@@ -90,10 +91,11 @@ pub spec fn Evidence.needs_explaining(self) -> Bool {
   }
 }
 
-// Whether there's a gap to explain, and an unwritten batch has all of its main ingredients short.
+// Whether there's a gap to explain, and an unwritten batch or lost base has all of its main
+// ingredients short.
 pub spec fn Evidence.is_fair(self, cause: Cause) -> Bool {
   @needs_explaining()
-    and if cause is :unwritten(recipe) {
+    and if cause is :unwritten(recipe) | :lost_base(recipe) {
       @profiles.get(recipe) is some(profile) and every at in 0..profile.milligrams.size {
         if profile.is_main(at) { @is_short(at) }
       }
@@ -116,14 +118,14 @@ pub spec fn Evidence.is_borne_out(self, cause: Cause) -> Bool {
         and @is_beyond_allowance(swap.left_out)
         and @is_beyond_allowance(swap.stand_in)
     }
-    :unwritten(_) | :wrong_flavor(_, _) => true
+    :unwritten(_) | :lost_base(_) | :wrong_flavor(_, _) => true
   }
 }
 
 // The hundredths of a recipe's recorded batches that these findings say were wrong.
 pub spec fn corrected(findings: [Finding], recipe: Int) -> Int {
   findings.sum(finding => match finding.cause {
-    :unwritten(_) => 0
+    :unwritten(_) | :lost_base(_) => 0
     :wrong_flavor(of, _) | :never_made(of) => if of == recipe { finding.batches } else { 0 }
     :substitution(swap) => if swap.recipe == recipe { finding.batches } else { 0 }
   })
