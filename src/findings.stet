@@ -2,7 +2,7 @@
 part findings/specification, findings/rules, findings/sizes, findings/lost_base
 
 import ./amounts { Batches, Weight, max_batches, one_batch }
-import ./fit { Part, Span, most_within }
+import ./fit { Ingredient, Span, most_within }
 import ./profiles { Profile, are_profiles_of, profiles_of }
 import ./tolerance { Allowance, Tolerance }
 import ./usage { Grams, Usage, Use, billion }
@@ -77,7 +77,10 @@ fn Evidence.swaps(self) -> List<Swap> {
   prove every at in short { at < @uses.size and @uses[at].counted > @uses[at].recorded }
   for recipe, profile in @profiles {
     for left_out, grams in profile.named {
-      if profile.recorded == 0 or @uses[left_out].gap() >= -@allowances[left_out] { continue }
+      if profile.recorded_hundredths == 0 or @uses[left_out].gap() >= -@allowances[left_out] {
+        continue
+      }
+
       for stand_in in short { swaps.push(Swap { recipe, left_out, stand_in, grams }) }
     }
   }
@@ -94,7 +97,7 @@ pub fn Evidence.causes(self) -> List<Cause> {
   })
 
   for written, profile in @profiles {
-    if profile.is_base or profile.recorded == 0 { continue }
+    if profile.is_base or profile.recorded_hundredths == 0 { continue }
     for made, other in @profiles {
       if made != written and not other.is_base { causes.push(:wrong_flavor(written, made)) }
     }
@@ -153,7 +156,7 @@ pub fn Evidence.propose(self, cause: Cause, earlier: [Finding], remainder: [Int]
   }
 
   sizes = if cause is :lost_base(base) {
-    @lost_sizes(base, earlier.is_empty(), remainder)
+    @lost_amounts_to_try(base, earlier.is_empty(), remainder)
   } else {
     @sizes(cause, remainder)
   }

@@ -6,7 +6,7 @@ import ./amounts { Batches, one_batch }
 import ./tolerance { Allowance }
 
 // An ingredient of which a batch has `milligrams`, and of which `grams` are left to explain.
-pub data Part { milligrams: Int, grams: Int, allowance: Allowance } where milligrams > 0
+pub data Ingredient { milligrams: Int, grams: Int, allowance: Allowance } where milligrams > 0
 
 // The amounts from `first` to `last`.
 pub data Span { first: Batches, last: Batches } where first <= last
@@ -35,49 +35,49 @@ pub fn most_within(grams: Int, milligrams: Int) -> Int {
 }
 
 // Returns the remainders in allowances, as the search ranks them.
-fn misfit(parts: [Part], batches: Batches) -> F64 {
-  parts.sum(part => {
-    taken =
-      part.milligrams.mul_div(batches, per_gram, :half_even) else panic("a span fits the gaps")
-    F64((part.grams - taken).abs()) / F64(part.allowance)
+fn misfit(ingredients: [Ingredient], batches: Batches) -> F64 {
+  ingredients.sum(ingredient => {
+    taken = ingredient.milligrams.mul_div(batches, per_gram, :half_even)
+      else panic("a span fits the gaps")
+    F64((ingredient.grams - taken).abs()) / F64(ingredient.allowance)
   })
 }
 
 // Returns the least that the misfit could be, if every rounding were in its favor.
-fn least_misfit(parts: [Part], batches: Batches) -> F64 {
-  parts.sum(part => {
-    unrounded = (part.grams * per_gram - part.milligrams * batches).abs()
-    F64(unrounded - per_gram / 2) / F64(part.allowance * per_gram)
+fn least_misfit(ingredients: [Ingredient], batches: Batches) -> F64 {
+  ingredients.sum(ingredient => {
+    unrounded = (ingredient.grams * per_gram - ingredient.milligrams * batches).abs()
+    F64(unrounded - per_gram / 2) / F64(ingredient.allowance * per_gram)
   })
 }
 
-fn Part.weight(self) -> F64 { F64(@milligrams) / F64(@allowance) }
+fn Ingredient.weight(self) -> F64 { F64(@milligrams) / F64(@allowance) }
 
 // Returns the fewest hundredths of a batch that take all of this ingredient's grams.
-fn Part.enough(self) -> Int { (@grams * per_gram).ceil_div(@milligrams) }
+fn Ingredient.enough(self) -> Int { (@grams * per_gram).ceil_div(@milligrams) }
 
 // Returns the fewest hundredths of a batch beyond which more would fit no better, unrounded.
-fn median(parts: [Part]) -> Int {
-  half = parts.sum(part => part.weight()) / 2.0
+fn median(ingredients: [Ingredient]) -> Int {
+  half = ingredients.sum(ingredient => ingredient.weight()) / 2.0
   var passed = 0.0
-  for part in parts.sorted_by(part => part.enough()) {
-    passed += part.weight()
-    if passed >= half * (1.0 - tie) { return part.enough() }
+  for ingredient in ingredients.sorted_by(ingredient => ingredient.enough()) {
+    passed += ingredient.weight()
+    if passed >= half * (1.0 - tie) { return ingredient.enough() }
   }
 
-  panic("a batch has a part, and all of its parts weigh more than half of them")
+  panic("a batch has an ingredient, and all of them weigh more than half of them")
 }
 
 // Returns the amounts in a span that may fit best, up to `reach` on either side of the median.
-fn contenders(parts: [Part], span: Span, reach: Size) -> Span {
-  start = median(parts).clamp(span.first, span.last)
-  to_beat = misfit(parts, start) * (1.0 + tie)
+fn contenders(ingredients: [Ingredient], span: Span, reach: Size) -> Span {
+  start = median(ingredients).clamp(span.first, span.last)
+  to_beat = misfit(ingredients, start) * (1.0 + tie)
   var first = start, last = start
-  while first > max(span.first, start - reach) and least_misfit(parts, first - 1) <= to_beat {
+  while first > max(span.first, start - reach) and least_misfit(ingredients, first - 1) <= to_beat {
     first -= 1
   }
 
-  while last < min(span.last, start + reach) and least_misfit(parts, last + 1) <= to_beat {
+  while last < min(span.last, start + reach) and least_misfit(ingredients, last + 1) <= to_beat {
     last += 1
   }
 
@@ -85,13 +85,15 @@ fn contenders(parts: [Part], span: Span, reach: Size) -> Span {
 }
 
 // Returns the amount in these spans that fits best, the smaller on a tie.
-pub fn best(parts: [Part], spans: [Span], reach: Size) -> Batches? {
+pub fn best(ingredients: [Ingredient], spans: [Span], reach: Size) -> Batches? {
   var chosen: Batches? = none, least = F64.infinity()
 
   // An amount that's tried after a larger one has been tried before, so a tie keeps the smaller.
-  for span in spans.map(span => contenders(parts, span, reach)).sorted_by(span => span.first) {
+  for span in spans
+      .map(span => contenders(ingredients, span, reach))
+      .sorted_by(span => span.first) {
     for batches in span.first..=span.last {
-      cost = misfit(parts, batches)
+      cost = misfit(ingredients, batches)
       if cost < least * (1.0 - tie) {
         chosen = batches
         least = cost

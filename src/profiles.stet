@@ -7,7 +7,7 @@ import ./workshop { Base, Recipe, Workshop }
 pub type Profile {
   pub readonly recipe: Recipe,
   pub readonly is_base: Bool,
-  pub readonly recorded: Size,                // the hundredths of a batch that recorded use has
+  pub readonly recorded_hundredths: Size,     // the hundredths of a batch that recorded use has
   pub readonly named: Map<Size, Weight>,      // the ingredients that the recipe names itself
   pub readonly milligrams: List<Milligrams>,  // each ingredient in one batch, with bases expanded
   pub readonly main: List<Size>,
@@ -89,7 +89,9 @@ fn syrups_in(shop: Workshop, recipe: Recipe) -> List<Size> {
 
 fn profile_of(shop: Workshop, recipe: Recipe, is_base: Bool, recorded: Size) -> Profile {
   claim if succeeds {
-    result.is_of(shop, recipe) and result.is_base == is_base and result.recorded == recorded
+    result.is_of(shop, recipe)
+      and result.is_base == is_base
+      and result.recorded_hundredths == recorded
   }
 
   var named = Map<Size, Weight>()
@@ -101,7 +103,7 @@ fn profile_of(shop: Workshop, recipe: Recipe, is_base: Bool, recorded: Size) -> 
   main = main_ingredients(milligrams, named.keys())
   bases = bases_in(shop, recipe)
   syrups = syrups_in(shop, recipe)
-  Profile { recipe, is_base, recorded, named, milligrams, main, bases, syrups }
+  Profile { recipe, is_base, recorded_hundredths: recorded, named, milligrams, main, bases, syrups }
 }
 
 // Whether so many hundredths of a batch are the fewest that yield the grams that were made.
@@ -112,12 +114,16 @@ spec fn is_fewest(hundredths: Int, batch_yield: Int, made: Int) -> Bool {
 
 // A flavor's profile has the batches that the book has.
 spec fn Profile.is_of_flavor(self, shop: Workshop, flavor: Recipe) -> Bool {
-  @is_of(shop, flavor) and not @is_base and @recorded == flavor.entries.sum(entry => entry.batches)
+  @is_of(shop, flavor)
+    and not @is_base
+    and @recorded_hundredths == flavor.entries.sum(entry => entry.batches)
 }
 
 // A base's profile has the batches that were made, whatever the book says of it.
 spec fn Profile.is_of_base(self, shop: Workshop, base: Base, flow: BaseFlow) -> Bool {
-  @is_of(shop, base.recipe) and @is_base and is_fewest(@recorded, base.batch_yield, flow.made)
+  @is_of(shop, base.recipe)
+    and @is_base
+    and is_fewest(@recorded_hundredths, base.batch_yield, flow.made)
 }
 
 fn flavor_profile(shop: Workshop, flavor: Recipe) -> Profile {

@@ -28,7 +28,7 @@ fn batches_of_base(count: Str) -> Int {
     "date,recipe,batches\nMon,Plain,1\nMon,Base,7",
     "item,opening,delivered,closing\nMilk,0,,0\nBase,{count}",
   )
-  profiles_of(shop, usage.compare(shop))[1].recorded
+  profiles_of(shop, usage.compare(shop))[1].recorded_hundredths
 }
 
 test batches_of_base {

@@ -87,7 +87,7 @@ fn refit(evidence: Evidence, findings: [Finding], base: Size) -> List<Finding>? 
   claim if result is some(fitted) { fitted.size > 0 and keeps_rules(evidence, fitted) }
 
   others = findings.filter(finding => finding.cause != :lost_base(base))
-  others + [try evidence.fit_lost(base, remainder(evidence, others))]
+  others + [try evidence.refit_lost_base(base, remainder(evidence, others))]
 }
 
 // Returns `earlier` and one more finding. A lost base among them took all the grams that it could,

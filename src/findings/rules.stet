@@ -132,7 +132,7 @@ fn Evidence.has_room(self, cause: Cause, batches: Batches, earlier: [Finding]) -
     if corrects_it { Int(finding.batches) } else { 0 }
   })
 
-  taken + batches <= @profiles[recipe].recorded
+  taken + batches <= @profiles[recipe].recorded_hundredths
 }
 
 // Returns the billionths of a batch of a base that have to be made for one batch of a recipe.
@@ -162,6 +162,7 @@ pub fn Evidence.has_base_for(self, findings: [Finding]) -> Bool {
     })
 
     change = findings.sum(other => i128(@base_change(other.cause, base)) * other.batches)
-    substituted <= @profiles[base].recorded + (change.div_round(billion, :ceiling) else never)
+    substituted
+      <= @profiles[base].recorded_hundredths + (change.div_round(billion, :ceiling) else never)
   })
 }

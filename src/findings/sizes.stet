@@ -6,7 +6,7 @@ part of findings
 fn Evidence.sizes(self, cause: Cause, remainder: [Int]) -> List<Batches> {
   profile = @profiles[cause.recipe()]
   var sizes = profile.recipe.entries.map(entry => Int(entry.batches)) + [one_batch]
-  if cause.is_correction() { sizes.push(profile.recorded) }
+  if cause.is_correction() { sizes.push(profile.recorded_hundredths) }
   var gauges = @telltales(cause)
   for at in 0..@uses.size {
     if @is_out(at, remainder) { gauges.push(at) }

@@ -132,5 +132,5 @@ pub spec fn corrected(findings: [Finding], recipe: Int) -> Int {
 }
 
 pub spec fn Evidence.is_within_book(self, findings: [Finding]) -> Bool {
-  every recipe, profile in @profiles { corrected(findings, recipe) <= profile.recorded }
+  every recipe, profile in @profiles { corrected(findings, recipe) <= profile.recorded_hundredths }
 }
