@@ -9,12 +9,7 @@ import ./usage { Grams, Usage, Use, billion }
 import ./workshop { Workshop }
 
 // A recipe is a position in `profiles`, and an ingredient is a position in the next two lists.
-pub data Evidence {
-  profiles: List<Profile>,
-  uses: List<Use>,
-  allowances: List<Allowance>,
-  unmade: List<i128?>,  // for each of the workshop's bases, the grams that only the book has
-}
+pub data Evidence { profiles: List<Profile>, uses: List<Use>, allowances: List<Allowance> }
 
 pub fn gather(shop: Workshop, usage: Usage, tolerance: Tolerance) -> Evidence {
   claim if succeeds { result.uses == usage.ingredients }
@@ -28,10 +23,6 @@ pub fn gather(shop: Workshop, usage: Usage, tolerance: Tolerance) -> Evidence {
     profiles: profiles_of(shop, usage),
     uses: usage.ingredients,
     allowances: usage.ingredients.map(use => tolerance.allowance(use)),
-    unmade: List.filled_by(
-      shop.bases.size,
-      at => tolerance.unmade(shop.bases[at], usage.bases[at]),
-    ),
   }
 }
 

@@ -63,7 +63,7 @@ fn investigate(options: Options) -> Text {
   tolerance = Tolerance { percent: options.tolerance, grams: options.precision }
   compared = usage.compare(shop)
   evidence = findings.gather(shop, compared, tolerance)
-  report.write(shop, compared, evidence, search.explain(evidence), options.top)
+  report.write(shop, compared, tolerance, evidence, search.explain(evidence), options.top)
 }
 
 fn report_error(exit_code: u8, message: Str) -> u8 {

@@ -5,6 +5,7 @@ import ./amounts { batches_text }
 import ./findings { Evidence, Finding }
 import ./ledger
 import ./search { Explanation }
+import ./tolerance { Tolerance }
 import ./usage { Usage }
 import ./workshop { Excerpt, Item, Recipe, Tally, Workshop }
 
@@ -39,7 +40,7 @@ fn excerpt_section(excerpt: Excerpt, has_waste_log: Bool) -> Text {
   "Lines used {days}: {tally_text(excerpt.book)} in the book{waste}.\n"
 }
 
-fn bases_section(shop: Workshop, usage: Usage, evidence: Evidence) -> Text {
+fn bases_section(shop: Workshop, usage: Usage, tolerance: Tolerance) -> Text {
   var rows = List<List<Text>>(), notes = ""
   for at, base in shop.bases {
     count = base.item.count
@@ -59,7 +60,7 @@ fn bases_section(shop: Workshop, usage: Usage, evidence: Evidence) -> Text {
       )
     }
 
-    if evidence.unmade[at] is some(grams) {
+    if tolerance.unmade(base, flow) is some(grams) {
       notes.add(
         sentence(
           "The book has {grams.text().with_commas()} g more {base.recipe.name} than the flavors "
@@ -202,6 +203,11 @@ fn explanation_section(shop: Workshop, evidence: Evidence, findings: [Finding]) 
   text + sentence("Still unexplained: {unexplained.join(", ")}.")
 }
 
+// Whether none of the book's lines for bases are questioned.
+fn were_bases_made(shop: Workshop, usage: Usage, tolerance: Tolerance) -> Bool {
+  every at, base in shop.bases { tolerance.unmade(base, usage.bases[at]) is none }
+}
+
 fn is_in_order(evidence: Evidence) -> Bool {
   every at, use in evidence.uses { use.gap().abs() <= evidence.allowances[at] }
 }
@@ -224,13 +230,14 @@ fn titles_of(evidence: Evidence, explanations: [Explanation]) -> List<Text> {
 pub fn write(
   shop: Workshop,
   usage: Usage,
+  tolerance: Tolerance,
   evidence: Evidence,
   explanations: [Explanation],
   top: Int,
 ) -> Text {
   var sections = List<Text>()
   if shop.excerpt is some(excerpt) { sections.push(excerpt_section(excerpt, shop.has_waste_log)) }
-  if not shop.bases.is_empty() { sections.push(bases_section(shop, usage, evidence)) }
+  if not shop.bases.is_empty() { sections.push(bases_section(shop, usage, tolerance)) }
   sections.push(ingredients_section(shop, evidence))
   wasted = wasted_items(shop, evidence)
   if not wasted.is_empty() { sections.push(waste_section(wasted, evidence)) }
@@ -242,7 +249,7 @@ pub fn write(
 
   if is_in_order(evidence) {
     sections.push(
-      if evidence.unmade.all(grams => grams is none) {
+      if were_bases_made(shop, usage, tolerance) {
         "The count agrees with the book, within tolerance.\n"
       } else {
         "The ingredients agree with the book, within tolerance, but its lines for bases don't.\n"

@@ -139,7 +139,7 @@ fn report_for(week: Week, tolerance: Tolerance) -> Text {
 fn report_on(shop: Workshop, tolerance: Tolerance, top: Int = 5) -> Text {
   compared = usage.compare(shop)
   evidence = findings.gather(shop, compared, tolerance)
-  write(shop, compared, evidence, search.explain(evidence), top)
+  write(shop, compared, tolerance, evidence, search.explain(evidence), top)
 }
 
 // Checks the report's tables of bases and of write-offs, and returns its other sections.
@@ -747,7 +747,7 @@ test "any amounts that the files allow give a report, or are refused as too larg
   compared = usage.compare(shop) catch usage.TooLarge(_) { return }
   tolerance = Tolerance { percent: each(0, 2), grams: 1 }
   evidence = findings.gather(shop, compared, tolerance) catch usage.TooLarge(_) { return }
-  expect write(shop, compared, evidence, search.explain(evidence), 3).contains("Paste")
+  expect write(shop, compared, tolerance, evidence, search.explain(evidence), 3).contains("Paste")
 }
 
 // The days of the week that's counted are 0 to 6, and the year turns during it.
