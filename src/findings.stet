@@ -3,24 +3,47 @@ part findings/specification, findings/rules, findings/sizes, findings/lost_base
 
 import ./amounts { Batches, Weight, max_batches, one_batch }
 import ./fit { Ingredient, Span, most_within }
-import ./profiles { Profile, are_profiles_of, profiles_of }
+import ./profiles { Profile }
 import ./tolerance { Allowance, Tolerance }
 import ./usage { Grams, Usage, Use, billion }
 import ./workshop { Workshop }
 
-// A recipe is a position in `profiles`, and an ingredient is a position in the next two lists.
-pub data Evidence { profiles: List<Profile>, uses: List<Use>, allowances: List<Allowance> }
+// Each of these lists is in the workshop's order, so a flavor, a base or an ingredient has the same
+// position here as there. `uses` and `allowances` are the ingredients'.
+pub data Evidence {
+  flavors: List<Profile>,
+  bases: List<Profile>,
+  uses: List<Use>,
+  allowances: List<Allowance>,
+}
+
+pub type RecipeId = flavor(Size) | base(Size)
+
+pub fn Evidence.profile(self, recipe: RecipeId) -> read Profile {
+  match recipe {
+    :flavor(flavor) => @flavors[flavor]
+    :base(base) => @bases[base]
+  }
+}
+
+// Returns the flavors, and then the bases.
+fn Evidence.recipes(self) -> List<RecipeId> {
+  List.filled_by(@flavors.size, flavor => RecipeId.flavor(flavor))
+    + List.filled_by(@bases.size, base => RecipeId.base(base))
+}
 
 pub fn gather(shop: Workshop, usage: Usage, tolerance: Tolerance) -> Evidence {
   claim if succeeds { result.uses == usage.ingredients }
-  claim if succeeds { are_profiles_of(result.profiles, shop, usage) }
+  claim if succeeds { profiles.are_of_flavors(result.flavors, shop) }
+  claim if succeeds { profiles.are_of_bases(result.bases, shop, usage) }
   claim if succeeds {
     result.allowances.size == result.uses.size
       and every at, use in result.uses { tolerance.allows(use, result.allowances[at]) }
   }
 
   Evidence {
-    profiles: profiles_of(shop, usage),
+    flavors: profiles.of_flavors(shop),
+    bases: profiles.of_bases(shop, usage),
     uses: usage.ingredients,
     allowances: usage.ingredients.map(use => tolerance.allowance(use)),
   }
@@ -34,13 +57,13 @@ pub type Cause =
   | substitution(Swap)
 
 // In one recipe, `stand_in` took the place of `left_out`, gram for gram.
-pub data Swap { recipe: Size, left_out: Size, stand_in: Size, grams: Weight }
+pub data Swap { recipe: RecipeId, left_out: Size, stand_in: Size, grams: Weight }
 
 // Returns the recipe whose recorded batches this cause adds to or corrects.
-pub fn Cause.recipe(self) -> Size {
+pub fn Cause.recipe(self) -> RecipeId {
   match self {
-    :unwritten(flavor) | :wrong_flavor(flavor, _) | :never_made(flavor) => flavor
-    :lost_base(base) => base
+    :unwritten(flavor) | :wrong_flavor(flavor, _) | :never_made(flavor) => :flavor(flavor)
+    :lost_base(base) => :base(base)
     :substitution(swap) => swap.recipe
   }
 }
@@ -66,7 +89,8 @@ fn Evidence.swaps(self) -> List<Swap> {
   }
 
   prove every at in short { at < @uses.size and @uses[at].counted > @uses[at].recorded }
-  for recipe, profile in @profiles {
+  for recipe in @recipes() {
+    profile = @profile(recipe)
     for left_out, grams in profile.named {
       if profile.recorded_hundredths == 0 or @uses[left_out].gap() >= -@allowances[left_out] {
         continue
@@ -83,14 +107,12 @@ fn Evidence.swaps(self) -> List<Swap> {
 pub fn Evidence.causes(self) -> List<Cause> {
   claim every cause in result { @is_possible(cause) }
 
-  var causes = List.filled_by(@profiles.size, recipe => {
-    if @profiles[recipe].is_base { Cause.lost_base(recipe) } else { Cause.unwritten(recipe) }
-  })
-
-  for written, profile in @profiles {
-    if profile.is_base or profile.recorded_hundredths == 0 { continue }
-    for made, other in @profiles {
-      if made != written and not other.is_base { causes.push(:wrong_flavor(written, made)) }
+  var causes = List.filled_by(@flavors.size, flavor => Cause.unwritten(flavor))
+    + List.filled_by(@bases.size, base => Cause.lost_base(base))
+  for written, profile in @flavors {
+    if profile.recorded_hundredths == 0 { continue }
+    for made in 0..@flavors.size {
+      if made != written { causes.push(:wrong_flavor(written, made)) }
     }
 
     causes.push(:never_made(written))
@@ -106,11 +128,12 @@ fn Evidence.change(self, cause: Cause, ingredient: Size) -> Int {
   }
 
   match cause {
-    :unwritten(recipe) | :lost_base(recipe) => @profiles[recipe].milligrams[ingredient]
+    :unwritten(flavor) => @flavors[flavor].milligrams[ingredient]
+    :lost_base(base) => @bases[base].milligrams[ingredient]
     :wrong_flavor(written, made) => {
-      @profiles[made].milligrams[ingredient] - @profiles[written].milligrams[ingredient]
+      @flavors[made].milligrams[ingredient] - @flavors[written].milligrams[ingredient]
     }
-    :never_made(flavor) => -@profiles[flavor].milligrams[ingredient]
+    :never_made(flavor) => -@flavors[flavor].milligrams[ingredient]
     :substitution(swap) if ingredient == swap.stand_in => swap.grams * 1000
     :substitution(swap) if ingredient == swap.left_out => -swap.grams * 1000
     :substitution(_) => 0

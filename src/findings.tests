@@ -71,7 +71,7 @@ test "no more batches are corrected than the book has" {
 
 test "no more batches of a base are corrected than were made" {
   // The flavors drew 2.25 batches of the base, and these gaps would need five.
-  milk_for_sugar = Swap { recipe: base, left_out: 1, stand_in: 0, grams: 2000 }
+  milk_for_sugar = Swap { recipe: :base(base), left_out: 1, stand_in: 0, grams: 2000 }
   expect proposed(:substitution(milk_for_sugar), Gaps { milk: 10_000, sugar: -10_000 })
     == [100, 225]
 }
@@ -81,9 +81,9 @@ test "a batch that was never made leaves all its main ingredients over" {
 }
 
 test "two flavors are told apart by the main ingredients that they don't share, if any" {
-  profiles = evidence_with(Gaps {}).profiles
-  expect telling_apart(profiles[lemon], profiles[pistachio]) == [4, 0, 2]
-  expect telling_apart(profiles[lemon], profiles[lemon]).has(1)
+  flavors = evidence_with(Gaps {}).flavors
+  expect telling_apart(flavors[lemon], flavors[pistachio]) == [4, 0, 2]
+  expect telling_apart(flavors[lemon], flavors[lemon]).has(1)
 }
 
 test "a flavor's own ingredients are all that's in its syrups, but not a syrup in its base" {
@@ -108,7 +108,7 @@ test "an unwritten batch may be proposed where another finding hides most of its
 test "a base's substitute has to fit in what the other findings leave of it, or add to it" {
   // The flavors drew 2.25 batches of the base, and each batch of pistachio takes half of one.
   evidence = evidence_with(Gaps {})
-  swap = Cause.substitution(Swap { recipe: base, left_out: 1, stand_in: 0, grams: 2000 })
+  swap = Cause.substitution(Swap { recipe: :base(base), left_out: 1, stand_in: 0, grams: 2000 })
   case: (List<Cause>, Int) = each(
     ([], 225),
     ([Cause.never_made(pistachio)], 175),

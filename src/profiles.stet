@@ -3,18 +3,15 @@ import ./amounts { Weight, one_batch }
 import ./usage { BaseFlow, Billionths, Milligrams, Usage, base_shares, expand_batch, is_expansion }
 import ./workshop { Base, Recipe, Workshop }
 
-// An ingredient is a position in the workshop's list of them.
+// An ingredient or a base is a position in the workshop's list of them.
 pub type Profile {
   pub readonly recipe: Recipe,
-  pub readonly is_base: Bool,
   pub readonly recorded_hundredths: Size,     // the hundredths of a batch that recorded use has
   pub readonly named: Map<Size, Weight>,      // the ingredients that the recipe names itself
   pub readonly milligrams: List<Milligrams>,  // each ingredient in one batch, with bases expanded
   pub readonly main: List<Size>,
-  // the bases in one batch, by their profiles' positions
-  pub readonly bases: Map<Size, Billionths>,
-  // the syrups that the recipe names itself, likewise
-  pub readonly syrups: List<Size>,
+  pub readonly base_shares: List<Billionths>,  // the share of a batch of each base in one batch
+  pub readonly syrups: List<Size>,             // the syrups that the recipe names itself
 }
   // The list that the search uses has the main ingredients, and no others.
   claim lists_main(@main, @milligrams, @named.keys())
@@ -69,29 +66,18 @@ spec fn Profile.is_of(self, shop: Workshop, recipe: Recipe) -> Bool {
     and is_expansion(@milligrams, shop, recipe)
 }
 
-fn bases_in(shop: Workshop, recipe: Recipe) -> Map<Size, Billionths> {
-  var bases = Map<Size, Billionths>()
-  for at, share in base_shares(shop, recipe) {
-    if share != 0 { bases[shop.flavors.size + at] = share }
-  }
-
-  bases
-}
-
 fn syrups_in(shop: Workshop, recipe: Recipe) -> List<Size> {
   var syrups = List<Size>()
   for at, base in shop.bases {
-    if base.is_syrup and recipe.parts.has(base.item.key) { syrups.push(shop.flavors.size + at) }
+    if base.is_syrup and recipe.parts.has(base.item.key) { syrups.push(at) }
   }
 
   syrups
 }
 
-fn profile_of(shop: Workshop, recipe: Recipe, is_base: Bool, recorded: Size) -> Profile {
+fn profile_of(shop: Workshop, recipe: Recipe, recorded_hundredths: Size) -> Profile {
   claim if succeeds {
-    result.is_of(shop, recipe)
-      and result.is_base == is_base
-      and result.recorded_hundredths == recorded
+    result.is_of(shop, recipe) and result.recorded_hundredths == recorded_hundredths
   }
 
   var named = Map<Size, Weight>()
@@ -100,10 +86,15 @@ fn profile_of(shop: Workshop, recipe: Recipe, is_base: Bool, recorded: Size) -> 
   }
 
   milligrams = expand_batch(shop, recipe)
-  main = main_ingredients(milligrams, named.keys())
-  bases = bases_in(shop, recipe)
-  syrups = syrups_in(shop, recipe)
-  Profile { recipe, is_base, recorded_hundredths: recorded, named, milligrams, main, bases, syrups }
+  Profile {
+    recipe,
+    recorded_hundredths,
+    named,
+    milligrams,
+    main: main_ingredients(milligrams, named.keys()),
+    base_shares: base_shares(shop, recipe),
+    syrups: syrups_in(shop, recipe),
+  }
 }
 
 // Whether so many hundredths of a batch are the fewest that yield the grams that were made.
@@ -114,22 +105,18 @@ spec fn is_fewest(hundredths: Int, batch_yield: Int, made: Int) -> Bool {
 
 // A flavor's profile has the batches that the book has.
 spec fn Profile.is_of_flavor(self, shop: Workshop, flavor: Recipe) -> Bool {
-  @is_of(shop, flavor)
-    and not @is_base
-    and @recorded_hundredths == flavor.entries.sum(entry => entry.batches)
+  @is_of(shop, flavor) and @recorded_hundredths == flavor.entries.sum(entry => entry.batches)
 }
 
 // A base's profile has the batches that were made, whatever the book says of it.
 spec fn Profile.is_of_base(self, shop: Workshop, base: Base, flow: BaseFlow) -> Bool {
-  @is_of(shop, base.recipe)
-    and @is_base
-    and is_fewest(@recorded_hundredths, base.batch_yield, flow.made)
+  @is_of(shop, base.recipe) and is_fewest(@recorded_hundredths, base.batch_yield, flow.made)
 }
 
 fn flavor_profile(shop: Workshop, flavor: Recipe) -> Profile {
   claim if succeeds { result.is_of_flavor(shop, flavor) }
 
-  profile_of(shop, flavor, false, flavor.written())
+  profile_of(shop, flavor, flavor.written())
 }
 
 fn base_profile(shop: Workshop, base: Base, flow: BaseFlow) -> Profile {
@@ -137,25 +124,32 @@ fn base_profile(shop: Workshop, base: Base, flow: BaseFlow) -> Profile {
 
   // If a base only left the refrigerator, there's no batch of it in which to find a mistake.
   made = max(flow.made, 0)
-  profile_of(shop, base.recipe, true, (made * one_batch).ceil_div(base.batch_yield))
+  profile_of(shop, base.recipe, (made * one_batch).ceil_div(base.batch_yield))
 }
 
-// Whether there's a profile for each flavor, and then for each base.
-pub spec fn are_profiles_of(profiles: [Profile], shop: Workshop, usage: Usage) -> Bool {
-  profiles.size == shop.flavors.size + shop.bases.size
+// Whether there's a profile for each flavor, in the workshop's order.
+pub spec fn are_of_flavors(profiles: [Profile], shop: Workshop) -> Bool {
+  profiles.size == shop.flavors.size
+    and every at, flavor in shop.flavors { profiles[at].is_of_flavor(shop, flavor) }
+}
+
+// Whether there's a profile for each base, in the workshop's order.
+pub spec fn are_of_bases(profiles: [Profile], shop: Workshop, usage: Usage) -> Bool {
+  profiles.size == shop.bases.size
     and usage.bases.size == shop.bases.size
-    and (every at, flavor in shop.flavors { profiles[at].is_of_flavor(shop, flavor) })
-    and every at, base in shop.bases {
-      profiles[shop.flavors.size + at].is_of_base(shop, base, usage.bases[at])
-    }
+    and every at, base in shop.bases { profiles[at].is_of_base(shop, base, usage.bases[at]) }
 }
 
-pub fn profiles_of(shop: Workshop, usage: Usage) -> List<Profile> {
-  claim if succeeds { are_profiles_of(result, shop, usage) }
+pub fn of_flavors(shop: Workshop) -> List<Profile> {
+  claim if succeeds { are_of_flavors(result, shop) }
+
+  shop.flavors.map(flavor => flavor_profile(shop, flavor))
+}
+
+pub fn of_bases(shop: Workshop, usage: Usage) -> List<Profile> {
+  claim if succeeds { are_of_bases(result, shop, usage) }
 
   require usage.bases.size == shop.bases.size
 
-  flavors = shop.flavors.map(flavor => flavor_profile(shop, flavor))
-  bases = List.filled_by(shop.bases.size, at => base_profile(shop, shop.bases[at], usage.bases[at]))
-  flavors + bases
+  List.filled_by(shop.bases.size, at => base_profile(shop, shop.bases[at], usage.bases[at]))
 }

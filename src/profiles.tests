@@ -4,7 +4,8 @@ test "a batch is expanded through its bases, whatever is in the refrigerator" {
     "date,recipe,batches\n",
     "item,opening,delivered,closing\nMilk,0,,0\nSalt,0,,0\nBeans,0,,0\nBase,9 kg,,0",
   )
-  expect profiles_of(shop, usage.compare(shop)).map(profile => (profile.milligrams, profile.main))
+  all = of_flavors(shop) + of_bases(shop, usage.compare(shop))
+  expect all.map(profile => (profile.milligrams, profile.main))
     == [([2_000_000, 667, 40_000], [0, 2]), ([3_000_000, 1000, 0], [0])]
 }
 
@@ -28,7 +29,7 @@ fn batches_of_base(count: Str) -> Int {
     "date,recipe,batches\nMon,Plain,1\nMon,Base,7",
     "item,opening,delivered,closing\nMilk,0,,0\nBase,{count}",
   )
-  profiles_of(shop, usage.compare(shop))[1].recorded_hundredths
+  of_bases(shop, usage.compare(shop))[0].recorded_hundredths
 }
 
 test batches_of_base {

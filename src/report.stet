@@ -108,8 +108,11 @@ data Wasted { name: Str, item: read Item, telltales: List<Size> }
 fn wasted_items(shop: Workshop, evidence: Evidence) -> List<Wasted> {
   var items = List<Wasted>()
   for at, base in shop.bases {
-    telltales = evidence.profiles[shop.flavors.size + at].main
-    items.push(Wasted { name: base.recipe.name, item: base.item, telltales })
+    items.push(Wasted {
+      name: base.recipe.name,
+      item: base.item,
+      telltales: evidence.bases[at].main,
+    })
   }
 
   for at, item in shop.ingredients {
@@ -149,18 +152,16 @@ fn dates_of(recipe: Recipe) -> Text {
 
 fn describe(finding: Finding, shop: Workshop, evidence: Evidence) -> Text {
   amount = batches_text(finding.batches)
-  profile = evidence.profiles[finding.cause.recipe()]
-  name = profile.recipe.name
-  dates = dates_of(profile.recipe)
+  recipe = evidence.profile(finding.cause.recipe()).recipe
+  name = recipe.name
+  dates = dates_of(recipe)
   match finding.cause {
-    :lost_base(recipe) => {
-      grams = shop.bases[recipe - shop.flavors.size].weight_of(finding.batches)
+    :lost_base(base) => {
+      grams = shop.bases[base].weight_of(finding.batches)
       "{amount} of {name} ({grams.text().with_commas()} g) gone, but not into any written flavor"
     }
     :unwritten(_) => "{amount} of {name} made but not written down"
-    :wrong_flavor(_, made) => {
-      "{amount} of {evidence.profiles[made].recipe.name} written down as {name}{dates}"
-    }
+    :wrong_flavor(_, made) => "{amount} of {shop.flavors[made].name} written down as {name}{dates}"
     :never_made(_) => "{amount} of {name} written down but never made{dates}"
     :substitution(swap) => {
       stand_in = shop.ingredients[swap.stand_in].count.name

@@ -26,7 +26,7 @@ test "nothing is proposed for paste that's gone by itself" {
 }
 
 test "finds a wrong flavor, and offers the substitution that's nearly the same" {
-  swap = Swap { recipe: hazelnut, left_out: 3, stand_in: 2, grams: 400 }
+  swap = Swap { recipe: :flavor(hazelnut), left_out: 3, stand_in: 2, grams: 400 }
   expect explanations(Gaps { pistachio_paste: 505, hazelnut_paste: -395, milk: 120 })
     == [[(:wrong_flavor(hazelnut, pistachio), 100)], [(:substitution(swap), 100)]]
 }
@@ -36,11 +36,11 @@ test "finds a batch that was written down and never made" {
 }
 
 test "finds a substitution in a flavor or in a base" {
-  juice_for_paste = Swap { recipe: pistachio, left_out: 2, stand_in: 4, grams: 500 }
+  juice_for_paste = Swap { recipe: :flavor(pistachio), left_out: 2, stand_in: 4, grams: 500 }
   expect explanations(Gaps { pistachio_paste: -1000, lemon_juice: 1000 })
     == [[(:substitution(juice_for_paste), 200)]]
 
-  milk_for_sugar = Swap { recipe: base, left_out: 1, stand_in: 0, grams: 2000 }
+  milk_for_sugar = Swap { recipe: :base(base), left_out: 1, stand_in: 0, grams: 2000 }
   expect explanations(Gaps { sugar: -2000, milk: 2000 })[0]
     == [(:substitution(milk_for_sugar), 100)]
 }
@@ -76,7 +76,8 @@ test "two findings don't correct the same written batch" {
   expect not found.is_empty()
   for findings in found {
     corrections = findings.filter(
-      ((cause, _)) => cause is not :unwritten(_) | :lost_base(_) and cause.recipe() == lemon
+      ((cause, _)) => cause is not :unwritten(_) | :lost_base(_)
+        and cause.recipe() == :flavor(lemon)
     )
     expect corrections.sum(((_, batches)) => batches) <= 100
   }
@@ -92,7 +93,8 @@ test "a substitution isn't found in base that another finding says was never mad
     salt: -20,
   })
 
-  juice_for_sugar = Cause.substitution(Swap { recipe: base, left_out: 1, stand_in: 4, grams: 2000 })
+  juice_for_sugar =
+    Cause.substitution(Swap { recipe: :base(base), left_out: 1, stand_in: 4, grams: 2000 })
   expect not found.is_empty()
   for findings in found {
     expect not (findings.has((:never_made(pistachio), 200))
@@ -111,7 +113,7 @@ test "milk that an unwritten batch explains isn't also taken for a substitute" {
 
   expect not found.is_empty()
   milk_for_paste =
-    Cause.substitution(Swap { recipe: hazelnut, left_out: 3, stand_in: 0, grams: 400 })
+    Cause.substitution(Swap { recipe: :flavor(hazelnut), left_out: 3, stand_in: 0, grams: 400 })
   for findings in found {
     expect not (findings.has((:unwritten(pistachio), 100)) and findings.has((milk_for_paste, 100)))
   }

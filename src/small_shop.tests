@@ -20,11 +20,11 @@ const recipes = """
     2000 g Sugar
   """
 
-// The recipes' positions.
+// The positions of the flavors, and of the one base.
 pub const pistachio = 0
 pub const hazelnut = 1
 pub const lemon = 2
-pub const base = 3
+pub const base = 0
 
 pub data Gaps {
   milk: Int = 0,

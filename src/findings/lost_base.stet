@@ -4,7 +4,7 @@ part of findings
 // Returns the amounts of a lost base that `supports` allows. Each main ingredient has to give a
 // gram and to show half, and some ingredient that's out has to call for it.
 fn Evidence.supported_lost_amounts(self, base: Size, remainder: [Int]) -> List<Span> {
-  profile = @profiles[base]
+  profile = @bases[base]
   var first = 1, last = max_batches
   for at in profile.main {
     if @uses[at].gap() <= 0 { return [] }
@@ -28,7 +28,7 @@ fn Evidence.best_lost_amount(self, base: Size, is_alone: Bool, remainder: [Int])
   spans = @supported_lost_amounts(base, remainder)
   if spans.is_empty() { return none }
   var ingredients = List<Ingredient>()
-  for at, milligrams in @profiles[base].milligrams {
+  for at, milligrams in @bases[base].milligrams {
     if milligrams == 0 { continue }
     ingredients.push(Ingredient { milligrams, grams: remainder[at], allowance: @allowances[at] })
   }

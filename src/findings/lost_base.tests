@@ -18,8 +18,8 @@ test "lost base alone gets the amount that trying every hundredth finds" (
   shop = workshop.read(week.cookbook.text, week.book_csv(), week.stock_csv())
   var evidence = gather(shop, usage.compare(shop), Tolerance { percent: 2, grams: 10 })
   is_main_ordinary = each(false, true)
-  for recipe in shop.flavors.size..evidence.profiles.size {
-    profile = evidence.profiles[recipe]
+  for lost in 0..evidence.bases.size {
+    profile = evidence.bases[lost]
     for at, milligrams in profile.milligrams {
       skew = skews[at % skews.size]
       gap = milligrams * skew.gap / 100_000
@@ -37,8 +37,8 @@ test "lost base alone gets the amount that trying every hundredth finds" (
     gaps = evidence.uses.map(use => use.gap())
     var best = List<Finding>(), least = F64.infinity()
     for batches in 1..=700 {
-      if not evidence.supports(:lost_base(recipe), batches, gaps) { continue }
-      found = evidence.finding(:lost_base(recipe), batches) else panic("it's small")
+      if not evidence.supports(:lost_base(lost), batches, gaps) { continue }
+      found = evidence.finding(:lost_base(lost), batches) else panic("it's small")
       var cost = 0.0
       for at, gap in gaps {
         cost += F64((gap - found.grams[at]).abs()) / F64(evidence.allowances[at])
@@ -50,6 +50,6 @@ test "lost base alone gets the amount that trying every hundredth finds" (
       }
     }
 
-    expect evidence.propose(:lost_base(recipe), [], gaps) == best
+    expect evidence.propose(:lost_base(lost), [], gaps) == best
   }
 }

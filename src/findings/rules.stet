@@ -13,8 +13,9 @@ fn telling_apart(a: Profile, b: Profile) -> List<Size> {
 // Returns the ingredients whose gaps would give this cause away.
 fn Evidence.telltales(self, cause: Cause) -> List<Size> {
   match cause {
-    :unwritten(recipe) | :lost_base(recipe) | :never_made(recipe) => @profiles[recipe].main
-    :wrong_flavor(written, made) => telling_apart(@profiles[written], @profiles[made])
+    :unwritten(flavor) | :never_made(flavor) => @flavors[flavor].main
+    :lost_base(base) => @bases[base].main
+    :wrong_flavor(written, made) => telling_apart(@flavors[written], @flavors[made])
     :substitution(swap) => [swap.left_out, swap.stand_in]
   }
 }
@@ -73,12 +74,16 @@ pub fn Evidence.supports(self, cause: Cause, batches: Batches, remainder: [Int])
     }
   }
 
-  prove if cause is :unwritten(recipe) | :lost_base(recipe) {
-    every at in @profiles[recipe].main { @is_short(at) }
+  prove if cause is :unwritten(flavor) {
+    every at in @flavors[flavor].main { @is_short(at) }
+  }
+
+  prove if cause is :lost_base(base) {
+    every at in @bases[base].main { @is_short(at) }
   }
 
   prove if cause is :never_made(flavor) {
-    every at in @profiles[flavor].main { @is_over(at) }
+    every at in @flavors[flavor].main { @is_over(at) }
   }
 
   is_needed or @is_called_for(cause, batches, remainder)
@@ -87,11 +92,9 @@ pub fn Evidence.supports(self, cause: Cause, batches: Batches, remainder: [Int])
 // Whether a flavor names this ingredient itself, or names a syrup that has it, or gets it from a
 // base and no other flavor does.
 fn Evidence.is_own(self, flavor: Size, ingredient: Size) -> Bool {
-  @profiles[flavor].named.has(ingredient)
-    or @profiles[flavor].syrups.any(syrup => @profiles[syrup].milligrams[ingredient] > 0)
-    or every recipe, profile in @profiles {
-      profile.is_base or (profile.milligrams[ingredient] > 0) == (recipe == flavor)
-    }
+  @flavors[flavor].named.has(ingredient)
+    or @flavors[flavor].syrups.any(syrup => @bases[syrup].milligrams[ingredient] > 0)
+    or every at, other in @flavors { (other.milligrams[ingredient] > 0) == (at == flavor) }
 }
 
 // Whether this ingredient would tell the cause's flavor from others, be it a main one or not.
@@ -99,8 +102,8 @@ fn Evidence.is_flavoring(self, cause: Cause, ingredient: Size) -> Bool {
   match cause {
     :unwritten(flavor) | :never_made(flavor) => @is_own(flavor, ingredient)
     :wrong_flavor(written, made) => {
-      (@is_own(written, ingredient) and @profiles[made].milligrams[ingredient] == 0)
-        or (@is_own(made, ingredient) and @profiles[written].milligrams[ingredient] == 0)
+      (@is_own(written, ingredient) and @flavors[made].milligrams[ingredient] == 0)
+        or (@is_own(made, ingredient) and @flavors[written].milligrams[ingredient] == 0)
     }
     :lost_base(_) | :substitution(_) => false
   }
@@ -132,20 +135,18 @@ fn Evidence.has_room(self, cause: Cause, batches: Batches, earlier: [Finding]) -
     if corrects_it { Int(finding.batches) } else { 0 }
   })
 
-  taken + batches <= @profiles[recipe].recorded_hundredths
-}
-
-// Returns the billionths of a batch of a base that have to be made for one batch of a recipe.
-fn Evidence.base_in(self, recipe: Size, base: Size) -> Int {
-  if recipe == base { billion } else { @profiles[recipe].bases.get(base) else 0 }
+  taken + batches <= @profile(recipe).recorded_hundredths
 }
 
 // Returns the billionths of a batch by which one batch of this cause changes the base that's made.
 fn Evidence.base_change(self, cause: Cause, base: Size) -> Int {
   match cause {
-    :unwritten(recipe) | :lost_base(recipe) => @base_in(recipe, base)
-    :wrong_flavor(written, made) => @base_in(made, base) - @base_in(written, base)
-    :never_made(flavor) => -@base_in(flavor, base)
+    :unwritten(flavor) => @flavors[flavor].base_shares[base]
+    :lost_base(lost) => if lost == base { billion } else { @bases[lost].base_shares[base] }
+    :wrong_flavor(written, made) => {
+      @flavors[made].base_shares[base] - @flavors[written].base_shares[base]
+    }
+    :never_made(flavor) => -@flavors[flavor].base_shares[base]
     :substitution(_) => 0
   }
 }
@@ -155,14 +156,13 @@ fn Evidence.base_change(self, cause: Cause, base: Size) -> Int {
 pub fn Evidence.has_base_for(self, findings: [Finding]) -> Bool {
   substitutions = findings.filter(finding => finding.cause is :substitution(_))
   substitutions.all(finding => {
-    base = finding.cause.recipe()
-    if not @profiles[base].is_base { return true }
+    :base(base) = finding.cause.recipe() else return true
     substituted = substitutions.sum(other => {
-      if other.cause.recipe() == base { Int(other.batches) } else { 0 }
+      if other.cause.recipe() == :base(base) { Int(other.batches) } else { 0 }
     })
 
     change = findings.sum(other => i128(@base_change(other.cause, base)) * other.batches)
     substituted
-      <= @profiles[base].recorded_hundredths + (change.div_round(billion, :ceiling) else never)
+      <= @bases[base].recorded_hundredths + (change.div_round(billion, :ceiling) else never)
   })
 }

@@ -4,7 +4,7 @@ part of findings
 // Returns the numbers of batches that are worth trying: the sizes that the workshop makes, and the
 // whole numbers on either side of the gap of each telltale, and of each ingredient that's out.
 fn Evidence.sizes(self, cause: Cause, remainder: [Int]) -> List<Batches> {
-  profile = @profiles[cause.recipe()]
+  profile = @profile(cause.recipe())
   var sizes = profile.recipe.entries.map(entry => Int(entry.batches)) + [one_batch]
   if cause.is_correction() { sizes.push(profile.recorded_hundredths) }
   var gauges = @telltales(cause)

@@ -6,12 +6,12 @@ part of findings
 // replaces all of one of the recipe's own ingredients with a different one.
 pub spec fn Evidence.is_possible(self, cause: Cause) -> Bool {
   match cause {
-    :unwritten(flavor) => @is_flavor(flavor)
-    :lost_base(base) => @profiles.get(base) is some(profile) and profile.is_base
-    :wrong_flavor(written, made) => @is_flavor(written) and @is_flavor(made) and written != made
-    :never_made(flavor) => @is_flavor(flavor)
+    :unwritten(flavor) => flavor < @flavors.size
+    :lost_base(base) => base < @bases.size
+    :wrong_flavor(written, made) => max(written, made) < @flavors.size and written != made
+    :never_made(flavor) => flavor < @flavors.size
     :substitution(swap) => {
-      @profiles.get(swap.recipe) is some(profile)
+      @find_profile(swap.recipe) is some(profile)
         and profile.named.get(swap.left_out) == swap.grams
         and swap.stand_in < @uses.size
         and swap.stand_in != swap.left_out
@@ -19,20 +19,24 @@ pub spec fn Evidence.is_possible(self, cause: Cause) -> Bool {
   }
 }
 
-spec fn Evidence.is_flavor(self, recipe: Int) -> Bool {
-  @profiles.get(recipe) is some(profile) and not profile.is_base
+spec fn Evidence.find_profile(self, recipe: RecipeId) -> Profile? {
+  match recipe {
+    :flavor(flavor) => @flavors.get(flavor)
+    :base(base) => @bases.get(base)
+  }
 }
 
 // The milligrams of an ingredient in one batch of a recipe.
-spec fn Evidence.in_batch(self, recipe: Int, ingredient: Int) -> Int {
-  profile = @profiles.get(recipe) else return 0
+spec fn Evidence.in_batch(self, recipe: RecipeId, ingredient: Int) -> Int {
+  profile = @find_profile(recipe) else return 0
   profile.milligrams.get(ingredient) else 0
 }
 
 // The milligrams of an ingredient that one batch really took, if this cause is what happened.
 spec fn Evidence.really_took(self, cause: Cause, ingredient: Int) -> Int {
   match cause {
-    :unwritten(made) | :lost_base(made) | :wrong_flavor(_, made) => @in_batch(made, ingredient)
+    :unwritten(made) | :wrong_flavor(_, made) => @in_batch(:flavor(made), ingredient)
+    :lost_base(base) => @in_batch(:base(base), ingredient)
     :never_made(_) => 0
     :substitution(swap) => {
       added = if ingredient == swap.stand_in { swap.grams } else { 0 }
@@ -46,7 +50,7 @@ spec fn Evidence.really_took(self, cause: Cause, ingredient: Int) -> Int {
 spec fn Evidence.was_charged(self, cause: Cause, ingredient: Int) -> Int {
   match cause {
     :unwritten(_) | :lost_base(_) => 0
-    :wrong_flavor(written, _) | :never_made(written) => @in_batch(written, ingredient)
+    :wrong_flavor(written, _) | :never_made(written) => @in_batch(:flavor(written), ingredient)
     :substitution(swap) => @in_batch(swap.recipe, ingredient)
   }
 }
@@ -91,24 +95,27 @@ pub spec fn Evidence.needs_explaining(self) -> Bool {
   }
 }
 
+spec fn Evidence.has_main_ingredients_short(self, recipe: RecipeId) -> Bool {
+  @find_profile(recipe) is some(profile) and every at in 0..profile.milligrams.size {
+    if profile.is_main(at) { @is_short(at) }
+  }
+}
+
 // Whether there's a gap to explain, and an unwritten batch or lost base has all of its main
 // ingredients short.
 pub spec fn Evidence.is_fair(self, cause: Cause) -> Bool {
-  @needs_explaining()
-    and if cause is :unwritten(recipe) | :lost_base(recipe) {
-      @profiles.get(recipe) is some(profile) and every at in 0..profile.milligrams.size {
-        if profile.is_main(at) { @is_short(at) }
-      }
-    } else {
-      true
-    }
+  @needs_explaining() and match cause {
+    :unwritten(flavor) => @has_main_ingredients_short(:flavor(flavor))
+    :lost_base(base) => @has_main_ingredients_short(:base(base))
+    :wrong_flavor(_, _) | :never_made(_) | :substitution(_) => true
+  }
 }
 
 // Whether the count bears out a cause that doubts a written batch or a recipe.
 pub spec fn Evidence.is_borne_out(self, cause: Cause) -> Bool {
   match cause {
     :never_made(flavor) => {
-      @profiles.get(flavor) is some(profile) and every at in 0..profile.milligrams.size {
+      @flavors.get(flavor) is some(profile) and every at in 0..profile.milligrams.size {
         if profile.is_main(at) { @is_over(at) }
       }
     }
@@ -123,14 +130,20 @@ pub spec fn Evidence.is_borne_out(self, cause: Cause) -> Bool {
 }
 
 // The hundredths of a recipe's recorded batches that these findings say were wrong.
-pub spec fn corrected(findings: [Finding], recipe: Int) -> Int {
+pub spec fn corrected(findings: [Finding], recipe: RecipeId) -> Int {
   findings.sum(finding => match finding.cause {
     :unwritten(_) | :lost_base(_) => 0
-    :wrong_flavor(of, _) | :never_made(of) => if of == recipe { finding.batches } else { 0 }
+    :wrong_flavor(of, _) | :never_made(of) => if recipe == :flavor(of) {
+      finding.batches
+    } else {
+      0
+    }
     :substitution(swap) => if swap.recipe == recipe { finding.batches } else { 0 }
   })
 }
 
 pub spec fn Evidence.is_within_book(self, findings: [Finding]) -> Bool {
-  every recipe, profile in @profiles { corrected(findings, recipe) <= profile.recorded_hundredths }
+  (every at, flavor in @flavors {
+    corrected(findings, :flavor(at)) <= flavor.recorded_hundredths
+  }) and every at, base in @bases { corrected(findings, :base(at)) <= base.recorded_hundredths }
 }
