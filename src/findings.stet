@@ -4,7 +4,7 @@ part findings/specification, findings/rules, findings/sizes, findings/lost_base
 import ./amounts { Batches, Weight, max_batches, one_batch }
 import ./fit { Ingredient, Span, most_within }
 import ./profiles { Profile }
-import ./tolerance { Allowance, Tolerance }
+import ./tolerance { Allowance, Standing, Tolerance, standing_of }
 import ./usage { Grams, Usage, Use, billion }
 import ./workshop { Workshop }
 
@@ -30,6 +30,10 @@ pub fn Evidence.profile(self, recipe: RecipeId) -> read Profile {
 fn Evidence.recipes(self) -> List<RecipeId> {
   List.filled_by(@flavors.size, flavor => RecipeId.flavor(flavor))
     + List.filled_by(@bases.size, base => RecipeId.base(base))
+}
+
+pub fn Evidence.standing(self, ingredient: Size) -> Standing {
+  standing_of(@uses[ingredient].gap(), @allowances[ingredient])
 }
 
 pub fn gather(shop: Workshop, usage: Usage, tolerance: Tolerance) -> Evidence {
@@ -84,17 +88,15 @@ fn Evidence.swaps(self) -> List<Swap> {
   claim every swap in result { @is_possible(:substitution(swap)) }
 
   var short = List<Size>(), swaps = List<Swap>()
-  for at, use in @uses {
-    if use.gap() > @allowances[at] { short.push(at) }
+  for at in 0..@uses.size {
+    if @standing(at) is :short { short.push(at) }
   }
 
   prove every at in short { at < @uses.size and @uses[at].counted > @uses[at].recorded }
   for recipe in @recipes() {
     profile = @profile(recipe)
     for left_out, grams in profile.named {
-      if profile.recorded_hundredths == 0 or @uses[left_out].gap() >= -@allowances[left_out] {
-        continue
-      }
+      if profile.recorded_hundredths == 0 or @standing(left_out) is not :over { continue }
 
       for stand_in in short { swaps.push(Swap { recipe, left_out, stand_in, grams }) }
     }

@@ -5,7 +5,7 @@ import ./amounts { batches_text }
 import ./findings { Evidence, Finding }
 import ./ledger
 import ./search { Explanation }
-import ./tolerance { Tolerance }
+import ./tolerance { Standing, Tolerance, standing_of }
 import ./usage { Usage }
 import ./workshop { Excerpt, Item, Recipe, Tally, Workshop }
 
@@ -22,8 +22,10 @@ fn format_table(header: List<Text>, rows: List<List<Text>>) -> Text {
   unicode.format_table([header] + rows, alignments)
 }
 
-fn remark(gap: Int, allowance: Int) -> Text {
-  if gap > allowance { "short" } else if gap < -allowance { "over" } else { "" }
+table mark(standing: Standing) -> Str {
+  :short    => "short"
+  :over     => "over"
+  :ordinary => ""
 }
 
 fn tally_text(tally: Tally) -> Text { "{tally.used.with_commas()} of {tally.total.with_commas()}" }
@@ -79,15 +81,14 @@ fn ingredients_section(shop: Workshop, evidence: Evidence) -> Text {
   var rows = List<List<Text>>(), notes = ""
   for at, use in evidence.uses {
     name = shop.ingredients[at].count.name
-    allowance = evidence.allowances[at]
     rows.push([
       name,
       use.counted.with_commas(),
       use.recorded.with_commas(),
       signed(use.gap()),
-      remark(use.gap(), allowance),
+      mark(evidence.standing(at)),
     ])
-    if use.counted < -allowance {
+    if use.counted < -evidence.allowances[at] {
       notes.add(sentence("There's more {name} than there could be. Is a delivery missing?"))
     }
   }
@@ -124,15 +125,11 @@ fn wasted_items(shop: Workshop, evidence: Evidence) -> List<Wasted> {
   items
 }
 
-fn is_marked_over(evidence: Evidence, ingredient: Size) -> Bool {
-  evidence.uses[ingredient].gap() < -evidence.allowances[ingredient]
-}
-
 fn waste_section(items: [Wasted], evidence: Evidence) -> Text {
   var rows = List<List<Text>>(), notes = ""
   for Wasted { name, item, telltales } in items {
     rows.push([name, item.written_off().with_commas(), reasons_for(item)])
-    if not telltales.is_empty() and telltales.all(at => is_marked_over(evidence, at)) {
+    if not telltales.is_empty() and telltales.all(at => evidence.standing(at) is :over) {
       notes.add(
         sentence(
           "Less {name} is gone than the book and the waste log say. Was too much written off?"
@@ -183,9 +180,9 @@ fn explanation_section(shop: Workshop, evidence: Evidence, findings: [Finding]) 
 
   for at, account in ledger.accounts(evidence.uses, findings) {
     name = shop.ingredients[at].count.name
-    verdict = remark(account.remainder, evidence.allowances[at])
-    if not verdict.is_empty() {
-      unexplained.push("{name} {account.remainder.abs().with_commas()} g {verdict}")
+    standing = standing_of(account.remainder, evidence.allowances[at])
+    if standing is not :ordinary {
+      unexplained.push("{name} {account.remainder.abs().with_commas()} g {mark(standing)}")
     } else if account.explained.all(grams => grams == 0) {
       continue
     }
@@ -193,7 +190,7 @@ fn explanation_section(shop: Workshop, evidence: Evidence, findings: [Finding]) 
     rows.push(
       [name, account.recorded.with_commas()]
         + account.explained.map(grams => signed(grams))
-        + [signed(account.remainder), account.counted.with_commas(), verdict]
+        + [signed(account.remainder), account.counted.with_commas(), mark(standing)]
     )
   }
 
@@ -210,7 +207,7 @@ fn were_bases_made(shop: Workshop, usage: Usage, tolerance: Tolerance) -> Bool {
 }
 
 fn is_in_order(evidence: Evidence) -> Bool {
-  every at, use in evidence.uses { use.gap().abs() <= evidence.allowances[at] }
+  every at in 0..evidence.uses.size { evidence.standing(at) is :ordinary }
 }
 
 // Returns a title for each explanation. It needs all of them, since those that won't be printed may

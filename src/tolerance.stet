@@ -32,6 +32,14 @@ pub fn Tolerance.allowance(self, use: Use) -> Allowance {
   max(@grams, largest * @percent / 100)
 }
 
+// What the count says of an ingredient: more of it is gone than expected, less, or about as much.
+pub type Standing = short | over | ordinary
+
+// `grams` is a gap, or what an explanation leaves of one.
+pub fn standing_of(grams: Int, allowance: Allowance) -> Standing {
+  if grams > allowance { :short } else if grams < -allowance { :over } else { :ordinary }
+}
+
 // Writing off can't loosen the count: the allowance is the same as with those grams still in stock.
 pub proof fn waste_loosens_nothing(tolerance: Tolerance, logged: Use, in_stock: Use) {
   require in_stock.written_off == 0 and in_stock.in_flavors == logged.in_flavors
@@ -60,4 +68,12 @@ test "the allowance is a share of the largest amount, but never less than the sc
 test "what's written off is left out of the allowance" {
   use = Use { counted: 5060, recorded: 4500, in_flavors: 1000, written_off: 3500 }
   expect Tolerance { percent: 2, grams: 10 }.allowance(use) == 31
+}
+
+test standing_of {
+  11, 10  => :short
+  10, 10  => :ordinary
+  0, 10   => :ordinary
+  -10, 10 => :ordinary
+  -11, 10 => :over
 }

@@ -27,7 +27,8 @@ fn shows(gap: Int, grams: Int) -> Bool {
 
 // Whether an ingredient's gap is beyond its allowance, both in the count and in `remainder`.
 fn Evidence.is_out(self, ingredient: Size, remainder: [Int]) -> Bool {
-  min(@uses[ingredient].gap().abs(), remainder[ingredient].abs()) > @allowances[ingredient]
+  @standing(ingredient) is not :ordinary
+    and standing_of(remainder[ingredient], @allowances[ingredient]) is not :ordinary
 }
 
 // Whether any ingredient is out in a way that this much of the cause plainly accounts for. In a
