@@ -85,6 +85,7 @@ fn profile_of(shop: Workshop, recipe: Recipe, recorded_hundredths: Size) -> Prof
     if recipe.parts.get(item.key) is some(grams) { named[at] = grams }
   }
 
+  prove every at, item in shop.ingredients { named.get(at) == recipe.parts.get(item.key) }
   milligrams = expand_batch(shop, recipe)
   Profile {
     recipe,
