@@ -156,6 +156,7 @@ fn Evidence.finding(self, cause: Cause, batches: Batches) -> Finding? {
   claim if result is some(finding) and @is_possible(cause) { @is_as_described(finding) }
 
   var grams = List<Grams>()
+  grams.reserve(@uses.size)
   for at in 0..@uses.size { grams.push(try @grams_for(cause, batches, at)) }
   Finding { cause, batches, grams }
 }

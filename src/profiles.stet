@@ -6,10 +6,10 @@ import ./workshop { Base, Recipe, Workshop }
 // An ingredient or a base is a position in the workshop's list of them.
 pub type Profile {
   pub readonly recipe: Recipe,
-  pub readonly recorded_hundredths: Size,     // the hundredths of a batch that recorded use has
-  pub readonly named: Map<Size, Weight>,      // the ingredients that the recipe names itself
-  pub readonly milligrams: List<Milligrams>,  // each ingredient in one batch, with bases expanded
-  pub readonly main: List<Size>,
+  pub readonly recorded_hundredths: Size,      // the hundredths of a batch that recorded use has
+  pub readonly named: Map<Size, Weight>,       // the ingredients that the recipe names itself
+  pub readonly milligrams: List<Milligrams>,   // each ingredient in one batch, with bases expanded
+  pub readonly main: List<Size>,               // its main ingredients
   pub readonly base_shares: List<Billionths>,  // the share of a batch of each base in one batch
   pub readonly syrups: List<Size>,             // the syrups that the recipe names itself
 }
