@@ -345,3 +345,23 @@ pub fn Week.stock_csv(self) -> Text {
 
   "item,opening,delivered,closing\n" + rows.join("")
 }
+
+// These were worked out by hand, from the rule in README.md.
+fn main_ingredients_of(recipe: Str) -> List<Text> {
+  match recipe {
+    "Sugar syrup" => ["Sugar", "Dextrose"]
+    "White base" => ["Milk", "Cream", "Sugar"]
+    "Pistachio" | "Hazelnut" | "Almond" => ["Milk", "Cream", "Sugar", "{recipe} paste"]
+    "Chocolate" => ["Milk", "Cream", "Sugar", "Cocoa"]
+    "Ricotta" => ["Milk", "Cream", "Sugar", "Ricotta"]
+    "Lemon" => ["Sugar", "Dextrose", "Lemon juice"]
+    else => panic("not a recipe")
+  }
+}
+
+test "the model has the main ingredients that were worked out by hand" {
+  cookbook = example()
+  for recipe, _ in cookbook.recipes {
+    expect cookbook.main_ingredients(recipe).sorted() == main_ingredients_of(recipe).sorted()
+  }
+}

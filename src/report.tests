@@ -4,8 +4,11 @@ import time { Date }
 import ./amounts { Batches, Weight }
 import ./model { Cookbook, Flavors, Portion, StandIn, Week, example, invent, open_week }
 import ./period { Period }
-import ./reading { Sentence, doubted_in, marked_in, missing_in, rows_of, sentences_of, unmade_in }
+import ./weeks/reading {
+  Sentence, doubted_in, marked_in, missing_in, rows_of, sentences_of, unmade_in,
+}
 import ./tolerance { Tolerance }
+import ./weeks/making { Pick, Slip, Slips, Work, commit, honest_week, pick }
 
 const usual = Tolerance { percent: 2, grams: 10 }
 
@@ -16,78 +19,6 @@ const agrees = "The count agrees with the book, within tolerance.\n"
 
 const only_ingredients_agree =
   "The ingredients agree with the book, within tolerance, but its lines for bases don't.\n"
-
-// A choice from a list of any size.
-type Pick = u8
-
-fn pick(names: [Text], choice: Pick) -> Text { names[Int(choice) % names.size] }
-
-type Batchwork = List<(Pick, Portion)> where it.size <= 12
-type Amounts = List<(Pick, u16)> where it.size <= 4
-
-// A batch may be of a base, and so may a delivery or what's thrown away and written off.
-data Work {
-  refrigerator: [u16; model.max_bases],
-  deliveries: Amounts,
-  batches: Batchwork,
-  waste: Amounts,
-}
-
-type Slip =
-  | unwritten(Pick, Portion)
-  | miswritten(made: Pick, written: Pick, Portion)
-  | never_made(Pick, Portion)
-  | base_never_made(Pick, Portion)
-  | substituted(recipe: Pick, left_out: Pick, stand_in: Pick, Portion)
-  | spilled(item: Pick, grams: i16)
-  | never_wasted(item: Pick, grams: u16)
-
-type Slips = List<Slip> where it.size <= 6
-
-fn honest_week(cookbook: Cookbook, work: Work) -> Week {
-  var week = open_week(cookbook, work.refrigerator)
-  for (item, grams) in work.deliveries { week.deliver(pick(week.items(), item), grams) }
-  for (choice, portion) in work.batches {
-    recipe = pick(cookbook.recipes.keys(), choice)
-    week.make(recipe, portion)
-    week.write_down(recipe, portion)
-  }
-
-  for (choice, grams) in work.waste {
-    item = pick(week.items(), choice)
-    week.throw_away(item, grams)
-    week.write_off(item, grams)
-  }
-
-  week
-}
-
-fn commit(slip: Slip, edit week: Week) {
-  cookbook = week.cookbook
-  flavors = cookbook.flavors()
-  match slip {
-    :unwritten(flavor, portion) => week.make(pick(flavors, flavor), portion)
-    :miswritten(made, written, portion) => {
-      week.make(pick(flavors, made), portion)
-      week.write_down(pick(flavors, written), portion)
-    }
-    :never_made(flavor, portion) => week.write_down(pick(flavors, flavor), portion)
-    :base_never_made(base, portion) => {
-      if not cookbook.bases().is_empty() { week.write_down(pick(cookbook.bases(), base), portion) }
-    }
-    :substituted(choice, left_out, stand_in, portion) => {
-      recipe = pick(cookbook.recipes.keys(), choice)
-      own = cookbook.ingredients_in(recipe)
-      if own.is_empty() or cookbook.ingredients().size == 1 { return }
-      in_place_of = pick(own, left_out)
-      item = pick(cookbook.ingredients().filter(other => other != in_place_of), stand_in)
-      week.make(recipe, portion, StandIn { item, in_place_of })
-      week.write_down(recipe, portion)
-    }
-    :spilled(item, grams) => week.spill(pick(week.items(), item), grams)
-    :never_wasted(item, grams) => week.write_off(pick(week.items(), item), grams)
-  }
-}
 
 fn check_bases(section: Str, week: Week, tolerance: Tolerance) {
   rows = rows_of(section)
@@ -310,26 +241,6 @@ test "in any workshop, one substitution is explained by one that names the same 
 
   // The real slip leaves up to a gram of rounding in each of the two, and this fits no worse.
   expect rows_of(sections[1]).values().sum(numbers => numbers[2].abs()) <= 2
-}
-
-// These were worked out by hand, from the rule in NOTES.md.
-fn main_ingredients_of(recipe: Str) -> List<Text> {
-  match recipe {
-    "Sugar syrup" => ["Sugar", "Dextrose"]
-    "White base" => ["Milk", "Cream", "Sugar"]
-    "Pistachio" | "Hazelnut" | "Almond" => ["Milk", "Cream", "Sugar", "{recipe} paste"]
-    "Chocolate" => ["Milk", "Cream", "Sugar", "Cocoa"]
-    "Ricotta" => ["Milk", "Cream", "Sugar", "Ricotta"]
-    "Lemon" => ["Sugar", "Dextrose", "Lemon juice"]
-    else => panic("not a recipe")
-  }
-}
-
-test "the model has the main ingredients that were worked out by hand" {
-  cookbook = example()
-  for recipe, _ in cookbook.recipes {
-    expect cookbook.main_ingredients(recipe).sorted() == main_ingredients_of(recipe).sorted()
-  }
 }
 
 // Returns the grams of an ingredient that one batch would account for, if this sentence were true.

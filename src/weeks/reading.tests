@@ -1,5 +1,5 @@
 // Reads a printed report back, as the family would.
-import ./model { StandIn }
+import ../model { StandIn }
 
 // Returns the numbers in each row of a section's table.
 pub fn rows_of(section: Str) -> Map<Text, List<Int>> {
