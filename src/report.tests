@@ -5,7 +5,8 @@ import ./amounts { Batches, Weight }
 import ./model { Cookbook, Flavors, Portion, StandIn, Week, example, invent, open_week }
 import ./period { Period }
 import ./weeks/reading {
-  Sentence, doubted_in, marked_in, missing_in, rows_of, sentences_of, unmade_in,
+  Report, Sentence, Verdict, read_report, doubted_in, marked_in, missing_in, rows_of, sentences_of,
+  unmade_in,
 }
 import ./tolerance { Tolerance }
 import ./weeks/making { Pick, Slip, Slips, Work, commit, honest_week, pick }
@@ -14,11 +15,6 @@ const usual = Tolerance { percent: 2, grams: 10 }
 
 // With this, a small slip shows even in a busy week.
 const strict = Tolerance { percent: 0, grams: 10 }
-
-const agrees = "The count agrees with the book, within tolerance.\n"
-
-const only_ingredients_agree =
-  "The ingredients agree with the book, within tolerance, but its lines for bases don't.\n"
 
 fn check_bases(section: Str, week: Week, tolerance: Tolerance) {
   rows = rows_of(section)
@@ -62,34 +58,31 @@ fn check_waste(section: Str, ingredients: Str, week: Week) {
   })
 }
 
-fn report_for(week: Week, tolerance: Tolerance) -> Text {
-  shop = workshop.read(week.cookbook.text, week.book_csv(), week.stock_csv(), week.waste_csv())
-  report_on(shop, tolerance)
+// Every generated week's report is checked for this, whatever else its test is about.
+fn check_bases_and_waste(report: Report, week: Week, tolerance: Tolerance) {
+  expect (report.waste is none) == week.waste_log.is_empty()
+  if report.waste is some(waste) { check_waste(waste, report.ingredients, week) }
+
+  expect (report.bases is none) == week.cookbook.bases().is_empty()
+  bases = report.bases else return
+  check_bases(bases, week, tolerance)
+  is_questioned = not unmade_in(bases).is_empty()
+  expect report.verdict != if is_questioned { Verdict.agrees } else { :only_ingredients_agree }
 }
 
-fn report_on(shop: Workshop, tolerance: Tolerance, top: Int = 5) -> Text {
+fn shop_of(week: Week) -> Workshop {
+  workshop.read(week.cookbook.text, week.book_csv(), week.stock_csv(), week.waste_csv())
+}
+
+// Does all that main does, once the files have been read.
+fn print_report(shop: Workshop, tolerance: Tolerance, top: Int = 5) -> Text {
   compared = usage.compare(shop)
   evidence = findings.gather(shop, compared, tolerance)
   write(shop, compared, tolerance, evidence, search.explain(evidence), top)
 }
 
-// Checks the report's tables of bases and of write-offs, and returns its other sections.
-fn sections_for(week: Week, tolerance: Tolerance) -> List<Text> {
-  printed = report_for(week, tolerance)
-  var sections = printed.split_text("\n\n").map(section => Text(section))
-  expect printed.contains("Written off (grams)") == not week.waste_log.is_empty()
-  if not week.waste_log.is_empty() {
-    ingredients = if week.cookbook.bases().is_empty() { 0 } else { 1 }
-    waste = sections.remove(ingredients + 1)
-    check_waste(waste, sections[ingredients], week)
-  }
-
-  expect sections[0].starts_with("Base (grams)") == not week.cookbook.bases().is_empty()
-  if week.cookbook.bases().is_empty() { return sections }
-  check_bases(sections[0], week, tolerance)
-  is_questioned = not unmade_in(sections[0]).is_empty()
-  expect not printed.contains(if is_questioned { "The count agrees" } else { "lines for bases" })
-  sections[1..]
+fn report_for(week: Week, tolerance: Tolerance) -> Report {
+  read_report(print_report(shop_of(week), tolerance))
 }
 
 test "an honest week has no gaps, whatever base it starts and ends with or writes off" (
@@ -97,10 +90,11 @@ test "an honest week has no gaps, whatever base it starts and ends with or write
   work: Work,
 ) {
   week = honest_week(each(example(), invent(seed, :mixed)), work)
-  sections = sections_for(week, usual)
-  expect sections[1..] == [agrees]
-  expect rows_of(sections[0]).keys() == week.cookbook.ingredients()
-  for item, numbers in rows_of(sections[0]) {
+  report = report_for(week, usual)
+  check_bases_and_waste(report, week, usual)
+  expect report.verdict == :agrees
+  expect rows_of(report.ingredients).keys() == week.cookbook.ingredients()
+  for item, numbers in rows_of(report.ingredients) {
     expect numbers == [week.used(item), week.used(item), 0]
   }
 }
@@ -113,9 +107,12 @@ test "a batch of base that nobody made is questioned, and charges nothing" (
   cookbook = each(example(), invent(seed, :mixed))
   if cookbook.bases().is_empty() { return }
   var week = honest_week(cookbook, work)
-  honest = sections_for(week, strict)
+  honest = report_for(week, strict)
+  check_bases_and_waste(honest, week, strict)
   commit(:base_never_made(choice, each(Portion.whole, Portion.uneven, Portion.triple)), edit week)
-  expect sections_for(week, strict) == [honest[0], only_ingredients_agree]
+  report = report_for(week, strict)
+  check_bases_and_waste(report, week, strict)
+  expect report.ingredients == honest.ingredients and report.verdict == :only_ingredients_agree
 }
 
 test "1% left in the tubs makes nothing short, whenever the base was made or bought" (
@@ -136,8 +133,9 @@ test "1% left in the tubs makes nothing short, whenever the base was made or bou
   }
 
   for item, grams in drawn { week.spill(item, grams / 100) }
-  sections = sections_for(week, usual)
-  expect marked_in(sections[0]).is_empty() and sections.size == 2
+  report = report_for(week, usual)
+  check_bases_and_waste(report, week, usual)
+  expect marked_in(report.ingredients).is_empty() and report.verdict is not none
 }
 
 test "one slip is the best explanation, and leaves no more than rounding" (
@@ -170,7 +168,9 @@ test "one slip is the best explanation, and leaves no more than rounding" (
   }
 
   commit(slip, edit week)
-  best = sections_for(week, tolerance)[1]
+  report = report_for(week, tolerance)
+  check_bases_and_waste(report, week, tolerance)
+  best = report.best()
   expect best.starts_with("Best explanation\nA. {wording}\nIngredient")
   for _, numbers in rows_of(best) { expect numbers[2].abs() <= 1 }
 }
@@ -179,8 +179,10 @@ test "base that's left in the machine is never best explained by blaming a flavo
   var week = honest_week(example(), work)
   drawn = week.recorded_grams("White base").to_int() else panic("it's small")
   week.throw_away("White base", drawn * each(3, 10, 40) / 100)
-  sections = sections_for(week, usual)
-  expect sentences_of(sections[1]).all(sentence => sentence.story is :base_gone)
+  report = report_for(week, usual)
+  check_bases_and_waste(report, week, usual)
+  best = report.explanations.first() else return
+  expect sentences_of(best).all(sentence => sentence.story is :base_gone)
 }
 
 test "a lost base's amount allows for the findings that are added after it" {
@@ -197,7 +199,9 @@ test "a lost base's amount allows for the findings that are added after it" {
   }
 
   week.throw_away("White base", 194 * each(79, 179))
-  best = sections_for(week, usual)[1]
+  report = report_for(week, usual)
+  check_bases_and_waste(report, week, usual)
+  best = report.best()
   expect sentences_of(best).size == 3
   for _, numbers in rows_of(best) { expect numbers[4].abs() <= 2 }
 }
@@ -214,7 +218,9 @@ test "a substitution in a flavor or a base is the best explanation" (work: Work,
   week.make(recipe, portion, StandIn { item, in_place_of })
   week.write_down(recipe, portion)
   amount = if portion is :whole { "1 batch" } else { "{portion.written} batches" }
-  best = sections_for(week, strict)[1]
+  report = report_for(week, strict)
+  check_bases_and_waste(report, week, strict)
+  best = report.best()
   expect best.starts_with(
     "Best explanation\nA. {amount} of {recipe} made with {item} in place of {in_place_of}\nIngr"
   )
@@ -230,17 +236,18 @@ test "in any workshop, one substitution is explained by one that names the same 
 ) {
   var week = honest_week(invent(seed, :with_pastes), work)
   commit(:substituted(choices[0], choices[1], choices[2], portion), edit week)
-  sections = sections_for(week, strict)
-  gaps = rows_of(sections[0]).map((item, numbers) => (item, numbers[2]))
+  report = report_for(week, strict)
+  check_bases_and_waste(report, week, strict)
+  gaps = rows_of(report.ingredients).map((item, numbers) => (item, numbers[2]))
   (item, short) = gaps.max_by(gap => gap.1) else panic("there are ingredients")
   (in_place_of, over) = gaps.min_by(gap => gap.1) else panic("there are ingredients")
   if min(short, -over) <= strict.grams { return }
 
-  expect sentences_of(sections[1]).map(sentence => sentence.story)
+  expect sentences_of(report.best()).map(sentence => sentence.story)
     == [:made_with(StandIn { item, in_place_of })]
 
   // The real slip leaves up to a gram of rounding in each of the two, and this fits no worse.
-  expect rows_of(sections[1]).values().sum(numbers => numbers[2].abs()) <= 2
+  expect rows_of(report.best()).values().sum(numbers => numbers[2].abs()) <= 2
 }
 
 // Returns the grams of an ingredient that one batch would account for, if this sentence were true.
@@ -449,9 +456,10 @@ test "whatever went wrong, the printed explanations keep the rules" (
   var week = honest_week(cookbook, work)
   for slip in slips { commit(slip, edit week) }
   tolerance = each(usual, strict)
-  sections = sections_for(week, tolerance)
+  report = report_for(week, tolerance)
+  check_bases_and_waste(report, week, tolerance)
 
-  compared = rows_of(sections[0])
+  compared = rows_of(report.ingredients)
   expect compared.keys() == week.cookbook.ingredients()
   for item, numbers in compared {
     expect numbers[0] == week.used(item) and numbers[2] == numbers[0] - numbers[1]
@@ -463,17 +471,12 @@ test "whatever went wrong, the printed explanations keep the rules" (
     compared[item][2].abs() > allowance_of(item, compared[item], week, tolerance)
   })
 
-  expect marked_in(sections[0]) == beyond
-  is_in_order = sections[1] == agrees or sections[1] == only_ingredients_agree
+  expect marked_in(report.ingredients) == beyond
+  is_in_order = report.verdict is some(:agrees | :only_ingredients_agree)
   expect is_in_order == beyond.is_empty()
 
   var explanations = List<Printed>()
-  for section in sections[1..] {
-    if is_in_order or section.starts_with("No likely") {
-      expect sections.size == 2
-      continue
-    }
-
+  for section in report.explanations {
     sentences = sentences_of(section)
     expect 1 <= sentences.size <= 3
     rows = check_table(section, compared, week, tolerance)
@@ -511,14 +514,18 @@ test "gaps, allowances and findings are as if what's written off were still in s
 ) {
   var week = honest_week(each(example(), invent(seed, :mixed)), work)
   for slip in slips { commit(slip, edit week) }
-  logged = sections_for(week, usual)
-  in_stock = sections_for(week.with_waste_in_stock(), usual)
+  logged = report_for(week, usual)
+  check_bases_and_waste(logged, week, usual)
+  restocked = week.with_waste_in_stock()
+  in_stock = report_for(restocked, usual)
+  check_bases_and_waste(in_stock, restocked, usual)
 
   // The questions about deliveries come after the table, and go by the count itself.
   rows = 1 + week.cookbook.ingredients().size
-  expect without_uses(logged[0])[..rows] == without_uses(in_stock[0])[..rows]
-  expect logged[1..].map(section => without_uses(section))
-    == in_stock[1..].map(section => without_uses(section))
+  expect without_uses(logged.ingredients)[..rows] == without_uses(in_stock.ingredients)[..rows]
+  expect logged.explanations.map(section => without_uses(section))
+    == in_stock.explanations.map(section => without_uses(section))
+  expect logged.verdict == in_stock.verdict
 }
 
 test "a flavor isn't blamed if all of a batch's ingredients moved but one of its own" (
@@ -531,14 +538,16 @@ test "a flavor isn't blamed if all of a batch's ingredients moved but one of its
   slip = each(Slip.unwritten(a, :triple), :miswritten(a, b, :triple), :never_made(a, :triple))
   var week = open_week(cookbook, [0; model.max_bases])
   commit(slip, edit week)
-  gaps = rows_of(sections_for(week, strict)[0])
+  moved = report_for(week, strict)
+  check_bases_and_waste(moved, week, strict)
+  gaps = rows_of(moved.ingredients)
   for item in cookbook.own_ingredients(flavor) {
     var unmoved = copy week
     unmoved.spill(item, -gaps[item][2])
-    sections = sections_for(unmoved, strict)
-    for section in sections[1..] {
-      if sentences_of(section).is_empty() { continue }
-      rows = check_table(section, rows_of(sections[0]), unmoved, strict)
+    report = report_for(unmoved, strict)
+    check_bases_and_waste(report, unmoved, strict)
+    for section in report.explanations {
+      rows = check_table(section, rows_of(report.ingredients), unmoved, strict)
       for position, sentence in sentences_of(section) {
         check_not_refuted(sentence, position, rows, cookbook)
       }
@@ -563,18 +572,19 @@ test "in any workshop, a slip that plainly shows is explained at least as well a
 
   var week = honest_week(cookbook, work)
   commit(slip, edit week)
-  sections = sections_for(week, tolerance)
-  compared = rows_of(sections[0])
+  report = report_for(week, tolerance)
+  check_bases_and_waste(report, week, tolerance)
+  compared = rows_of(report.ingredients)
   if compared.all((item, row) => row[2].abs() <= 2 * allowance_of(item, row, week, tolerance)) {
     return
   }
 
   // The truth is one finding, and leaves up to a gram of each ingredient.
-  expect sections[1].starts_with("Best explanation")
-  rows = check_table(sections[1], compared, week, tolerance)
+  expect report.best().starts_with("Best explanation")
+  rows = check_table(report.best(), compared, week, tolerance)
   var truth = 1.0
   for row in rows { truth += 1.0 / F64(row.allowance) }
-  expect Printed { sentences: sentences_of(sections[1]), rows }.cost() <= truth + 1e-9
+  expect Printed { sentences: sentences_of(report.best()), rows }.cost() <= truth + 1e-9
 }
 
 // Returns an explanation's number of findings, and its remainder for each of the ingredients in
@@ -592,13 +602,11 @@ fn fit_of(section: Str, compared: Map<Text, List<Int>>) -> (Size, List<Int>) {
 // Checks each title against the tables of all the explanations, and that a smaller --top only
 // leaves off the later ones. Returns how many tie with the best.
 fn check_titles(shop: Workshop, tolerance: Tolerance) -> Size {
-  sections = report_on(shop, tolerance, top: 1000).split_text("\n\n").list()
-  first = sections.find_where(section => section.contains("\nA. ")) else return 0
-  compared = sections.first_where(section => section.starts_with("Ingredient (grams)"))
-    else panic("a report has a table of ingredients")
-  fits = sections[first..].map(section => fit_of(section, rows_of(compared)))
+  report = read_report(print_report(shop, tolerance, top: 1000))
+  if report.explanations.is_empty() { return 0 }
+  fits = report.explanations.map(section => fit_of(section, rows_of(report.ingredients)))
   ties = fits[1..].count(fit => fit == fits[0])
-  for rank, section in sections[first..] {
+  for rank, section in report.explanations {
     expect section.lines()[0] == match rank {
       0 if ties == 0 => "Best explanation"
       0 => "Best explanation (tied with {ties} more)"
@@ -608,8 +616,8 @@ fn check_titles(shop: Workshop, tolerance: Tolerance) -> Size {
   }
 
   for top in 1..=2 {
-    expect report_on(shop, tolerance, top).trim_end()
-      == sections.first_items(first + top).join("\n\n").trim_end()
+    expect read_report(print_report(shop, tolerance, top))
+      == Report { ..report, explanations: report.explanations.first_items(top) }
   }
 
   ties
@@ -622,8 +630,7 @@ test "whatever went wrong, the titles say just which explanations tie, whatever 
 ) {
   var week = honest_week(each(example(), invent(seed, :nearly_alike)), work)
   for slip in slips { commit(slip, edit week) }
-  shop = workshop.read(week.cookbook.text, week.book_csv(), week.stock_csv(), week.waste_csv())
-  _ = check_titles(shop, usual)
+  _ = check_titles(shop_of(week), usual)
 }
 
 test "explanations that rank equally tie only if they leave the same remainders" {
@@ -720,8 +727,8 @@ test "a period's report is as if the files held only its lines, whatever else th
   )
   copied =
     workshop.read(recipes, model.book_header + book.cut, stock, model.waste_header + waste.cut)
-  expect report_on(picked, usual)
+  expect print_report(picked, usual)
     == "Lines used {wording}: {tally(week.book.size, book)} in the book, "
       + "{tally(week.waste_log.size, waste)} in the waste log.\n\n"
-      + report_on(copied, usual)
+      + print_report(copied, usual)
 }

@@ -1,6 +1,41 @@
 // Reads a printed report back, as the family would.
 import ../model { StandIn }
 
+// The last line of a report that has no explanations.
+pub table Verdict        | line: Str {
+  agrees                 | "The count agrees with the book, within tolerance."
+  only_ingredients_agree | "The ingredients agree with the book, within tolerance, but its lines for bases don't."
+  nothing_fits           | "No likely explanation fits, so all of the gap remains unexplained."
+}
+
+// A report's sections, as they were printed. It ends with its explanations, or else with a verdict.
+pub data Report {
+  bases: Text?,
+  ingredients: Text,
+  waste: Text?,
+  explanations: List<Text>,
+  verdict: Verdict?,
+} where explanations.is_empty() == (verdict is not none)
+
+pub fn Report.best(self) -> Text { @explanations.first() else panic("there's no explanation") }
+
+fn take_section(edit sections: List<Text>, start: Str) -> Text? {
+  if sections[0].starts_with(start) { sections.remove(0) } else { none }
+}
+
+// Panics unless the sections are in their order.
+pub fn read_report(printed: Str) -> Report {
+  text = printed.strip_suffix("\n") else panic("a report ends with a line break")
+  var rest = text.split_text("\n\n").map(section => Text(section))
+  bases = take_section(edit rest, "Base (grams)")
+  ingredients = take_section(edit rest, "Ingredient (grams)") else panic("it has ingredients")
+  waste = take_section(edit rest, "Written off (grams)")
+  verdict = Verdict.all.first_where(known => rest.size == 1 and rest[0] == known.line)
+  if verdict is not none { rest.clear() }
+  if not rest.all(section => section.contains("\nA. ")) { panic("the rest are explanations") }
+  Report { bases, ingredients, waste, explanations: rest, verdict }
+}
+
 // Returns the numbers in each row of a section's table.
 pub fn rows_of(section: Str) -> Map<Text, List<Int>> {
   var rows = Map<Text, List<Int>>()
