@@ -1,4 +1,6 @@
 // Makes a week in the model's workshop out of generated values: honest work, and then slips.
+import random
+import time { Date }
 import ../model { Cookbook, Portion, StandIn, Week, open_week }
 
 // A choice from a list of any size.
@@ -71,4 +73,29 @@ pub fn commit(slip: Slip, edit week: Week) {
     :spilled(item, grams) => week.spill(pick(week.items(), item), grams)
     :never_wasted(item, grams) => week.write_off(pick(week.items(), item), grams)
   }
+}
+
+// The days of the week that's counted are 0 to 6, and the year turns during it.
+pub fn day(number: Int) -> Date {
+  Date { year: 2026, month: 12, day: 28 }.plus_days(number) else panic("it's near")
+}
+
+// A file that runs on, and the same file with only the counted week's lines.
+pub data Running { whole: Text, cut: Text }
+
+// `own` and `others` are the model's rows, which have no dates. They're dated in no order, the
+// others on `other_days`, and shuffled together.
+pub fn run_on(edit rng: random.Rng, own: [Text], others: [Text], other_days: [Int]) -> Running {
+  var rows = List<(Int, Str)>()
+  for row in own { rows.push((rng.between(0, 6), row)) }
+  for row in others { rows.push((other_days[rng.below(other_days.size)], row)) }
+  rng.shuffle(edit rows)
+
+  var whole = "", cut = ""
+  for (number, row) in rows {
+    whole.add("{day(number)}{row}")
+    if 0 <= number <= 6 { cut.add("{day(number)}{row}") }
+  }
+
+  Running { whole, cut }
 }

@@ -121,3 +121,16 @@ pub fn sentences_of(section: Str) -> List<Sentence> {
   lines = section.lines().filter(line => line.get(1) == '.')
   lines.map(line => read_sentence(line) else panic("a finding has one of these wordings"))
 }
+
+// Returns a section without its columns Recorded and Counted, which hold the write-offs.
+pub fn without_uses(section: Str) -> List<List<Text>> {
+  section.lines().map(line => {
+    var cells =
+      line.split_text("  ").map(cell => Text(cell.trim())).filter(cell => not cell.is_empty())
+    if cells.size == 1 { return cells }
+    counted = if section.starts_with("Ingredient") { 2 } else { sentences_of(section).size + 3 }
+    cells.remove(counted)
+    cells.remove(1)
+    cells
+  })
+}
