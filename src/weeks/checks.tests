@@ -1,11 +1,11 @@
 // Checks a printed report against the model's week. None of this calls the program's code.
-// Every generated week's report is checked for this, whatever else its test is about.
 import ../model { Cookbook, Week }
 import ../tolerance { Tolerance }
 import ./reading {
   Report, Sentence, Verdict, doubted_in, marked_in, missing_in, rows_of, sentences_of, unmade_in,
 }
 
+// Checks the tables of bases and of write-offs, and that the verdict doesn't contradict them.
 pub fn check_bases_and_waste(report: Report, week: Week, tolerance: Tolerance) {
   expect (report.waste is none) == week.waste_log.is_empty()
   if report.waste is some(waste) { check_waste(waste, report.ingredients, week) }
