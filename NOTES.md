@@ -8,7 +8,7 @@ There are no open questions about the spec. README.md explains the terms that ar
 3. Base made earlier is never charged twice, even if it's thrown away.
 4. An explanation never corrects more batches of a flavor than the book has, or of a base than the report shows as made, rounded up to a hundredth. Nor does it find a substitute in base that its other findings say wasn't made.
 5. Nothing is proposed if every gap is within its allowance.
-6. Every line, and every file that's named, is read or else the run is refused. Nothing is skipped or guessed at. The one limit is that two stray quotation marks which aren't both ditto marks, and show no sign of a second row, are read as a note, so a line between them can be lost.
+6. Every line, and every file that's named, is read or else the run is refused, so a line that can't be understood is never skipped or guessed at. The one limit is that two stray quotation marks which aren't both ditto marks, and show no sign of a second row, are read as a note, so a line between them can be lost.
 7. A finding's column is what its sentence describes.
 8. The report never says that the count agrees with the book while it questions the book's lines for a base.
 9. Every gap, allowance and finding is exactly what it would be if the written-off grams were still in stock at the closing count.

@@ -144,7 +144,7 @@ In a file that's separated by commas, `Mon,Pistachio,1,5` could pass for one bat
 3. The cell takes in an amount from another column.
 4. Two of the lines are each as wide as a whole row.
 
-**An honest note can be refused** if one of its lines looks like a row. In the sample book, a note whose second line is `1, 2, 3` has its 3 just where a row has its batches. The complaint asks you to write out ditto marks, though there are none. Put that note on one line, and it will be read.
+**An honest note can be refused** if one of its lines looks like a row. Under the header `date,recipe,batches,notes`, a note whose second line is `1, 2, 3` has its 3 just where a row has its batches. The complaint asks you to write out ditto marks, though there are none. Put that note on one line, and it will be read.
 
 **A line can still be lost** between two stray quotation marks that aren't both ditto marks. If they show none of the four signs, they're read as a note.
 
@@ -166,10 +166,10 @@ The three rules of [SPEC.md](SPEC.md) are proved, once the files have been read:
 Each step is proved by itself. The proofs don't cover reading the files and options, handing one step's answer to the next, or writing the report. They say what may be proposed, and not that anything will be, or that a run won't be refused as too large. They rely on two things that are checked on every run: each base and ingredient is listed once, and each base is expanded after those that use it.
 
 ### Also proved
-- **Recorded use** is what the book's flavors take directly, plus what went into the bases that were made, plus the ingredient's write-offs, to the nearest gram. Each base's row balances, as under "Bases and syrups".
+- **Recorded use** is what the book's flavors take directly, plus what went into the bases that were made, plus the ingredient's write-offs, to the nearest gram. What was made of each base is worked out so that it balances, as under "Bases and syrups".
 - **Allowances** are as described above, and writing an ingredient off leaves its allowance as it would be with those grams still in stock. Nothing is proposed if every gap is within its allowance.
 - **A finding's column** is what those batches would take by their recipes, less what's recorded for them. One batch is worked out to the milligram, and the column to the nearest gram. Only a flavor can be written down wrongly, and a substitution moves the recipe's own weight of one ingredient to another.
-- **A correction needs evidence.** A batch that was never made is proposed only if all of its main ingredients are over, if only by a gram. A substitution needs one ingredient over and the other short, both beyond their allowances. No explanation corrects more batches of a flavor than the book has, or more of a base than were made, rounded up to a hundredth.
+- **A correction needs evidence.** A batch that was never made is proposed only if all of its main ingredients are over, if only by a gram. A substitution needs one ingredient over and the other short, both beyond their allowances. No explanation corrects more batches of a flavor than the book has, or more of a base than the report shows as made, rounded up to a hundredth.
 - **Two explanations are found to tie** just if they have as many findings and leave the same remainders.
 - **A period** picks just the lines that are dated within it, in their order, and refuses them all if any date isn't a real day in the right form. If one period starts on the day after another ends, no day is in both, and none is lost between them.
 
