@@ -131,19 +131,25 @@ pub spec fn Evidence.is_borne_out(self, cause: Cause) -> Bool {
 
 // The hundredths of a recipe's recorded batches that these findings say were wrong.
 pub spec fn corrected(findings: [Finding], recipe: RecipeId) -> Int {
-  findings.sum(finding => match finding.cause {
-    :unwritten(_) | :lost_base(_) => 0
-    :wrong_flavor(of, _) | :never_made(of) => if recipe == :flavor(of) {
-      finding.batches
-    } else {
-      0
+  findings.sum(finding => {
+    is_of_recipe = match finding.cause {
+      :unwritten(_) | :lost_base(_) => false
+      :wrong_flavor(written, _) | :never_made(written) => recipe == :flavor(written)
+      :substitution(swap) => recipe == swap.recipe
     }
-    :substitution(swap) => if swap.recipe == recipe { finding.batches } else { 0 }
+
+    if is_of_recipe { finding.batches } else { 0 }
   })
 }
 
 pub spec fn Evidence.is_within_book(self, findings: [Finding]) -> Bool {
-  (every at, flavor in @flavors {
+  flavors_fit = every at, flavor in @flavors {
     corrected(findings, :flavor(at)) <= flavor.recorded_hundredths
-  }) and every at, base in @bases { corrected(findings, :base(at)) <= base.recorded_hundredths }
+  }
+
+  bases_fit = every at, base in @bases {
+    corrected(findings, :base(at)) <= base.recorded_hundredths
+  }
+
+  flavors_fit and bases_fit
 }
